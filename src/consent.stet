@@ -1,0 +1,161 @@
+// The rules of consent, as functions of plain values.
+//
+// Every fact has two times: when it happened (`made_at` or `effective_at`), and when staff entered
+// it (`recorded_at`). Every question has two as well: the moment of the contact (`at`), and the
+// moment whose knowledge is to be used (`known_at`).
+
+import json { Json }
+import sql { Row }
+
+pub type Channel = email | sms | phone | post | push
+pub Channel is Json
+pub Channel is Row
+
+pub data Wording is Row {
+  id: Int,
+  purposes: List<Text>,
+  is_substantial: Bool,
+  effective_at: Moment,
+  recorded_at: Moment,
+}
+
+pub data Grant is Row {
+  id: Int,
+  customer: Text,
+  purpose: Text,
+  channel: Channel,
+  wording_id: Int,
+  made_at: Moment,
+  expires_at: Moment,
+  recorded_at: Moment,
+}
+
+// A withdrawal with no purpose is for every purpose, and likewise for its channel.
+pub data Withdrawal is Row {
+  id: Int,
+  customer: Text,
+  purpose: Text?,
+  channel: Channel?,
+  made_at: Moment,
+  recorded_at: Moment,
+}
+
+// What a customer has granted and withdrawn, in any order.
+pub data History { grants: List<Grant> = [], withdrawals: List<Withdrawal> = [] }
+
+// A message that was sent, or that might be.
+pub data Contact { customer: Text, purpose: Text, channel: Channel, at: Moment }
+
+pub type Outcome = permitted | no_grant | withdrawn | expired | wording_changed | not_in_wording
+
+// `grant_id` is the grant that permits the contact, or else the latest that might have. The other
+// ids name what ended that grant.
+pub data Decision is Json {
+  outcome: Outcome,
+  grant_id: Int? = none,
+  withdrawal_id: Int? = none,
+  new_wording_id: Int? = none,
+}
+
+// Decides whether the contact is permitted, going by the facts that were recorded by `known_at`.
+pub fn decide(
+  wordings: [Wording],
+  history: History,
+  contact: Contact,
+  known_at: Moment,
+) -> Decision {
+  grants = history.grants.filter(grant => grant.bears_on(contact, known_at))
+  withdrawal = last_withdrawal(history.withdrawals, contact, known_at)
+  change = last_substantial_change(wordings, contact.at, known_at)
+
+  var decision = Decision { outcome: :no_grant }
+  for grant in grants.sorted_by(each => each.made_at) {
+    agreed = agreed_wording(wordings, grant, contact.at, known_at)
+    next = judge(grant, contact.at, agreed, withdrawal, change)
+    if next.outcome is :permitted or decision.outcome is not :permitted { decision = next }
+  }
+
+  decision
+}
+
+// A withdrawal or a wording, by its id and the moment that it took effect.
+data Event { id: Int, at: Moment }
+
+// Says whether one grant is still good at the moment `at`.
+fn judge(grant: Grant, at: Moment, agreed: Event?, withdrawal: Event?, change: Event?) -> Decision {
+  grant_id = grant.id
+  if withdrawal is some(last) and grant.made_at <= last.at {
+    return Decision { outcome: :withdrawn, grant_id, withdrawal_id: last.id }
+  }
+
+  if grant.expires_at <= at { return Decision { outcome: :expired, grant_id } }
+
+  wording = agreed else return Decision { outcome: :not_in_wording, grant_id }
+  if change is some(last) and wording.at < last.at {
+    return Decision { outcome: :wording_changed, grant_id, new_wording_id: last.id }
+  }
+
+  Decision { outcome: :permitted, grant_id }
+}
+
+fn last_withdrawal(withdrawals: [Withdrawal], contact: Contact, known_at: Moment) -> Event? {
+  var last: Event? = none
+  for withdrawal in withdrawals {
+    if withdrawal.bears_on(contact, known_at) {
+      last = later(last, Event { id: withdrawal.id, at: withdrawal.made_at })
+    }
+  }
+
+  last
+}
+
+fn last_substantial_change(wordings: [Wording], at: Moment, known_at: Moment) -> Event? {
+  var last: Event? = none
+  for wording in wordings {
+    if wording.is_substantial and wording.has_taken_effect(at, known_at) {
+      last = later(last, Event { id: wording.id, at: wording.effective_at })
+    }
+  }
+
+  last
+}
+
+// Returns the wording that the grant agreed to, if that names its purpose and has taken effect.
+fn agreed_wording(wordings: [Wording], grant: Grant, at: Moment, known_at: Moment) -> Event? {
+  var last: Event? = none
+  for wording in wordings {
+    if wording.covers(grant) and wording.has_taken_effect(at, known_at) {
+      last = later(last, Event { id: wording.id, at: wording.effective_at })
+    }
+  }
+
+  last
+}
+
+fn later(first: Event?, second: Event) -> Event {
+  if first is some(event) and second.at < event.at { event } else { second }
+}
+
+fn Grant.bears_on(self, contact: Contact, known_at: Moment) -> Bool {
+  @recorded_at <= known_at
+    and @made_at <= contact.at
+    and @customer == contact.customer
+    and @purpose == contact.purpose
+    and @channel == contact.channel
+}
+
+fn Withdrawal.bears_on(self, contact: Contact, known_at: Moment) -> Bool {
+  @recorded_at <= known_at
+    and @made_at <= contact.at
+    and @customer == contact.customer
+    and (@purpose is none or @purpose == contact.purpose)
+    and (@channel is none or @channel == contact.channel)
+}
+
+fn Wording.has_taken_effect(self, at: Moment, known_at: Moment) -> Bool {
+  @recorded_at <= known_at and @effective_at <= at
+}
+
+fn Wording.covers(self, grant: Grant) -> Bool {
+  @id == grant.wording_id and @purposes.has(grant.purpose)
+}
