@@ -6,6 +6,7 @@
 
 import json { Json }
 import sql { Row }
+import ./rules
 
 pub type Channel = email | sms | phone | post | push
 pub Channel is Json
@@ -64,15 +65,43 @@ pub fn decide(
   contact: Contact,
   known_at: Moment,
 ) -> Decision {
-  grants = history.grants.filter(grant => grant.bears_on(contact, known_at))
+  claim (result.outcome == :permitted) == rules.is_permitted(wordings, history, contact, known_at)
+  claim if result.outcome == :permitted {
+    any grant in history.grants {
+      result.grant_id == grant.id
+        and rules.allows(grant, wordings, history.withdrawals, contact, known_at)
+    }
+  }
+
+  grants = history.grants
+    .filter(grant => grant.bears_on(contact, known_at))
+    .sorted_by(grant => grant.made_at)
   withdrawal = last_withdrawal(history.withdrawals, contact, known_at)
   change = last_substantial_change(wordings, contact.at, known_at)
 
   var decision = Decision { outcome: :no_grant }
-  for grant in grants.sorted_by(each => each.made_at) {
+  for index, grant in grants {
+    invariant if decision.outcome == :permitted {
+      any good in history.grants {
+        decision.grant_id == good.id
+          and rules.allows(good, wordings, history.withdrawals, contact, known_at)
+      }
+    } else {
+      every earlier in grants[..index] {
+        not rules.allows(earlier, wordings, history.withdrawals, contact, known_at)
+      }
+    }
+
     agreed = agreed_wording(wordings, grant, contact.at, known_at)
     next = judge(grant, contact.at, agreed, withdrawal, change)
+    prove history.grants.has(grant) and grant.bears_on(contact, known_at)
+    prove (next.outcome == :permitted)
+      == rules.allows(grant, wordings, history.withdrawals, contact, known_at)
     if next.outcome is :permitted or decision.outcome is not :permitted { decision = next }
+  }
+
+  prove every grant in history.grants {
+    if grant.bears_on(contact, known_at) { grants.has(grant) }
   }
 
   decision
@@ -99,6 +128,18 @@ fn judge(grant: Grant, at: Moment, agreed: Event?, withdrawal: Event?, change: E
 }
 
 fn last_withdrawal(withdrawals: [Withdrawal], contact: Contact, known_at: Moment) -> Event? {
+  claim every withdrawal in withdrawals {
+    if rules.objects_to(withdrawal, contact, known_at) {
+      result is some(found) and withdrawal.made_at <= found.at
+    }
+  }
+
+  claim if result is some(found) {
+    any withdrawal in withdrawals {
+      rules.objects_to(withdrawal, contact, known_at) and withdrawal.made_at == found.at
+    }
+  }
+
   var last: Event? = none
   for withdrawal in withdrawals {
     if withdrawal.bears_on(contact, known_at) {
@@ -110,6 +151,20 @@ fn last_withdrawal(withdrawals: [Withdrawal], contact: Contact, known_at: Moment
 }
 
 fn last_substantial_change(wordings: [Wording], at: Moment, known_at: Moment) -> Event? {
+  claim every wording in wordings {
+    if wording.is_substantial and rules.has_begun(wording, at, known_at) {
+      result is some(found) and wording.effective_at <= found.at
+    }
+  }
+
+  claim if result is some(found) {
+    any wording in wordings {
+      wording.is_substantial
+        and rules.has_begun(wording, at, known_at)
+        and wording.effective_at == found.at
+    }
+  }
+
   var last: Event? = none
   for wording in wordings {
     if wording.is_substantial and wording.has_taken_effect(at, known_at) {
@@ -122,6 +177,18 @@ fn last_substantial_change(wordings: [Wording], at: Moment, known_at: Moment) ->
 
 // Returns the wording that the grant agreed to, if that names its purpose and has taken effect.
 fn agreed_wording(wordings: [Wording], grant: Grant, at: Moment, known_at: Moment) -> Event? {
+  claim every wording in wordings {
+    if rules.backs(wording, grant, at, known_at) {
+      result is some(found) and wording.effective_at <= found.at
+    }
+  }
+
+  claim if result is some(found) {
+    any wording in wordings {
+      rules.backs(wording, grant, at, known_at) and wording.effective_at == found.at
+    }
+  }
+
   var last: Event? = none
   for wording in wordings {
     if wording.covers(grant) and wording.has_taken_effect(at, known_at) {

@@ -1,0 +1,158 @@
+// What permission means, in the specification's words, and what follows from that. None of this
+// runs, and it shares no function with the code in consent.stet, which is proved to agree with it.
+
+import ./consent { Contact, Grant, History, Withdrawal, Wording }
+
+pub spec fn is_permitted(
+  wordings: [Wording],
+  history: History,
+  contact: Contact,
+  known_at: Moment,
+) -> Bool {
+  any grant in history.grants {
+    allows(grant, wordings, history.withdrawals, contact, known_at)
+  }
+}
+
+pub spec fn allows(
+  grant: Grant,
+  wordings: [Wording],
+  withdrawals: [Withdrawal],
+  contact: Contact,
+  known_at: Moment,
+) -> Bool {
+  grant.recorded_at <= known_at
+    and grant.customer == contact.customer
+    and grant.purpose == contact.purpose
+    and grant.channel == contact.channel
+    and grant.made_at <= contact.at < grant.expires_at
+    and not is_withdrawn(grant, withdrawals, contact, known_at)
+    and has_good_wording(grant, wordings, contact.at, known_at)
+}
+
+spec fn is_withdrawn(
+  grant: Grant,
+  withdrawals: [Withdrawal],
+  contact: Contact,
+  known_at: Moment,
+) -> Bool {
+  any withdrawal in withdrawals {
+    objects_to(withdrawal, contact, known_at) and grant.made_at <= withdrawal.made_at
+  }
+}
+
+pub spec fn objects_to(withdrawal: Withdrawal, contact: Contact, known_at: Moment) -> Bool {
+  withdrawal.recorded_at <= known_at
+    and withdrawal.made_at <= contact.at
+    and withdrawal.customer == contact.customer
+    and (if withdrawal.purpose is some(purpose) { purpose == contact.purpose } else { true })
+    and (if withdrawal.channel is some(channel) { channel == contact.channel } else { true })
+}
+
+spec fn has_good_wording(grant: Grant, wordings: [Wording], at: Moment, known_at: Moment) -> Bool {
+  any wording in wordings {
+    backs(wording, grant, at, known_at) and not is_superseded(wording, wordings, at, known_at)
+  }
+}
+
+pub spec fn backs(wording: Wording, grant: Grant, at: Moment, known_at: Moment) -> Bool {
+  wording.id == grant.wording_id
+    and wording.purposes.has(grant.purpose)
+    and has_begun(wording, at, known_at)
+}
+
+spec fn is_superseded(wording: Wording, wordings: [Wording], at: Moment, known_at: Moment) -> Bool {
+  any newer in wordings {
+    newer.is_substantial
+      and has_begun(newer, at, known_at)
+      and wording.effective_at < newer.effective_at
+  }
+}
+
+pub spec fn has_begun(wording: Wording, at: Moment, known_at: Moment) -> Bool {
+  wording.recorded_at <= known_at and wording.effective_at <= at
+}
+
+// ## Harm that never happens
+
+// Nothing here says when the grants were entered, or where they are in the list.
+pub proof fn no_means_no(
+  wordings: [Wording],
+  history: History,
+  contact: Contact,
+  known_at: Moment,
+  no: Withdrawal,
+) {
+  require history.withdrawals.has(no), no.recorded_at <= known_at, no.made_at <= contact.at
+  require no.customer == contact.customer
+  require no.purpose is none or no.purpose == contact.purpose
+  require no.channel is none or no.channel == contact.channel
+  require every grant in history.grants {
+    if grant.purpose == contact.purpose and grant.channel == contact.channel {
+      grant.made_at <= no.made_at
+    }
+  }
+
+  claim consent.decide(wordings, history, contact, known_at).outcome != :permitted
+}
+
+pub proof fn old_wording_never_covers_a_new_purpose(
+  wordings: [Wording],
+  history: History,
+  contact: Contact,
+  known_at: Moment,
+) {
+  require every grant in history.grants {
+    every wording in wordings {
+      if wording.id == grant.wording_id { not wording.purposes.has(contact.purpose) }
+    }
+  }
+
+  claim consent.decide(wordings, history, contact, known_at).outcome != :permitted
+}
+
+pub proof fn a_substantial_change_needs_a_fresh_agreement(
+  wordings: [Wording],
+  history: History,
+  contact: Contact,
+  known_at: Moment,
+  change: Wording,
+) {
+  require wordings.has(change), change.is_substantial
+  require change.recorded_at <= known_at, change.effective_at <= contact.at
+  require every grant in history.grants {
+    every wording in wordings {
+      if wording.id == grant.wording_id { wording.effective_at < change.effective_at }
+    }
+  }
+
+  claim consent.decide(wordings, history, contact, known_at).outcome != :permitted
+}
+
+// Two sets of facts give the same answer if they agree on what was recorded by `known_at`. So
+// neither their order nor anything that's recorded later can change it.
+pub proof fn only_what_was_known_matters(
+  wordings: [Wording],
+  history: History,
+  other_wordings: [Wording],
+  other_history: History,
+  contact: Contact,
+  known_at: Moment,
+) {
+  require every fact: Wording {
+    if fact.recorded_at <= known_at { wordings.has(fact) == other_wordings.has(fact) }
+  }
+
+  require every fact: Grant {
+    if fact.recorded_at <= known_at { history.grants.has(fact) == other_history.grants.has(fact) }
+  }
+
+  require every fact: Withdrawal {
+    if fact.recorded_at <= known_at {
+      history.withdrawals.has(fact) == other_history.withdrawals.has(fact)
+    }
+  }
+
+  claim is_permitted(wordings, history, contact, known_at)
+    == is_permitted(other_wordings, other_history, contact, known_at)
+}
