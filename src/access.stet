@@ -5,7 +5,7 @@ import json { Json }
 import keys
 import sql { Row }
 import server/auth
-import server/http { Staff }
+import server/http { SignedIn, Staff }
 import server/tables
 
 // ## Callers
@@ -38,9 +38,26 @@ pub fn sign_in(request: http.SignInRequest, admin_token: keys.Key) -> auth.SignI
   })
 }
 
+pub fn account_id(caller: SignedIn<Text>) -> Int {
+  caller.id.to_int() else panic("sign_in only gives out the ids of accounts")
+}
+
 // ## Tables
+// The service is for one organization, and all of its staff may read its consent records.
 
 pub type Accounts {}
 Accounts is tables.Shared { name = "account" }
 
 pub fn accounts(_: Admin) -> sql.Writable<Accounts, sql.Everyone> { Accounts.rows() }
+
+pub type LedgerClock {}
+LedgerClock is tables.Shared { name = "ledger_clock" }
+
+// package.stet lets only ledger.stet call this.
+pub fn clock() -> sql.Writable<LedgerClock, sql.Everyone> { LedgerClock.rows() }
+
+pub type Wordings {}
+Wordings is tables.Shared { name = "wording" }
+
+pub fn wordings() -> sql.Rows<Wordings> { Wordings.rows().read_only() }
+pub fn wordings_to_add(_: Admin) -> sql.Writable<Wordings, sql.Everyone> { Wordings.rows() }

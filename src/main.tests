@@ -2,8 +2,9 @@
 // clock starts on 2027-03-01, just after 09:00 UTC.
 import json
 import keys { FakeKeys }
+import time
 import server/db { Schema }
-import server/scenarios { TestClient, anonymous, as_user }
+import server/scenarios { TestClient, anonymous, as_user, move_clock }
 import server/test_db
 
 with scenarios
@@ -51,5 +52,54 @@ test "a token stops working once it's replaced or revoked" {
     expect admin().delete("/accounts/2/token").status() == 204
     expect second.get("/accounts").status() == 401
     expect admin().delete("/accounts/3/token").status() == 404
+  })
+}
+
+// ## Wordings
+
+// Turns a day of 2027, such as "02-14", into its first moment. Any other text is left as it is.
+fn moment(text: Str) -> Text {
+  if text.size == 5 { "2027-{text}T00:00:00Z" } else { text }
+}
+
+fn wording(from: Str, purposes: [Text] = ["news"], is_substantial: Bool = false) -> Text {
+  json.object()
+    .put("text", "May we write to you?")
+    .put("purposes", purposes)
+    .put("is_substantial", is_substantial)
+    .put("effective_at", moment(from))
+    .finish()
+}
+
+// Sends a write that has to succeed, and returns when it was recorded.
+fn enter(path: Str, body: Str) -> Text {
+  reply = admin().post(path, body)
+  expect reply.status() == 201
+  reply.text_at("recorded_at")
+}
+
+test "wordings are listed in the order that they take effect" {
+  with_server(() => {
+    _ = enter("/wordings", wording("06-01", ["news", "offers"]))
+    _ = enter("/wordings", wording("01-01"))
+    auditor = hire(:auditor)
+    expect auditor.get("/wordings").int_at("items.0.id") == 2
+    expect auditor.get("/wordings/1").json_at("purposes") == `["news","offers"]`
+    expect auditor.get("/wordings/3").status() == 404
+    expect auditor.post("/wordings", wording("02-01")).status() == 403
+    expect admin().post("/wordings", wording("01-01")).text_at("code") == "moment_taken"
+    expect admin().post("/wordings", wording("02-01", [])).status() == 400
+    expect admin().post("/wordings", wording("02-01", ["News"])).status() == 400
+    expect admin().post("/wordings", wording("02-30")).status() == 400
+  })
+}
+
+fn parsed(text: Str) -> Moment { time.parse(text) else panic("the server sends valid times") }
+
+test "each entry is recorded later than the last, even if the clock is set back" {
+  with_server(() => {
+    first = enter("/wordings", wording("now"))
+    move_clock(-1h)
+    expect parsed(enter("/wordings", wording("now"))) == parsed(first) + 1us
   })
 }

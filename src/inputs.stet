@@ -1,0 +1,42 @@
+// The values that several kinds of request have.
+import time
+
+// Only one spelling is allowed, so that a withdrawal can't miss its grant by a capital or a space.
+pub type Purpose = Text where is_purpose(it), "must be 1 to 64 of a-z, 0-9, _ and -"
+
+fn is_purpose(text: Str) -> Bool {
+  1 <= text.size <= 64 and text.bytes.all(byte => byte is 'a'..='z' | '0'..='9' | '_' | '-')
+}
+
+// "now" is for a client whose clock may be ahead of ours. It's never a default, since a paper form
+// that was entered without its date would then be taken for today's.
+pub type When = now | at(Moment)
+
+pub When is Shown {
+  fn text(self) -> Text {
+    match self {
+      :now => "now"
+      :at(moment) => time.format(moment)
+    }
+  }
+}
+
+pub When is FromText {
+  misfit = "must be a time such as 2027-03-01T09:00:00Z, or now"
+
+  fn read(text: Str) -> When? {
+    if text == "now" { When.now } else { When.at(try time.parse(text)) }
+  }
+}
+
+pub fn When.moment(self, now: Moment) -> Moment {
+  match self {
+    :now => now
+    :at(moment) => moment
+  }
+}
+
+expect is_purpose("partner-offers_2")
+expect not is_purpose(each("", "News", "news ", "né"))
+expect When.read("2027-03-01T10:00:00+01:00") == When.read("2027-03-01T09:00:00Z")
+expect When.read(each("", "2027-03-01", "2027-03-01T09:00:00")) is none

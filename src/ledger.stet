@@ -1,0 +1,29 @@
+// The clock by which facts are recorded.
+//
+// A plain timestamp wouldn't keep the past still: a write takes its time before it commits, and a
+// machine's clock can be set back. So the database has one row, `settled_at`, which only moves
+// forward. A write moves it on, takes the new value as its `recorded_at`, and holds the row's lock
+// until it commits. Whoever reads `settled_at` therefore knows that every fact up to then has been
+// committed, and that no other can ever get such a time.
+
+import json { Json }
+import sql { Row }
+import server/db { Tx }
+import server/http { SignedIn }
+import server/row
+import ./access
+
+// When a fact was entered, and by which account.
+pub check Stamp { pub recorded_at: Moment, pub recorded_by: Int }
+
+// Every other write waits from here until this transaction ends.
+pub fn stamp(edit tx: Tx, caller: SignedIn<Text>) -> Stamp {
+  recorded_at = row.required(tx.execute_one<Moment>("""
+    update {access.clock()} set settled_at = greatest(now(), settled_at + {1us})
+    where id = 1 returning settled_at
+    """))
+  Stamp { recorded_at, recorded_by: access.account_id(caller) }
+}
+
+// The reply to a request that records one fact.
+pub data Receipt is Json, Row { id: Int, recorded_at: Moment }
