@@ -1,12 +1,14 @@
 // Who is calling, and which rows they may reach. A statement takes each table from one of these
 // functions.
 
+import error
 import json { Json }
 import keys
 import sql { Row }
 import server/auth
 import server/http { SignedIn, Staff }
 import server/tables
+import server/verbs
 
 // ## Callers
 
@@ -16,6 +18,22 @@ pub Role is Json
 pub Role is Row
 
 pub type Admin = Staff<Text>
+
+// Enters grants and withdrawals.
+pub check Clerk { pub caller: SignedIn<Text> }
+
+pub Clerk is verbs.Caller<Text> {
+  checks = ["clerk"]
+  fn admit(take by: SignedIn<Text>, _given: (), edit _tx: verbs.NoDatabase) -> Clerk {
+    require_role(by, :clerk)
+    Clerk { caller: by }
+  }
+}
+
+// An admin may do any role's work.
+fn require_role(caller: SignedIn<Text>, role: Role) {
+  if caller.role != Int(role) and caller.role != Int(Role.admin) { fail error.forbidden() }
+}
 
 // The first migration adds this account.
 const first_admin_id: Str = "1"
@@ -61,3 +79,9 @@ Wordings is tables.Shared { name = "wording" }
 
 pub fn wordings() -> sql.Rows<Wordings> { Wordings.rows().read_only() }
 pub fn wordings_to_add(_: Admin) -> sql.Writable<Wordings, sql.Everyone> { Wordings.rows() }
+
+pub type Grants {}
+Grants is tables.Shared { name = "consent_grant" }
+
+pub fn grants() -> sql.Rows<Grants> { Grants.rows().read_only() }
+pub fn grants_to_add(_: Clerk) -> sql.Writable<Grants, sql.Everyone> { Grants.rows() }

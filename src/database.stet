@@ -50,5 +50,28 @@ pub Migrations is db.Schema {
     db_rules.on_insert("wording_is_not_backdated", "wording", is_stamped),
     db_rules.on_update("wording_is_final", "wording", "false"),
     db_rules.on_delete("wording_is_kept", "wording", "false"),
+    // Customers sort by their bytes, so that a list's order doesn't depend on the database's
+    // locale.
+    db.step(
+      "create_consent_grant",
+      """
+        create table consent_grant (
+          id bigserial primary key,
+          customer text collate "C" not null,
+          purpose text not null,
+          channel text not null,
+          wording_id bigint not null references wording,
+          made_at timestamptz not null,
+          expires_at timestamptz not null check (expires_at > made_at),
+          evidence text,
+          recorded_at timestamptz not null check (recorded_at >= made_at),
+          recorded_by bigint not null references account);
+        create index grant_by_customer on consent_grant (customer, id);
+        create index grant_by_purpose on consent_grant (purpose, channel, customer, recorded_at)
+        """,
+    ),
+    db_rules.on_insert("consent_grant_is_not_backdated", "consent_grant", is_stamped),
+    db_rules.on_update("consent_grant_is_final", "consent_grant", "false"),
+    db_rules.on_delete("consent_grant_is_kept", "consent_grant", "false"),
   ]
 }

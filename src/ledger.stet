@@ -6,12 +6,14 @@
 // until it commits. Whoever reads `settled_at` therefore knows that every fact up to then has been
 // committed, and that no other can ever get such a time.
 
+import error
 import json { Json }
 import sql { Row }
 import server/db { Tx }
 import server/http { SignedIn }
 import server/row
 import ./access
+import ./inputs { When }
 
 // When a fact was entered, and by which account.
 pub check Stamp { pub recorded_at: Moment, pub recorded_by: Int }
@@ -23,6 +25,16 @@ pub fn stamp(edit tx: Tx, caller: SignedIn<Text>) -> Stamp {
     where id = 1 returning settled_at
     """))
   Stamp { recorded_at, recorded_by: access.account_id(caller) }
+}
+
+// Refuses a time that's still to come. A grant dated next year would outlive today's withdrawal.
+pub fn Stamp.past_moment(self, when: When) -> Moment {
+  moment = when.moment(now: @recorded_at)
+  if moment > @recorded_at {
+    fail error.new(422, "That time is still to come. For the present, send now.", code: "in_future")
+  }
+
+  moment
 }
 
 // The reply to a request that records one fact.

@@ -103,3 +103,70 @@ test "each entry is recorded later than the last, even if the clock is set back"
     expect parsed(enter("/wordings", wording("now"))) == parsed(first) + 1us
   })
 }
+
+// ## Grants and withdrawals
+
+// Starts with wording 1, which has covered news since the first of January.
+fn with_wording(scene: fn()) {
+  with_server(() => {
+    _ = enter("/wordings", wording("01-01"))
+    scene()
+  })
+}
+
+fn grant(
+  customer: Str,
+  on: Str,
+  until: Str = "12-01",
+  purpose: Str = "news",
+  channel: Str = "email",
+  wording_id: Int = 1,
+) -> Text {
+  json.object()
+    .put("customer", customer)
+    .put("purpose", purpose)
+    .put("channel", channel)
+    .put("wording_id", wording_id)
+    .put("made_at", moment(on))
+    .put("expires_at", moment(until))
+    .put("evidence", "form 7")
+    .finish()
+}
+
+fn refusal(path: Str, body: Str) -> Text {
+  reply = admin().post(path, body)
+  expect reply.status() == 422
+  reply.text_at("code")
+}
+
+test "a grant is kept with both of its times, its evidence and who entered it" {
+  with_wording(() => {
+    clerk = hire(:clerk)
+    receipt = clerk.post("/grants", grant("ann", on: "2027-01-10T01:00:00+01:00"))
+    _ = enter("/grants", grant("bo", on: "now"))
+
+    shown = clerk.get("/grants/{receipt.int_at("id")}")
+    expect shown.text_at("made_at") == "2027-01-10T00:00:00.000Z"
+    expect shown.text_at("recorded_at") == receipt.text_at("recorded_at")
+    expect shown.is_time_near("recorded_at", 0s)
+    expect shown.text_at("evidence") == "form 7" and shown.int_at("recorded_by") == 2
+    expect clerk.get("/grants?customer=ann").json_at("items") == "[{shown.body}]"
+  })
+}
+
+test "a grant that can't have been made is refused" {
+  with_wording(() => {
+    _ = enter("/wordings", wording("06-01", ["news", "offers"]))
+    expect refusal("/grants", grant("ann", on: "01-10", wording_id: 9)) == "unknown_wording"
+    expect refusal("/grants", grant("ann", on: "01-10", purpose: "offers")) == "not_in_wording"
+    expect refusal("/grants", grant("ann", on: "01-10", wording_id: 2)) == "before_wording"
+    expect refusal("/grants", grant("ann", on: "01-10", until: "01-10")) == "expires_too_soon"
+    expect refusal("/grants", grant("ann", on: "03-02")) == "in_future"
+    expect admin().post("/grants", grant("ann ", on: "01-10")).status() == 400
+    expect admin().post("/grants", grant("ann", on: "01-10", channel: "fax")).status() == 400
+    expect admin().get("/grants?customer=ann").int_at("items.size") == 0
+
+    // A customer may agree to wording that's published, before it takes effect.
+    _ = enter("/grants", grant("ann", on: "now", wording_id: 2))
+  })
+}

@@ -1,0 +1,81 @@
+// Clerks enter what customers have agreed to.
+import error
+import json { Json }
+import sql { Row }
+import server/db { Page, Tx }
+import server/http { Created, SignedIn }
+import server/owned
+import server/row
+import server/verbs { Verbs }
+import ./access { Clerk }
+import ./consent { Channel, Wording }
+import ./inputs { Customer, Evidence, OfCustomer, Purpose, When }
+import ./ledger { Receipt }
+
+pub fn add_routes(edit router: http.Router<Text>) {
+  router.change("POST /grants", record_grant)
+  router.read("GET /grants", list_grants)
+  router.query("GET /grants/:id", show_grant)
+}
+
+data NewGrant is Json {
+  customer: Customer,
+  purpose: Purpose,
+  channel: Channel,
+  wording_id: Int,
+  made_at: When,
+  expires_at: Moment,
+  evidence: Evidence? = none,
+}
+
+// A grant that's already expired, withdrawn or superseded is still recorded, since it was made.
+fn record_grant(clerk: Clerk, edit tx: Tx, new: NewGrant) -> Created<Receipt> {
+  wording = tx.find<Wording>(access.wordings(), new.wording_id)
+    else fail error.new(422, "There's no such wording.", code: "unknown_wording")
+  if not wording.purposes.has(new.purpose) {
+    fail error.new(422, "That wording doesn't name this purpose.", code: "not_in_wording")
+  }
+
+  stamp = ledger.stamp(edit tx, clerk.caller)
+  made_at = stamp.past_moment(new.made_at)
+  if made_at < min(wording.effective_at, wording.recorded_at) {
+    fail error.new(422, "That wording didn't exist yet.", code: "before_wording")
+  }
+
+  if new.expires_at <= made_at {
+    fail error.new(422, "A grant has to expire after it's made.", code: "expires_too_soon")
+  }
+
+  Created(row.required(tx.execute_one<Receipt>("""
+    insert into {access.grants_to_add(clerk)} (customer, purpose, channel, wording_id, made_at,
+      expires_at, evidence, recorded_at, recorded_by)
+    values ({new.customer}, {new.purpose}, {new.channel}, {wording.id}, {made_at},
+      {new.expires_at}, {new.evidence}, {stamp.recorded_at}, {stamp.recorded_by})
+    returning id, recorded_at
+    """)))
+}
+
+data GrantEntry is Json, Row {
+  id: Int,
+  customer: Text,
+  purpose: Text,
+  channel: Channel,
+  wording_id: Int,
+  made_at: Moment,
+  expires_at: Moment,
+  evidence: Text?,
+  recorded_at: Moment,
+  recorded_by: Int,
+}
+
+fn list_grants(
+  _: SignedIn<Text>,
+  wanted: OfCustomer,
+  paging: owned.Wanted<100>,
+) -> Page<GrantEntry> {
+  db.page<GrantEntry>(access.grants().where("customer = {wanted.customer}"), "id", paging.page())
+}
+
+fn show_grant(_: SignedIn<Text>, edit tx: Tx, id: Int) -> GrantEntry {
+  error.found(tx.find<GrantEntry>(access.grants(), id))
+}
