@@ -85,3 +85,12 @@ Grants is tables.Shared { name = "consent_grant" }
 
 pub fn grants() -> sql.Rows<Grants> { Grants.rows().read_only() }
 pub fn grants_to_add(_: Clerk) -> sql.Writable<Grants, sql.Everyone> { Grants.rows() }
+
+pub type Withdrawals {}
+Withdrawals is tables.Shared { name = "withdrawal" }
+
+pub fn withdrawals() -> sql.Rows<Withdrawals> { Withdrawals.rows().read_only() }
+
+pub fn withdrawals_to_add(_: Clerk) -> sql.Writable<Withdrawals, sql.Everyone> {
+  Withdrawals.rows()
+}

@@ -73,5 +73,23 @@ pub Migrations is db.Schema {
     db_rules.on_insert("consent_grant_is_not_backdated", "consent_grant", is_stamped),
     db_rules.on_update("consent_grant_is_final", "consent_grant", "false"),
     db_rules.on_delete("consent_grant_is_kept", "consent_grant", "false"),
+    db.step(
+      "create_withdrawal",
+      """
+        create table withdrawal (
+          id bigserial primary key,
+          customer text collate "C" not null,
+          purpose text,
+          channel text,
+          made_at timestamptz not null,
+          evidence text,
+          recorded_at timestamptz not null check (recorded_at >= made_at),
+          recorded_by bigint not null references account);
+        create index withdrawal_by_customer on withdrawal (customer, id)
+        """,
+    ),
+    db_rules.on_insert("withdrawal_is_not_backdated", "withdrawal", is_stamped),
+    db_rules.on_update("withdrawal_is_final", "withdrawal", "false"),
+    db_rules.on_delete("withdrawal_is_kept", "withdrawal", "false"),
   ]
 }

@@ -12,12 +12,14 @@ import ./access { Role }
 import ./accounts
 import ./database
 import ./grants
+import ./withdrawals
 import ./wordings
 
 fn add_routes(edit router: http.Router<Text>) {
   accounts.add_routes(edit router)
   wordings.add_routes(edit router)
   grants.add_routes(edit router)
+  withdrawals.add_routes(edit router)
   router.health("/healthz", () => true)
   router.require_sign_in()
 }

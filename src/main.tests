@@ -170,3 +170,27 @@ test "a grant that can't have been made is refused" {
     _ = enter("/grants", grant("ann", on: "now", wording_id: 2))
   })
 }
+
+fn withdrawal(customer: Str, on: Str, purpose: Text? = "news", channel: Text? = "email") -> Text {
+  json.object()
+    .put("customer", customer)
+    .put("purpose", purpose)
+    .put("channel", channel)
+    .put("made_at", moment(on))
+    .finish()
+}
+
+test "a withdrawal needs its date and a real purpose, but no grant" {
+  with_wording(() => {
+    expect refusal("/withdrawals", withdrawal("ann", on: "01-20", purpose: "nwes"))
+      == "unknown_purpose"
+    expect refusal("/withdrawals", withdrawal("ann", on: "03-02")) == "in_future"
+    expect admin().post("/withdrawals", `{"customer":"ann"}`).status() == 400
+
+    _ = enter("/withdrawals", withdrawal("ann", on: "01-20"))
+    _ = enter("/withdrawals", `{"customer":"bo","made_at":"now"}`)
+    shown = admin().get("/withdrawals/1")
+    expect shown.text_at("made_at") == "2027-01-20T00:00:00.000Z"
+    expect admin().get("/withdrawals?customer=ann").json_at("items") == "[{shown.body}]"
+  })
+}

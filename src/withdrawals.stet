@@ -1,0 +1,75 @@
+// Clerks enter what customers have withdrawn, however late.
+import error
+import json { Json }
+import sql { Row }
+import server/db { Page, Tx }
+import server/http { Created, SignedIn }
+import server/owned
+import server/row
+import server/verbs { Verbs }
+import ./access { Clerk }
+import ./consent { Channel }
+import ./inputs { Customer, Evidence, OfCustomer, Purpose, When }
+import ./ledger { Receipt }
+
+pub fn add_routes(edit router: http.Router<Text>) {
+  router.change("POST /withdrawals", record_withdrawal)
+  router.read("GET /withdrawals", list_withdrawals)
+  router.query("GET /withdrawals/:id", show_withdrawal)
+}
+
+// To withdraw every purpose or every channel, leave that field out.
+data NewWithdrawal is Json {
+  customer: Customer,
+  purpose: Purpose? = none,
+  channel: Channel? = none,
+  made_at: When,
+  evidence: Evidence? = none,
+}
+
+// The customer needn't have a grant, since that may be entered afterward.
+fn record_withdrawal(clerk: Clerk, edit tx: Tx, new: NewWithdrawal) -> Created<Receipt> {
+  // A misspelled purpose would look like a withdrawal, and stop nothing.
+  if new.purpose is some(purpose) and not is_in_any_wording(edit tx, purpose) {
+    fail error.new(422, "No wording names this purpose.", code: "unknown_purpose")
+  }
+
+  stamp = ledger.stamp(edit tx, clerk.caller)
+  made_at = stamp.past_moment(new.made_at)
+  Created(row.required(tx.execute_one<Receipt>("""
+    insert into {access.withdrawals_to_add(clerk)}
+      (customer, purpose, channel, made_at, evidence, recorded_at, recorded_by)
+    values ({new.customer}, {new.purpose}, {new.channel}, {made_at}, {new.evidence},
+      {stamp.recorded_at}, {stamp.recorded_by})
+    returning id, recorded_at
+    """)))
+}
+
+fn is_in_any_wording(edit tx: Tx, purpose: Str) -> Bool {
+  tx.one<Int>("select id from {access.wordings()} where {purpose} = any(purposes) limit 1")
+    is not none
+}
+
+data WithdrawalEntry is Json, Row {
+  id: Int,
+  customer: Text,
+  purpose: Text?,
+  channel: Channel?,
+  made_at: Moment,
+  evidence: Text?,
+  recorded_at: Moment,
+  recorded_by: Int,
+}
+
+fn list_withdrawals(
+  _: SignedIn<Text>,
+  wanted: OfCustomer,
+  paging: owned.Wanted<100>,
+) -> Page<WithdrawalEntry> {
+  rows = access.withdrawals().where("customer = {wanted.customer}")
+  db.page<WithdrawalEntry>(rows, "id", paging.page())
+}
+
+fn show_withdrawal(_: SignedIn<Text>, edit tx: Tx, id: Int) -> WithdrawalEntry {
+  error.found(tx.find<WithdrawalEntry>(access.withdrawals(), id))
+}
