@@ -107,6 +107,16 @@ pub fn decide(
   decision
 }
 
+// Every wording, and the histories of some customers. One who has done nothing has no entry.
+pub data Facts { wordings: List<Wording>, histories: Map<Text, History> }
+
+pub fn Facts.decide(self, contact: Contact, known_at: Moment) -> Decision {
+  claim (result.outcome == :permitted) == rules.may_contact(self, contact, known_at)
+
+  history = @histories.get(contact.customer) else return Decision { outcome: :no_grant }
+  decide(@wordings, history, contact, known_at)
+}
+
 // A withdrawal or a wording, by its id and the moment that it took effect.
 data Event { id: Int, at: Moment }
 

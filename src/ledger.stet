@@ -39,3 +39,39 @@ pub fn Stamp.past_moment(self, when: When) -> Moment {
 
 // The reply to a request that records one fact.
 pub data Receipt is Json, Row { id: Int, recorded_at: Moment }
+
+// A moment whose knowledge is complete: all that was recorded by then has been committed, and all
+// that's still to come will be recorded later.
+pub check Settled { pub at: Moment }
+
+// Fails if the moment is still to come, since the answer could then change.
+pub fn settle(known_at: When) -> Settled {
+  :at(wanted) = known_at else return Settled { at: settle_present() }
+  if wanted > settled_so_far() and wanted > settle_present() {
+    fail error.new(422, "Nobody can say yet what will be known then.", code: "in_future")
+  }
+
+  Settled { at: wanted }
+}
+
+// Returns both of a question's moments. If both are "now", they're the same.
+pub fn settle_question(at: When, known_at: When) -> (Moment, Settled) {
+  known = settle(known_at)
+  match at {
+    :at(moment) => (moment, known)
+    :now if known_at is :now => (known.at, known)
+    :now => (settle_present(), known)
+  }
+}
+
+fn settled_so_far() -> Moment {
+  row.required(db.one<Moment>("select settled_at from {access.clock()} where id = 1"))
+}
+
+// Waits for any write that's under way. It commits at once, so a long question holds nobody up.
+fn settle_present() -> Moment {
+  row.required(db.execute_one<Moment>("""
+    update {access.clock()} set settled_at = greatest(now(), settled_at)
+    where id = 1 returning settled_at
+    """))
+}

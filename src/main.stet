@@ -11,6 +11,7 @@ import server/http
 import ./access { Role }
 import ./accounts
 import ./database
+import ./decisions
 import ./grants
 import ./withdrawals
 import ./wordings
@@ -20,6 +21,7 @@ fn add_routes(edit router: http.Router<Text>) {
   wordings.add_routes(edit router)
   grants.add_routes(edit router)
   withdrawals.add_routes(edit router)
+  decisions.add_routes(edit router)
   router.health("/healthz", () => true)
   router.require_sign_in()
 }

@@ -4,7 +4,7 @@ import json
 import keys { FakeKeys }
 import time
 import server/db { Schema }
-import server/scenarios { TestClient, anonymous, as_user, move_clock }
+import server/scenarios { Reply, TestClient, anonymous, as_user, move_clock }
 import server/test_db
 
 with scenarios
@@ -192,5 +192,60 @@ test "a withdrawal needs its date and a real purpose, but no grant" {
     shown = admin().get("/withdrawals/1")
     expect shown.text_at("made_at") == "2027-01-20T00:00:00.000Z"
     expect admin().get("/withdrawals?customer=ann").json_at("items") == "[{shown.body}]"
+  })
+}
+
+// ## Decisions
+
+fn ask(customer: Str, at: Str = "now", known_at: Str = "now") -> Reply {
+  question = json.object()
+    .put("customer", customer)
+    .put("purpose", "news")
+    .put("channel", "email")
+    .put("at", moment(at))
+    .put("known_at", moment(known_at))
+    .finish()
+  admin().post("/decisions", question)
+}
+
+fn outcome(customer: Str, at: Str = "now", known_at: Str = "now") -> Text {
+  ask(customer, at, known_at).text_at("decision.outcome")
+}
+
+test "a paper withdrawal changes what was true, and not what staff knew" {
+  with_wording(() => {
+    granted = enter("/grants", grant("ann", on: "01-10"))
+    expect ask("ann").json_at("decision") == `{"outcome":"permitted","grant_id":1}`
+    expect outcome("bo") == "no_grant"
+
+    withdrawn = enter("/withdrawals", withdrawal("ann", on: "01-20", purpose: none, channel: none))
+    expect ask("ann", at: "02-01").json_at("decision")
+      == `{"outcome":"withdrawn","grant_id":1,"withdrawal_id":1}`
+    expect outcome("ann", at: "01-15") == "permitted"
+    expect outcome("ann", known_at: granted) == "permitted"
+    expect outcome("ann", known_at: withdrawn) == "withdrawn"
+    expect outcome("ann", known_at: "02-01") == "no_grant"
+  })
+}
+
+test "a question may be about any time, but can't use knowledge from the future" {
+  with_wording(() => {
+    (first, last) = ("0000-01-01T00:00:00Z", "9999-12-31T23:59:59.999999Z")
+    _ = enter("/grants", grant("ann", on: "01-10", until: last))
+    _ = enter("/withdrawals", withdrawal("ann", on: first))
+    expect outcome("ann", at: "9999-12-31T00:00:00Z") == "permitted"
+    expect outcome("ann", at: last) == "expired"
+    expect outcome("ann", at: first, known_at: first) == "no_grant"
+    expect ask("ann", known_at: "03-02").text_at("code") == "in_future"
+  })
+}
+
+test "a withdrawal takes effect at once, even if the clock is set back" {
+  with_wording(() => {
+    _ = enter("/grants", grant("ann", on: "now"))
+    move_clock(-1h)
+    expect outcome("ann") == "permitted"
+    _ = enter("/withdrawals", withdrawal("ann", on: "now"))
+    expect outcome("ann") == "withdrawn"
   })
 }

@@ -1,7 +1,12 @@
 // What permission means, in the specification's words, and what follows from that. None of this
 // runs, and it shares no function with the code in consent.stet, which is proved to agree with it.
 
-import ./consent { Contact, Grant, History, Withdrawal, Wording }
+import ./consent { Contact, Facts, Grant, History, Withdrawal, Wording }
+
+pub spec fn may_contact(facts: Facts, contact: Contact, known_at: Moment) -> Bool {
+  facts.histories.get(contact.customer) is some(history)
+    and is_permitted(facts.wordings, history, contact, known_at)
+}
 
 pub spec fn is_permitted(
   wordings: [Wording],
