@@ -117,6 +117,29 @@ pub fn Facts.decide(self, contact: Contact, known_at: Moment) -> Decision {
   decide(@wordings, history, contact, known_at)
 }
 
+// A message that's to go to everyone who may get it.
+pub data Plan { purpose: Text, channel: Channel, at: Moment }
+
+pub data Recipient is Json { customer: Text, grant_id: Int }
+
+// Returns those of `customers` who may be contacted, in the same order.
+pub fn Facts.recipients(self, customers: [Text], plan: Plan, known_at: Moment) -> List<Recipient> {
+  claim result.map(recipient => recipient.customer)
+    == customers.filter(customer => rules.may_receive(self, customer, plan, known_at))
+
+  var recipients = List<Recipient>()
+  for customer in customers {
+    contact = Contact { customer, purpose: plan.purpose, channel: plan.channel, at: plan.at }
+    decision = @decide(contact, known_at)
+    if decision.outcome is :permitted {
+      grant_id = decision.grant_id else panic("a permitted contact has a grant")
+      recipients.push(Recipient { customer, grant_id })
+    }
+  }
+
+  recipients
+}
+
 // A withdrawal or a wording, by its id and the moment that it took effect.
 data Event { id: Int, at: Moment }
 

@@ -22,6 +22,9 @@ fn is_purpose(text: Str) -> Bool {
   1 <= text.size <= 64 and text.bytes.all(byte => byte is 'a'..='z' | '0'..='9' | '_' | '-')
 }
 
+pub const max_page_size = 1000
+pub type PageSize = Int where 1 <= it <= max_page_size
+
 // "now" is for a client whose clock may be ahead of ours. It's never a default, since a paper form
 // that was entered without its date would then be taken for today's.
 pub type When = now | at(Moment)

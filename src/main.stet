@@ -13,6 +13,7 @@ import ./accounts
 import ./database
 import ./decisions
 import ./grants
+import ./recipient_lists
 import ./withdrawals
 import ./wordings
 
@@ -22,6 +23,7 @@ fn add_routes(edit router: http.Router<Text>) {
   grants.add_routes(edit router)
   withdrawals.add_routes(edit router)
   decisions.add_routes(edit router)
+  recipient_lists.add_routes(edit router)
   router.health("/healthz", () => true)
   router.require_sign_in()
 }

@@ -2,9 +2,10 @@
 // clock starts on 2027-03-01, just after 09:00 UTC.
 import json
 import keys { FakeKeys }
+import tasks
 import time
 import server/db { Schema }
-import server/scenarios { Reply, TestClient, anonymous, as_user, move_clock }
+import server/scenarios { Reply, TestClient, anonymous, as_user, kill, move_clock, start }
 import server/test_db
 
 with scenarios
@@ -247,5 +248,118 @@ test "a withdrawal takes effect at once, even if the clock is set back" {
     expect outcome("ann") == "permitted"
     _ = enter("/withdrawals", withdrawal("ann", on: "now"))
     expect outcome("ann") == "withdrawn"
+  })
+}
+
+// ## Recipient lists
+
+fn list(at: Str, known_at: Str = "now", purpose: Str = "news", limit: Int = 100) -> Reply {
+  question = json.object()
+    .put("purpose", purpose)
+    .put("channel", "email")
+    .put("at", moment(at))
+    .put("known_at", moment(known_at))
+    .put("limit", limit)
+    .finish()
+  admin().post("/recipient-lists", question)
+}
+
+data Named is json.Json { customer: Text }
+
+fn names(reply: Reply, field: Str = "recipients") -> Text {
+  json.decode<List<Named>>(reply.json_at(field)).map(each => each.customer).join(" ")
+}
+
+test "a list has those whose grants will be good on the planned date" {
+  with_wording(() => {
+    _ = enter("/withdrawals", withdrawal("cy", on: "02-01"))
+    for name in ["cy", "ann", "ann"] { _ = enter("/grants", grant(name, on: "01-10")) }
+    _ = enter("/grants", grant("bo", on: "01-10", until: "04-01"))
+    _ = enter("/grants", grant("di", on: "01-10", channel: "sms"))
+    expect names(list("01-15")) == "ann bo cy"
+    expect names(list("03-15")) == "ann bo"
+    expect list("04-01").json_at("recipients") == `[{"customer":"ann","grant_id":3}]`
+  })
+}
+
+test "a new purpose and a substantial change each need a fresh agreement" {
+  with_wording(() => {
+    for name in ["ann", "bo"] { _ = enter("/grants", grant(name, on: "01-10")) }
+    _ = enter("/wordings", wording("02-01", ["news", "offers"]))
+    _ = enter("/grants", grant("bo", on: "02-10", purpose: "offers", wording_id: 2))
+    expect names(list("03-15", purpose: "offers")) == "bo"
+
+    _ = enter("/wordings", wording("06-01", ["news", "offers"], is_substantial: true))
+    _ = enter("/grants", grant("ann", on: "now", wording_id: 3))
+    expect names(list("05-31")) == "ann bo"
+    expect names(list("06-01")) == "ann"
+    expect names(list("06-01", purpose: "offers")) == ""
+  })
+}
+
+test "a list's later pages keep to what was known at its first" {
+  with_wording(() => {
+    for name in ["a", "b", "c", "e"] { _ = enter("/grants", grant(name, on: "01-10")) }
+    for name in ["a", "b"] { _ = enter("/withdrawals", withdrawal(name, on: "01-20")) }
+    first = list("now", limit: 2)
+    expect names(first) == ""
+
+    _ = enter("/withdrawals", withdrawal("c", on: "01-20"))
+    _ = enter("/grants", grant("d", on: "01-10"))
+    second = admin().post("/recipient-lists", first.json_at("next"))
+    expect names(second) == "c e" and not second.contains("next")
+  })
+}
+
+fn is_repeatable(earlier: Reply) -> Bool {
+  list(earlier.text_at("at"), known_at: earlier.text_at("known_at")).body == earlier.body
+}
+
+test "a past list outlasts late news, a restart and a clock that's set back" {
+  with_wording(() => {
+    _ = enter("/grants", grant("ann", on: "01-10"))
+    move_clock(2h)
+    earlier = list("04-01", known_at: "2027-03-01T10:00:00Z")
+    expect names(earlier) == "ann"
+
+    kill()
+    move_clock(-2h)
+    start([])
+    _ = enter("/grants", grant("bo", on: "01-10"))
+    _ = enter("/withdrawals", withdrawal("ann", on: "01-20"))
+    expect names(list("04-01")) == "bo"
+    _ = enter("/wordings", wording("02-01", is_substantial: true))
+    expect names(list("04-01")) == ""
+    expect is_repeatable(earlier)
+  })
+}
+
+fn send_late_news(index: Int) -> Reply {
+  client = admin().with_header("idempotency-key", "news-{index}")
+  if index == 0 {
+    return client.post("/withdrawals", withdrawal("ann", on: "01-20"))
+  }
+
+  client.post("/grants", grant("bo", on: "01-10"))
+}
+
+test "whatever fails or races, a list can be repeated, and a retry records its news once" {
+  set_time_limit(10m)
+  with_wording(() => {
+    _ = enter("/grants", grant("ann", on: "01-10"))
+    replies = simulate(() => tasks.map_index(3, index => {
+      if index == 1 { list("04-01") } else { send_late_news(index) }
+    }))
+
+    for index in [0, 2] {
+      retry = send_late_news(index)
+      expect retry.status() == 201
+      if replies[index].end is :status(201) { expect retry.body == replies[index].body }
+    }
+
+    if replies[1].end is :status(200) { expect is_repeatable(replies[1]) }
+    expect names(list("04-01")) == "bo"
+    expect admin().get("/withdrawals?customer=ann").int_at("items.size") == 1
+    expect admin().get("/grants?customer=bo").int_at("items.size") == 1
   })
 }

@@ -1,7 +1,15 @@
 // What permission means, in the specification's words, and what follows from that. None of this
 // runs, and it shares no function with the code in consent.stet, which is proved to agree with it.
 
-import ./consent { Contact, Facts, Grant, History, Withdrawal, Wording }
+import ./consent { Contact, Facts, Grant, History, Plan, Withdrawal, Wording }
+
+pub spec fn may_receive(facts: Facts, customer: Text, plan: Plan, known_at: Moment) -> Bool {
+  may_contact(
+    facts,
+    Contact { customer, purpose: plan.purpose, channel: plan.channel, at: plan.at },
+    known_at,
+  )
+}
 
 pub spec fn may_contact(facts: Facts, contact: Contact, known_at: Moment) -> Bool {
   facts.histories.get(contact.customer) is some(history)

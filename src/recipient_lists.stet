@@ -1,0 +1,54 @@
+// Who may be contacted at a planned time. Lists aren't stored, since asking again with the same
+// `known_at` gives the same one.
+import json { Json }
+import server/db
+import server/http { SignedIn }
+import server/verbs { Verbs }
+import ./access
+import ./consent { Channel, Plan, Recipient }
+import ./facts
+import ./inputs { Customer, PageSize, Purpose, When }
+import ./ledger { Settled }
+
+pub fn add_routes(edit router: http.Router<Text>) {
+  router.write("POST /recipient-lists", build_list)
+}
+
+data Question is Json {
+  purpose: Purpose,
+  channel: Channel,
+  at: When,
+  known_at: When = :now,
+  after: Customer? = none,
+  limit: PageSize = inputs.max_page_size,
+}
+
+// `next` is the whole question for the next page, so that every page has the same two moments.
+data ListPage is Json { at: Moment, known_at: Moment, recipients: List<Recipient>, next: Question? }
+
+// `limit` counts the customers who are considered, which bounds the work however few are permitted.
+fn build_list(_: SignedIn<Text>, request: http.Request, question: Question) -> ListPage {
+  (at, known) = ledger.settle_question(question.at, question.known_at)
+  var customers = candidates(question, known, count: question.limit + 1)
+
+  var next: Question? = none
+  if customers.size > question.limit {
+    customers.truncate(question.limit)
+    next = Question { ..question, at: :at(at), known_at: :at(known.at), after: customers.last() }
+  }
+
+  loaded = facts.load(customers, known)
+  plan = Plan { purpose: question.purpose, channel: question.channel, at }
+  recipients = request.compute(() => loaded.recipients(customers, plan, known.at))
+  ListPage { at, known_at: known.at, recipients, next }
+}
+
+// Returns the next customers who were known to have ever granted this purpose and channel.
+fn candidates(question: Question, known: Settled, count: Int) -> List<Customer> {
+  db.all<Customer>("""
+    select distinct customer from {access.grants()}
+    where purpose = {question.purpose} and channel = {question.channel}
+      and recorded_at <= {known.at} and customer > {question.after else ""}
+    order by customer limit {count}
+    """)
+}
