@@ -30,6 +30,17 @@ pub Clerk is verbs.Caller<Text> {
   }
 }
 
+// Reports the messages that were sent.
+pub check Marketer { pub caller: SignedIn<Text> }
+
+pub Marketer is verbs.Caller<Text> {
+  checks = ["marketer"]
+  fn admit(take by: SignedIn<Text>, _given: (), edit _tx: verbs.NoDatabase) -> Marketer {
+    require_role(by, :marketer)
+    Marketer { caller: by }
+  }
+}
+
 // An admin may do any role's work.
 fn require_role(caller: SignedIn<Text>, role: Role) {
   if caller.role != Int(role) and caller.role != Int(Role.admin) { fail error.forbidden() }
@@ -94,3 +105,8 @@ pub fn withdrawals() -> sql.Rows<Withdrawals> { Withdrawals.rows().read_only() }
 pub fn withdrawals_to_add(_: Clerk) -> sql.Writable<Withdrawals, sql.Everyone> {
   Withdrawals.rows()
 }
+
+pub type Messages {}
+Messages is tables.Shared { name = "message" }
+
+pub fn messages_to_add(_: Marketer) -> sql.Writable<Messages, sql.Everyone> { Messages.rows() }

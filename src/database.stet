@@ -91,5 +91,25 @@ pub Migrations is db.Schema {
     db_rules.on_insert("withdrawal_is_not_backdated", "withdrawal", is_stamped),
     db_rules.on_update("withdrawal_is_final", "withdrawal", "false"),
     db_rules.on_delete("withdrawal_is_kept", "withdrawal", "false"),
+    db.step(
+      "create_message",
+      """
+        create table message (
+          id bigserial primary key,
+          campaign text not null,
+          customer text collate "C" not null,
+          purpose text not null,
+          channel text not null,
+          sent_at timestamptz not null,
+          recorded_at timestamptz not null check (recorded_at >= sent_at),
+          recorded_by bigint not null references account);
+        create index message_by_time on message (sent_at, id);
+        create index message_by_campaign on message (campaign, sent_at, id);
+        create index message_by_customer on message (customer, sent_at, id)
+        """,
+    ),
+    db_rules.on_insert("message_is_not_backdated", "message", is_stamped),
+    db_rules.on_update("message_is_final", "message", "false"),
+    db_rules.on_delete("message_is_kept", "message", "false"),
   ]
 }

@@ -22,6 +22,8 @@ fn is_purpose(text: Str) -> Bool {
   1 <= text.size <= 64 and text.bytes.all(byte => byte is 'a'..='z' | '0'..='9' | '_' | '-')
 }
 
+pub type Campaign = Text where 1 <= it.char_count() <= 200
+
 pub const max_page_size = 1000
 pub type PageSize = Int where 1 <= it <= max_page_size
 

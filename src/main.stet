@@ -13,6 +13,7 @@ import ./accounts
 import ./database
 import ./decisions
 import ./grants
+import ./messages
 import ./recipient_lists
 import ./withdrawals
 import ./wordings
@@ -24,6 +25,7 @@ fn add_routes(edit router: http.Router<Text>) {
   withdrawals.add_routes(edit router)
   decisions.add_routes(edit router)
   recipient_lists.add_routes(edit router)
+  messages.add_routes(edit router)
   router.health("/healthz", () => true)
   router.require_sign_in()
 }

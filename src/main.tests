@@ -2,6 +2,7 @@
 // clock starts on 2027-03-01, just after 09:00 UTC.
 import json
 import keys { FakeKeys }
+import sql
 import tasks
 import time
 import server/db { Schema }
@@ -362,4 +363,69 @@ test "whatever fails or races, a list can be repeated, and a retry records its n
     expect admin().get("/withdrawals?customer=ann").int_at("items.size") == 1
     expect admin().get("/grants?customer=bo").int_at("items.size") == 1
   })
+}
+
+// ## Messages
+
+fn sent(
+  customers: [Text],
+  on: Str,
+  campaign: Str = "spring",
+  purpose: Str = "news",
+  channel: Str = "email",
+) -> Text {
+  json.object()
+    .put("campaign", campaign)
+    .put("purpose", purpose)
+    .put("channel", channel)
+    .put("sent_at", moment(on))
+    .put("customers", customers)
+    .finish()
+}
+
+test "messages are recorded with or without permission, all of a report or none" {
+  with_server(() => {
+    expect hire(:marketer).post("/messages", sent(["ann", "bo"], on: "02-01")).int_at("count") == 2
+    expect refusal("/messages", sent(["cy"], on: "03-02")) == "in_future"
+    expect admin().post("/messages", sent(["cy", ""], on: "02-01")).status() == 400
+    expect admin().post("/messages", sent([], on: "02-01")).status() == 400
+    expect test_db.rows("select customer from message order by id") == [["ann"], ["bo"]]
+  })
+}
+
+test "the database refuses to rewrite the past" {
+  with_wording(() => {
+    _ = enter("/grants", grant("ann", on: "01-10"))
+    _ = enter("/withdrawals", withdrawal("ann", on: "01-20"))
+    _ = enter("/messages", sent(["ann"], on: "02-01"))
+    _ = enter("/wordings", wording("02-01"))
+
+    attempts: List<(Str, Sql)> = [
+      ("clock_never_goes_back", "update ledger_clock set settled_at = 'epoch'"),
+      ("wording_is_final", "update wording set purposes = array['news', 'offers']"),
+      ("wording_is_kept", "delete from wording where id = 2"),
+      ("consent_grant_is_final", "update consent_grant set customer = 'bo'"),
+      ("consent_grant_is_kept", "delete from consent_grant"),
+      ("withdrawal_is_final", "update withdrawal set customer = 'bo'"),
+      ("withdrawal_is_kept", "delete from withdrawal"),
+      ("message_is_final", "update message set customer = 'bo'"),
+      ("message_is_kept", "delete from message"),
+      (
+        "withdrawal_is_not_backdated",
+        """
+          insert into withdrawal (customer, made_at, recorded_at, recorded_by)
+          values ('bo', 'epoch', 'epoch', 1)
+          """,
+      ),
+    ]
+
+    with db.Pool = db.new_pool(), Db = test_db.of_scene() {
+      for (rule, statement) in attempts { expect failure_of(statement).contains(rule) }
+    }
+  })
+}
+
+fn failure_of(statement: Sql) -> Text {
+  _ = db.execute(db.unchecked(statement)) catch e { return "{e}" }
+  ""
 }
