@@ -41,6 +41,17 @@ pub Marketer is verbs.Caller<Text> {
   }
 }
 
+// Reviews the messages that were sent.
+pub check Auditor { pub caller: SignedIn<Text> }
+
+pub Auditor is verbs.Caller<Text> {
+  checks = ["auditor"]
+  fn admit(take by: SignedIn<Text>, _given: (), edit _tx: verbs.NoDatabase) -> Auditor {
+    require_role(by, :auditor)
+    Auditor { caller: by }
+  }
+}
+
 // An admin may do any role's work.
 fn require_role(caller: SignedIn<Text>, role: Role) {
   if caller.role != Int(role) and caller.role != Int(Role.admin) { fail error.forbidden() }
@@ -109,4 +120,5 @@ pub fn withdrawals_to_add(_: Clerk) -> sql.Writable<Withdrawals, sql.Everyone> {
 pub type Messages {}
 Messages is tables.Shared { name = "message" }
 
+pub fn messages(_: Auditor) -> sql.Rows<Messages> { Messages.rows().read_only() }
 pub fn messages_to_add(_: Marketer) -> sql.Writable<Messages, sql.Everyone> { Messages.rows() }

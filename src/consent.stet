@@ -140,6 +140,37 @@ pub fn Facts.recipients(self, customers: [Text], plan: Plan, known_at: Moment) -
   recipients
 }
 
+pub type Verdict = permitted | forbidden | forbidden_in_hindsight
+
+table verdict(seemed_permitted: Bool, was_permitted: Bool) -> Verdict {
+  _     | true  => :permitted
+  false | false => :forbidden
+  true  | false => :forbidden_in_hindsight
+}
+
+pub data Review { verdict: Verdict, as_known_when_sent: Decision, in_hindsight: Decision }
+
+// Judges a sent message twice: by what staff knew as it went out, and by what's known at
+// `known_at`.
+pub fn Facts.review(self, sent: Contact, known_at: Moment) -> Review {
+  claim (result.verdict == :permitted) == rules.may_contact(self, sent, known_at)
+
+  // Staff aren't blamed for later news, and later news doesn't excuse what they already knew.
+  claim if rules.may_contact(self, sent, known_at: sent.at) {
+    result.verdict != :forbidden
+  } else {
+    result.verdict != :forbidden_in_hindsight
+  }
+
+  as_known_when_sent = @decide(sent, known_at: sent.at)
+  in_hindsight = @decide(sent, known_at)
+  Review {
+    verdict: verdict(as_known_when_sent.outcome is :permitted, in_hindsight.outcome is :permitted),
+    as_known_when_sent,
+    in_hindsight,
+  }
+}
+
 // A withdrawal or a wording, by its id and the moment that it took effect.
 data Event { id: Int, at: Moment }
 

@@ -10,6 +10,7 @@ import server/db { Db }
 import server/http
 import ./access { Role }
 import ./accounts
+import ./audits
 import ./database
 import ./decisions
 import ./grants
@@ -26,6 +27,7 @@ fn add_routes(edit router: http.Router<Text>) {
   decisions.add_routes(edit router)
   recipient_lists.add_routes(edit router)
   messages.add_routes(edit router)
+  audits.add_routes(edit router)
   router.health("/healthz", () => true)
   router.require_sign_in()
 }

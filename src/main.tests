@@ -267,8 +267,8 @@ fn list(at: Str, known_at: Str = "now", purpose: Str = "news", limit: Int = 100)
 
 data Named is json.Json { customer: Text }
 
-fn names(reply: Reply, field: Str = "recipients") -> Text {
-  json.decode<List<Named>>(reply.json_at(field)).map(each => each.customer).join(" ")
+fn names(reply: Reply) -> Text {
+  json.decode<List<Named>>(reply.json_at("recipients")).map(each => each.customer).join(" ")
 }
 
 test "a list has those whose grants will be good on the planned date" {
@@ -428,4 +428,90 @@ test "the database refuses to rewrite the past" {
 fn failure_of(statement: Sql) -> Text {
   _ = db.execute(db.unchecked(statement)) catch e { return "{e}" }
   ""
+}
+
+// ## Audits
+
+data Audited is json.Json { message: Named }
+
+// Returns the customers in each group, as "permitted | forbidden | forbidden in hindsight".
+fn groups(reply: Reply) -> Text {
+  ["permitted", "forbidden", "forbidden_in_hindsight"]
+    .map(group => {
+      json.decode<List<Audited>>(reply.json_at(group)).map(each => each.message.customer).join(" ")
+    })
+    .join(" | ")
+}
+
+fn audit(question: Str = `{}`) -> Reply { admin().post("/audits", question) }
+
+test "an audit tells what staff knew from what they learned weeks later" {
+  with_wording(() => {
+    for name in ["ann", "bo", "cy", "di"] { _ = enter("/grants", grant(name, on: "01-10")) }
+    _ = enter("/withdrawals", withdrawal("bo", on: "02-20"))
+    _ = enter("/messages", sent(["ann", "bo", "cy", "di", "ed", "flo"], on: "now"))
+    earlier = audit()
+    expect groups(earlier) == "ann cy di | bo ed flo | "
+
+    move_clock(24h * 21)
+    _ = enter("/withdrawals", withdrawal("cy", on: "02-25"))  // Before the message.
+    _ = enter("/withdrawals", withdrawal("di", on: "03-05"))  // After it.
+    _ = enter("/grants", grant("ed", on: "02-25"))
+    _ = enter("/grants", grant("flo", on: "03-05"))
+    later = audit()
+    expect groups(later) == "ann di ed | bo flo | cy"
+    expect later.json_at("forbidden_in_hindsight.0.as_known_when_sent")
+      == `{"outcome":"permitted","grant_id":3}`
+    expect later.json_at("forbidden_in_hindsight.0.in_hindsight")
+      == `{"outcome":"withdrawn","grant_id":3,"withdrawal_id":2}`
+    expect later.text_at("permitted.2.as_known_when_sent.outcome") == "no_grant"
+
+    // A message that's reported late is still judged by what was known when it was sent.
+    _ = enter("/messages", sent(["cy"], on: "03-10", campaign: "late"))
+    expect groups(audit(`{"campaign":"late"}`)) == " |  | cy"
+    expect audit(json.object().put("known_at", earlier.text_at("known_at")).finish()).body
+      == earlier.body
+  })
+}
+
+test "an audit can be narrowed, and its pages keep to what was known at the first" {
+  with_wording(() => {
+    _ = enter("/messages", sent(["c", "d"], on: "02-02", campaign: "second"))
+    _ = enter("/messages", sent(["a", "b"], on: "02-01"))
+    expect groups(audit(`{"customer":"b"}`)) == " | b | "
+    expect groups(audit(`{"sent_from":"2027-02-02T00:00:00Z"}`)) == " | c d | "
+    expect groups(audit(`{"sent_before":"2027-02-02T00:00:00Z"}`)) == " | a b | "
+    expect audit(`{"after":"nonsense"}`).status() == 400
+
+    first = audit(`{"limit":3}`)
+    expect groups(first) == " | a b c | "
+    _ = enter("/grants", grant("d", on: "01-10"))
+    _ = enter("/messages", sent(["e"], on: "02-03"))
+    second = audit(first.json_at("next"))
+    expect groups(second) == " | d | " and not second.contains("next")
+  })
+}
+
+test "each role may do its own work, and nobody else's" {
+  with_wording(() => {
+    work: List<(Text, Text, List<Role>)> = [
+      ("/wordings", wording("02-01"), [:admin]),
+      ("/grants", grant("ann", on: "01-10"), [:admin, :clerk]),
+      ("/withdrawals", withdrawal("ann", on: "01-20"), [:admin, :clerk]),
+      ("/messages", sent(["ann"], on: "02-01"), [:admin, :marketer]),
+      ("/audits", `{}`, [:admin, :auditor]),
+      ("/decisions", `{"customer":"ann","purpose":"news","channel":"sms"}`, copy Role.all),
+      ("/recipient-lists", `{"purpose":"news","channel":"sms","at":"now"}`, copy Role.all),
+    ]
+
+    for role in Role.all {
+      client = hire(role)
+      for (path, body, allowed) in work {
+        status = client.post(path, body).status()
+        if allowed.has(role) { expect status is 200 | 201 } else { expect status == 403 }
+      }
+    }
+
+    for (path, body, _) in work { expect anonymous().post(path, body).status() == 401 }
+  })
 }

@@ -1,0 +1,94 @@
+// Auditors sort past messages by whether they were permitted, and whether staff could have known.
+import json { Json }
+import sql { Row }
+import server/db
+import server/http
+import server/verbs { Verbs }
+import ./access { Auditor }
+import ./consent { Channel, Contact, Decision, Facts }
+import ./facts
+import ./inputs { Campaign, Customer, PageSize, When }
+import ./ledger { Settled }
+
+pub fn add_routes(edit router: http.Router<Text>) { router.write("POST /audits", audit) }
+
+data Question is Json {
+  campaign: Campaign? = none,
+  customer: Customer? = none,
+  sent_from: Moment? = none,
+  sent_before: Moment? = none,
+  known_at: When = :now,
+  after: Text? = none,
+  limit: PageSize = inputs.max_page_size,
+}
+
+data Message is Json, Row {
+  id: Int,
+  campaign: Text,
+  customer: Text,
+  purpose: Text,
+  channel: Channel,
+  sent_at: Moment,
+  recorded_at: Moment,
+  recorded_by: Int,
+}
+
+data Finding is Json { message: Message, as_known_when_sent: Decision, in_hindsight: Decision }
+
+// `next` is the whole question for the next page, so that every page has the same `known_at`.
+data AuditPage is Json {
+  known_at: Moment,
+  permitted: List<Finding> = [],
+  forbidden: List<Finding> = [],
+  forbidden_in_hindsight: List<Finding> = [],
+  next: Question? = none,
+}
+
+fn audit(auditor: Auditor, request: http.Request, question: Question) -> AuditPage {
+  known = ledger.settle(question.known_at)
+  messages = find_messages(auditor, question, known)
+  loaded = facts.load(messages.items.map(message => message.customer), known)
+
+  var page = request.compute(() => sort_messages(messages.items, loaded, known.at))
+  if messages.next is some(after) {
+    page.next = Question { ..question, known_at: :at(known.at), after }
+  }
+
+  page
+}
+
+fn find_messages(auditor: Auditor, question: Question, known: Settled) -> db.Page<Message> {
+  var rows = access.messages(auditor).where("recorded_at <= {known.at}")
+  if question.campaign is some(campaign) { rows = rows.where("campaign = {campaign}") }
+  if question.customer is some(customer) { rows = rows.where("customer = {customer}") }
+  if question.sent_from is some(from) { rows = rows.where("sent_at >= {from}") }
+  if question.sent_before is some(before) { rows = rows.where("sent_at < {before}") }
+  db.page<Message>(rows, "sent_at, id", db.PageRequest {
+    after: question.after,
+    limit: question.limit,
+  })
+}
+
+fn sort_messages(messages: [Message], loaded: Facts, known_at: Moment) -> AuditPage {
+  var page = AuditPage { known_at }
+  for message in messages {
+    review = loaded.review(message.contact(), known_at)
+    finding = Finding {
+      message,
+      as_known_when_sent: review.as_known_when_sent,
+      in_hindsight: review.in_hindsight,
+    }
+
+    match review.verdict {
+      :permitted => page.permitted.push(finding)
+      :forbidden => page.forbidden.push(finding)
+      :forbidden_in_hindsight => page.forbidden_in_hindsight.push(finding)
+    }
+  }
+
+  page
+}
+
+fn Message.contact(self) -> Contact {
+  Contact { customer: @customer, purpose: @purpose, channel: @channel, at: @sent_at }
+}
