@@ -515,3 +515,123 @@ test "each role may do its own work, and nobody else's" {
     for (path, body, _) in work { expect anonymous().post(path, body).status() == 401 }
   })
 }
+
+// ## A plain model
+// It has no times of recording. What was known is just the entries so far, and it replays those a
+// day at a time. There are few of each value, so that entries overlap and tie.
+
+type Day = Int where 1 <= it <= 5
+type Person = ann | bo
+type Topic = news | offers
+type Medium = email | sms
+
+data Yes { person: Person, topic: Topic, medium: Medium, on: Day, days: Day, form: Day }
+data No { person: Person, topic: Topic?, medium: Medium?, on: Day }
+data Form { on: Day, is_substantial: Bool, has_offers: Bool }
+type Entry = yes(Yes) | no(No) | form(Form)
+type Entries = List<Entry> where it.size <= 12
+
+fn date(day: Int) -> Text { "02-{day.zero_pad(2)}" }
+
+fn model_permits(entries: [Entry], person: Person, topic: Topic, at: Int) -> Bool {
+  var held = List<Yes>(), oldest_good_form = 0
+  for today in 1..=at {
+    for entry in entries {
+      if entry is :yes(yes) and yes.on == today { held.push(yes) }
+      if entry is :form(form) and form.on == today and form.is_substantial {
+        oldest_good_form = today
+      }
+    }
+
+    for entry in entries {
+      if entry is :no(no) and no.on == today {
+        held.retain(
+          yes => (yes.person, yes.topic, yes.medium)
+            != (no.person, no.topic else yes.topic, no.medium else yes.medium)
+        )
+      }
+    }
+
+    held.retain(yes => today < yes.on + yes.days and yes.form >= oldest_good_form)
+  }
+
+  held.any(yes => yes.person == person and yes.topic == topic and yes.medium == :email)
+}
+
+// Enters it and returns true, unless it couldn't have happened. A form goes by its day.
+fn try_to_enter(entry: Entry, earlier: [Entry]) -> Bool {
+  forms = earlier.filter_map(each => if each is :form(form) { some(form) } else { none })
+  match entry {
+    :form(form) => {
+      if forms.any(other => other.on == form.on) { return false }
+      purposes: List<Text> = if form.has_offers { ["news", "offers"] } else { ["news"] }
+      _ = enter("/wordings", wording(date(form.on), purposes, form.is_substantial))
+    }
+    :yes(yes) => {
+      index = forms.find_where(form => form.on == yes.form) else return false
+      if yes.on < yes.form or (yes.topic == :offers and not forms[index].has_offers) {
+        return false
+      }
+
+      _ = enter(
+        "/grants",
+        grant(
+          yes.person.name,
+          date(yes.on),
+          date(yes.on + yes.days),
+          yes.topic.name,
+          yes.medium.name,
+          wording_id: index + 1,
+        ),
+      )
+    }
+    :no(no) => {
+      body = json.object()
+        .put("customer", no.person.name)
+        .put("purpose", no.topic?.name)
+        .put("channel", no.medium?.name)
+        .put("made_at", moment(date(no.on)))
+        .finish()
+      _ = enter("/withdrawals", body)
+    }
+  }
+
+  true
+}
+
+// These come first, so that the generated entries have something to end.
+const opening: List<Entry> = [
+  :form(Form { on: 1, is_substantial: false, has_offers: true }),
+  :yes(Yes { person: :ann, topic: :news, medium: :email, on: 2, days: 4, form: 1 }),
+  :yes(Yes { person: :bo, topic: :offers, medium: :email, on: 1, days: 4, form: 1 }),
+]
+
+test "lists and audits agree with the model, as known after each entry" (
+  generated: Entries,
+  topic: Topic,
+  at: Day,
+) {
+  set_time_limit(10m)
+  with_server(() => {
+    var entries = List<Entry>(), moments = List<Text>()
+    for entry in opening + generated {
+      if not try_to_enter(entry, entries) { continue }
+      entries.push(entry)
+      moments.push(ask("ann").text_at("known_at"))
+    }
+
+    for index, known_at in moments {
+      permitted =
+        Person.all.filter(person => model_permits(entries[..index + 1], person, topic, at))
+      expect names(list(date(at), known_at, topic.name)) == spaced(permitted)
+    }
+
+    // Nothing had been entered by February, so staff knew of no grant.
+    _ = enter("/messages", sent(["ann", "bo"], date(at), purpose: topic.name))
+    allowed = Person.all.filter(person => model_permits(entries, person, topic, at))
+    refused = Person.all.filter(person => not allowed.has(person))
+    expect groups(audit()) == "{spaced(allowed)} | {spaced(refused)} | "
+  })
+}
+
+fn spaced(people: [Person]) -> Text { people.map(person => person.name).join(" ") }
