@@ -1,0 +1,111 @@
+#!/usr/bin/env python3
+"""Races two copies of the built server on one database, and sends the largest requests."""
+import json
+import os
+import subprocess
+import time
+import urllib.error
+import urllib.request
+from concurrent.futures import ThreadPoolExecutor
+
+TOKEN = "the-admin-token-for-this-script"
+PORTS = [int(os.environ["PORT"]), int(os.environ["PORT"]) + 1]
+NEWS = {"purpose": "news", "channel": "email"}
+TERM = {"made_at": "2020-02-01T00:00:00Z", "expires_at": "9999-01-01T00:00:00Z"}
+OPENER = urllib.request.build_opener(urllib.request.ProxyHandler({}))
+
+
+def call(path, body=None, server=0):
+    request = urllib.request.Request(
+        f"http://127.0.0.1:{PORTS[server % 2]}{path}",
+        data=None if body is None else json.dumps(body).encode(),
+        headers={"authorization": f"Bearer {TOKEN}", "content-type": "application/json"},
+    )
+    with OPENER.open(request, timeout=60) as reply:
+        return json.load(reply)
+
+
+def refusal(path, body):
+    try:
+        call(path, body)
+    except urllib.error.HTTPError as error:
+        return error.code
+
+
+def wait_until_up(server):
+    deadline = time.monotonic() + 60
+    while True:
+        try:
+            return call("/wordings", server=server)
+        except OSError:
+            if time.monotonic() > deadline:
+                raise
+            time.sleep(0.1)
+
+
+def lists_made_during_writes_can_be_repeated(pool):
+    wording = call("/wordings", {"text": "News?", "purposes": ["news"], "is_substantial": False,
+                                 "effective_at": "2020-01-01T00:00:00Z"})
+
+    def write(number):
+        customer = {"customer": f"c{number:03}", **NEWS}
+        receipts = [call("/grants", {**customer, **TERM, "wording_id": wording["id"]}, number)]
+        if number % 3 == 0:
+            paper = {**customer, "made_at": "2020-03-01T00:00:00Z"}
+            receipts.append(call("/withdrawals", paper, number + 1))
+        listed = call("/recipient-lists", {**NEWS, "at": "now"}, number)
+        is_listed = any(each["customer"] == customer["customer"] for each in listed["recipients"])
+        assert is_listed == (number % 3 != 0), f"a list missed an acknowledged write: {customer}"
+        return receipts, listed
+
+    results = list(pool.map(write, range(300)))
+    stamps = [receipt["recorded_at"] for receipts, _ in results for receipt in receipts]
+    assert len(set(stamps)) == 400
+    for number, (_, listed) in enumerate(results):
+        question = {**NEWS, "at": listed["at"], "known_at": listed["known_at"]}
+        assert call("/recipient-lists", question, number + 1) == listed, question
+
+
+def largest_requests_work(pool):
+    purposes = [f"{number:064}" for number in range(200)]
+    wording = {"text": "w" * 500_000, "purposes": purposes, "is_substantial": False}
+    for day in range(1, 21):
+        last = call("/wordings", {**wording, "effective_at": f"2019-01-{day:02}T00:00:00Z"})
+    assert len(call("/wordings")["items"]) == 20
+
+    topic = {"purpose": purposes[-1], "channel": "post"}
+    customers = [f"{number:0200}" for number in range(1001)]
+    grant = {**topic, **TERM, "wording_id": last["id"], "evidence": "\U0001F4DD" * 2000}
+    list(pool.map(lambda customer: call("/grants", {**grant, "customer": customer}), customers))
+
+    first = call("/recipient-lists", {**topic, "at": "now"})
+    second = call("/recipient-lists", first["next"])
+    assert [each["customer"] for each in first["recipients"] + second["recipients"]] == customers
+    assert "next" not in second
+
+    report = {**topic, "campaign": "\U0001F4E8" * 200, "sent_at": "now"}
+    assert refusal("/messages", {**report, "customers": customers}) == 400
+    assert call("/messages", {**report, "customers": customers[:1000]})["count"] == 1000
+    call("/withdrawals", {"customer": customers[7], "made_at": "2020-03-01T00:00:00Z"})
+    audit = call("/audits", {"campaign": report["campaign"]})
+    assert len(audit["permitted"]) == 999 and audit["forbidden"] == []
+    [late] = audit["forbidden_in_hindsight"]
+    assert late["message"]["customer"] == customers[7]
+
+
+servers = [
+    subprocess.Popen([os.environ["PROGRAM"]],
+                     env={**os.environ, "PORT": str(port), "ADMIN_TOKEN": TOKEN})
+    for port in PORTS
+]
+try:
+    wait_until_up(0)
+    wait_until_up(1)
+    with ThreadPoolExecutor(12) as threads:
+        lists_made_during_writes_can_be_repeated(threads)
+        largest_requests_work(threads)
+finally:
+    for process in servers:
+        process.terminate()
+    for process in servers:
+        process.wait(timeout=60)
