@@ -47,7 +47,7 @@ data AuditPage is Json {
 fn audit(auditor: Auditor, request: http.Request, question: Question) -> AuditPage {
   known = ledger.settle(question.known_at)
   messages = find_messages(auditor, question, known)
-  loaded = facts.load(messages.items.map(message => message.customer), known)
+  loaded = facts.load(messages.items.map(message => message.contact()), known)
 
   var page = request.compute(() => sort_messages(messages.items, loaded, known.at))
   if messages.next is some(after) {

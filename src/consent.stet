@@ -120,6 +120,10 @@ pub fn Facts.decide(self, contact: Contact, known_at: Moment) -> Decision {
 // A message that's to go to everyone who may get it.
 pub data Plan { purpose: Text, channel: Channel, at: Moment }
 
+pub fn Plan.contact(self, customer: Str) -> Contact {
+  Contact { customer, purpose: @purpose, channel: @channel, at: @at }
+}
+
 pub data Recipient is Json { customer: Text, grant_id: Int }
 
 // Returns those of `customers` who may be contacted, in the same order.
@@ -129,8 +133,7 @@ pub fn Facts.recipients(self, customers: [Text], plan: Plan, known_at: Moment) -
 
   var recipients = List<Recipient>()
   for customer in customers {
-    contact = Contact { customer, purpose: plan.purpose, channel: plan.channel, at: plan.at }
-    decision = @decide(contact, known_at)
+    decision = @decide(plan.contact(customer), known_at)
     if decision.outcome is :permitted {
       grant_id = decision.grant_id else panic("a permitted contact has a grant")
       recipients.push(Recipient { customer, grant_id })

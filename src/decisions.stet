@@ -29,6 +29,6 @@ fn decide(_: SignedIn<Text>, question: Question) -> Answer {
     at,
   }
 
-  decision = facts.load([contact.customer], known).decide(contact, known.at)
+  decision = facts.load([contact], known).decide(contact, known.at)
   Answer { at, known_at: known.at, decision }
 }

@@ -2,11 +2,16 @@
 
 import server/db
 import ./access
-import ./consent { Facts, Grant, History, Withdrawal, Wording }
+import ./consent { Contact, Facts, Grant, History, Withdrawal, Wording }
 import ./ledger { Settled }
 
-// Returns every wording, and all that these customers had done, as known at a settled moment.
-pub fn load(customers: [Text], known: Settled) -> Facts {
+// Returns what was known at a settled moment: every wording, and the grants and withdrawals for
+// each contact's customer, purpose and channel. So the result can only decide those contacts.
+pub fn load(contacts: [Contact], known: Settled) -> Facts {
+  customers = contacts.map(contact => contact.customer)
+  purposes = contacts.map(contact => contact.purpose)
+  channels = contacts.map(contact => contact.channel)
+
   wordings = db.all<Wording>("""
     select id, purposes, is_substantial, effective_at, recorded_at from {access.wordings()}
     where recorded_at <= {known.at} order by id
@@ -14,11 +19,19 @@ pub fn load(customers: [Text], known: Settled) -> Facts {
   grants = db.all<Grant>("""
     select id, customer, purpose, channel, wording_id, made_at, expires_at, recorded_at
     from {access.grants()}
-    where customer = any({customers}) and recorded_at <= {known.at} order by id
+    where recorded_at <= {known.at} and (customer, purpose, channel) in (
+      select * from unnest({customers}::text[], {purposes}::text[], {channels}::text[]))
+    order by id
     """)
   withdrawals = db.all<Withdrawal>("""
     select id, customer, purpose, channel, made_at, recorded_at from {access.withdrawals()}
-    where customer = any({customers}) and recorded_at <= {known.at} order by id
+    where recorded_at <= {known.at} and exists (
+      select 1 from unnest({customers}::text[], {purposes}::text[], {channels}::text[])
+        as contact (customer, purpose, channel)
+      where withdrawal.customer = contact.customer
+        and (withdrawal.purpose is null or withdrawal.purpose = contact.purpose)
+        and (withdrawal.channel is null or withdrawal.channel = contact.channel))
+    order by id
     """)
 
   var histories = Map<Text, History>()

@@ -474,6 +474,21 @@ test "an audit tells what staff knew from what they learned weeks later" {
   })
 }
 
+test "an audit judges each of a customer's messages by its own purpose and channel" {
+  with_server(() => {
+    _ = enter("/wordings", wording("01-01", ["news", "offers"]))
+    _ = enter("/withdrawals", withdrawal("ann", on: "01-20", purpose: none, channel: "sms"))
+    _ = enter("/withdrawals", withdrawal("ann", on: "01-20", purpose: "news", channel: none))
+    for (purpose, channel) in [("news", "email"), ("offers", "email"), ("offers", "sms")] {
+      _ = enter("/grants", grant("ann", on: "01-10", purpose: purpose, channel: channel))
+      _ = enter("/messages", sent(["ann"], on: "now", purpose: purpose, channel: channel))
+    }
+
+    found = audit()
+    expect groups(found) == "ann | ann ann | " and found.int_at("permitted.0.message.id") == 2
+  })
+}
+
 test "an audit can be narrowed, and its pages keep to what was known at the first" {
   with_wording(() => {
     _ = enter("/messages", sent(["c", "d"], on: "02-02", campaign: "second"))

@@ -37,8 +37,8 @@ fn build_list(_: SignedIn<Text>, request: http.Request, question: Question) -> L
     next = Question { ..question, at: :at(at), known_at: :at(known.at), after: customers.last() }
   }
 
-  loaded = facts.load(customers, known)
   plan = Plan { purpose: question.purpose, channel: question.channel, at }
+  loaded = facts.load(customers.map(customer => plan.contact(customer)), known)
   recipients = request.compute(() => loaded.recipients(customers, plan, known.at))
   ListPage { at, known_at: known.at, recipients, next }
 }
