@@ -22,3 +22,24 @@
 5. Asking what was known at a past moment always returns the same recipient list.
 6. Staff are never blamed for news that came after they sent a message, and a message that the
    customer hadn't allowed is never called permitted.
+
+## Other rules
+- The service is for one organization. All of its staff may read every customer's consent.
+- A customer is the caller's own id, of 1 to 200 ASCII characters with no spaces. Capitals matter.
+- A purpose is 1 to 64 of a-z, 0-9, `_` and `-`, and a wording names 1 to 200 of them.
+- Evidence has up to 2,000 characters, a campaign's name 200, and a request's body 512 KiB.
+- A grant covers the moment that it's made, but not the moment that it expires.
+- A newer, shorter grant doesn't cut an older one short. A grant after a withdrawal counts again.
+- A withdrawal counts from when the customer made it, and doesn't forbid earlier messages.
+- No grant, withdrawal, message or `known_at` may be dated in the future.
+- Wordings are ordered by when they take effect, which may be past or future. A second wording for
+  the same moment gets 409.
+- A wording that isn't substantial ends no grant, even if it drops a purpose.
+- A grant on superseded wording is recorded, but permits nothing.
+- A customer may agree to wording once it's entered or in effect. The grant counts once it's in effect.
+- A grant is refused if its wording doesn't name its purpose, and a withdrawal if no wording does.
+- Staff are taken to know all that was entered by the time a message was sent, even after its list
+  was built. So a message from before the service had any records is never `forbidden_in_hindsight`.
+- A customer who's named twice in a report of messages was sent two.
+- If the database's clock is set back, the service's "now" all but stands still until it catches up.
+- The first admin's token is the ADMIN_TOKEN setting, and is revoked only by changing that.

@@ -2,3 +2,97 @@
 
 An HTTP service on Postgres that decides whether a customer could be contacted for a purpose, and
 keeps what was true then apart from what staff knew.
+
+Every fact has the time that it happened and the time that it was recorded, and is never changed.
+Every question has two times as well: `at`, the moment of the contact, and `known_at`, the moment
+whose knowledge to use. NOTES.md has the rules and the open questions.
+
+## Running it
+
+Postgres 14 or later has to be installed.
+
+    export ADMIN_TOKEN=$(openssl rand -hex 16)
+    stet run    # serves http://127.0.0.1:8080, on a development database
+
+`stet release` builds out/main, which also needs DATABASE_URL. HOST and PORT say where it listens,
+and HOSTS lists the names that it answers to. Any number of copies can share a database.
+
+## An example
+
+Run this in a shell that has the same ADMIN_TOKEN.
+
+```sh
+post() { curl -s "127.0.0.1:8080$1" -H "Authorization: Bearer $ADMIN_TOKEN" --json "$2"; echo; }
+
+post /wordings '{"text": "May we send you news?", "purposes": ["news"],
+  "is_substantial": false, "effective_at": "2026-01-01T00:00:00Z"}'
+post /grants '{"customer": "ann", "purpose": "news", "channel": "email", "wording_id": 1,
+  "made_at": "2026-02-01T10:00:00Z", "expires_at": "2036-02-01T00:00:00Z"}'
+
+# Ann is on the list, so she's sent a message.
+post /recipient-lists '{"purpose": "news", "channel": "email", "at": "now"}'
+post /messages '{"campaign": "winter", "purpose": "news", "channel": "email",
+  "sent_at": "now", "customers": ["ann"]}'
+
+# Then her letter turns up, and the audit has the message under forbidden_in_hindsight.
+post /withdrawals '{"customer": "ann", "made_at": "2026-12-01T00:00:00Z", "evidence": "letter 17"}'
+post /audits '{"campaign": "winter"}'
+```
+
+## Routes
+
+Send a bearer token and JSON. A `?` marks an optional field. An admin may use every route.
+
+| Route | Role | Fields |
+|-|-|-|
+| `POST /wordings` | admin | `text`, `purposes`, `is_substantial`, `effective_at` |
+| `POST /grants` | clerk | `customer`, `purpose`, `channel`, `wording_id`, `made_at`, `expires_at`, `evidence?` |
+| `POST /withdrawals` | clerk | `customer`, `purpose?`, `channel?`, `made_at`, `evidence?`. With no purpose or no channel, it's for all of them |
+| `POST /messages` | marketer | `campaign`, `purpose`, `channel`, `sent_at`, `customers` (up to 1,000) |
+| `POST /decisions` | any | `customer`, `purpose`, `channel`, `at?`, `known_at?` |
+| `POST /recipient-lists` | any | `purpose`, `channel`, `at`, `known_at?`, `limit?` |
+| `POST /audits` | auditor | `campaign?`, `customer?`, `sent_from?`, `sent_before?`, `known_at?`, `limit?` |
+| `GET /wordings`, `/grants?customer=`, `/withdrawals?customer=` | any | `limit?`, and `after?`, which is the last page's `next` |
+| `GET /wordings/:id`, `/grants/:id`, `/withdrawals/:id` | any | |
+| `POST /accounts`, `GET /accounts` | admin | To add one: `name`, `role` |
+| `POST /accounts/:id/token`, `DELETE /accounts/:id/token` | admin | Replaces or revokes the account's token |
+| `GET /healthz` | no token | |
+
+- **Channels** are `email`, `sms`, `phone`, `post` and `push`.
+- **Times** are RFC 3339, with an offset. `made_at`, `sent_at`, `effective_at`, `at` and `known_at`
+  may be `"now"`, which is the default where they're optional.
+- **A decision's** `outcome` is `permitted`, `no_grant`, `withdrawn`, `expired`, `wording_changed` or
+  `not_in_wording` (the agreed wording hasn't taken effect). Its `grant_id`, and its `withdrawal_id`
+  or `new_wording_id`, lead to the evidence.
+- **An audit** puts each message under `permitted`, `forbidden` or `forbidden_in_hindsight`, with two
+  decisions: `as_known_when_sent` and `in_hindsight`.
+- **To get an answer again,** send the `at` and `known_at` that came with it.
+- **Lists and audits come in pages.** While a reply has a `next`, post that to the same route. A
+  list's page considers up to 1,000 customers, so it can be short or empty and still have a `next`.
+- **To retry a write safely,** send the same `Idempotency-Key` header, within a day.
+- **Errors** are `{"error": …}`. Malformed input gets 400, and an impossible fact or question gets 422
+  with a `code`.
+
+## What's proved, and what isn't
+
+These are proved for any wordings, grants and withdrawals that a decision is given (src/rules.stet
+and src/consent.stet). In each, only what was recorded by `known_at` counts.
+
+- A contact is permitted exactly when the customer had an unexpired, unwithdrawn grant for that
+  purpose and channel, on wording that names the purpose, had taken effect, and hadn't been
+  substantially changed. A decision that permits it names such a grant.
+- A withdrawal beats every grant made before it or at the same moment. Old wording never covers a
+  purpose that it doesn't name. A substantial change ends the grants on all older wording.
+- Neither the order of the facts nor anything recorded later changes whether a contact is permitted.
+- Of the customers who are considered for a list, it has exactly those who may be contacted.
+- A message's verdict is `permitted` exactly when it's permitted in hindsight. Otherwise it's
+  `forbidden_in_hindsight` if it was permitted by what staff knew when they sent it, and `forbidden`
+  if not.
+
+The database checks at every commit that no fact is updated, deleted or given an old time of
+recording, and that the clock for those times never goes back.
+
+The rest is only tested: finding the right customers, facts and messages in SQL, the reason given for
+a refusal, pages, replies, input checks and roles. So is the locking in src/ledger.stet, which a
+repeated list relies on. The tests include a plain model, crashes, lost replies, a clock that's set
+back, and two real servers that race.
