@@ -621,32 +621,46 @@ const opening: List<Entry> = [
   :yes(Yes { person: :bo, topic: :offers, medium: :email, on: 1, days: 4, form: 1 }),
 ]
 
-test "lists and audits agree with the model, as known after each entry" (
-  generated: Entries,
-  topic: Topic,
-  at: Day,
-) {
+test "lists and audits agree with the model, as known after each entry" (generated: Entries) {
   set_time_limit(10m)
+  compare_with_model(generated)
+}
+
+test "the model agrees about every kind of withdrawal" {
+  topic: Topic? = each(none, some(Topic.news), some(Topic.offers))
+  medium: Medium? = each(none, some(Medium.email), some(Medium.sms))
+  compare_with_model([:no(No { person: :ann, topic, medium, on: 3 })])
+}
+
+fn compare_with_model(later_entries: [Entry]) {
   with_server(() => {
     var entries = List<Entry>(), moments = List<Text>()
-    for entry in opening + generated {
+    for entry in opening + later_entries {
       if not try_to_enter(entry, entries) { continue }
       entries.push(entry)
       moments.push(ask("ann").text_at("known_at"))
     }
 
-    for index, known_at in moments {
-      permitted =
-        Person.all.filter(person => model_permits(entries[..index + 1], person, topic, at))
-      expect names(list(date(at), known_at, topic.name)) == spaced(permitted)
+    for topic in Topic.all {
+      for at in 1..=5 { compare_day(entries, moments, topic, at) }
     }
-
-    // Nothing had been entered by February, so staff knew of no grant.
-    _ = enter("/messages", sent(["ann", "bo"], date(at), purpose: topic.name))
-    allowed = Person.all.filter(person => model_permits(entries, person, topic, at))
-    refused = Person.all.filter(person => not allowed.has(person))
-    expect groups(audit()) == "{spaced(allowed)} | {spaced(refused)} | "
   })
+}
+
+// `moments` has a time just after each entry.
+fn compare_day(entries: [Entry], moments: [Text], topic: Topic, at: Int) {
+  for index, known_at in moments {
+    permitted = Person.all.filter(person => model_permits(entries[..index + 1], person, topic, at))
+    expect names(list(date(at), known_at, topic.name)) == spaced(permitted)
+  }
+
+  // Nothing had been entered by February, so staff knew of no grant.
+  campaign = "{topic.name} {at}"
+  _ = enter("/messages", sent(["ann", "bo"], date(at), campaign, topic.name))
+  allowed = Person.all.filter(person => model_permits(entries, person, topic, at))
+  refused = Person.all.filter(person => not allowed.has(person))
+  found = audit(json.object().put("campaign", campaign).finish())
+  expect groups(found) == "{spaced(allowed)} | {spaced(refused)} | "
 }
 
 fn spaced(people: [Person]) -> Text { people.map(person => person.name).join(" ") }
