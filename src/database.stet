@@ -111,5 +111,47 @@ pub Migrations is db.Schema {
     db_rules.on_insert("message_is_not_backdated", "message", is_stamped),
     db_rules.on_update("message_is_final", "message", "false"),
     db_rules.on_delete("message_is_kept", "message", "false"),
+    db_rules.on_delete("clock_is_kept", "ledger_clock", "false").ignorable(),
+    // Having the clock's time isn't enough for a fact, since a list may already have been built at
+    // that time. Its own transaction has to have moved the clock there. These are plain triggers,
+    // because db_rules can't ask which transaction it's in.
+    db.step(
+      "note_who_moves_the_clock",
+      """
+        alter table ledger_clock add column moved_in xid8;
+        create function note_clock_move() returns trigger language plpgsql as $$
+        begin
+          new.moved_in := case when new.settled_at > old.settled_at
+            then pg_current_xact_id() else old.moved_in end;
+          return new;
+        end $$;
+        create trigger note_clock_move before update on ledger_clock
+          for each row execute function note_clock_move();
+        create function require_clock_move() returns trigger language plpgsql as $$
+        begin
+          if not exists (select from ledger_clock where id = 1 and moved_in = pg_current_xact_id())
+          then
+            raise 'move ledger_clock on before adding to %', tg_table_name using errcode = 'CLOCK';
+          end if;
+          return null;
+        end $$
+        """,
+    ).ignorable(),
+    db.step(
+      "wording_moves_the_clock",
+      "create trigger moves_the_clock after insert on wording execute function require_clock_move()",
+    ).ignorable(),
+    db.step(
+      "consent_grant_moves_the_clock",
+      "create trigger moves_the_clock after insert on consent_grant execute function require_clock_move()",
+    ).ignorable(),
+    db.step(
+      "withdrawal_moves_the_clock",
+      "create trigger moves_the_clock after insert on withdrawal execute function require_clock_move()",
+    ).ignorable(),
+    db.step(
+      "message_moves_the_clock",
+      "create trigger moves_the_clock after insert on message execute function require_clock_move()",
+    ).ignorable(),
   ]
 }

@@ -393,6 +393,29 @@ test "messages are recorded with or without permission, all of a report or none"
   })
 }
 
+// ## The database's own rules
+// These send the statements that a later route, or an operator, might.
+
+// Runs the statements as one transaction, and returns why it was refused.
+fn refusal_of(statements: [Sql]) -> Text? {
+  with db.Pool = db.new_pool(), Db = test_db.of_scene() {
+    db.transaction(tx => {
+      for statement in statements { _ = tx.execute(db.unchecked(statement)) }
+    }) catch e {
+      return "{e} {e.code}"
+    }
+  }
+
+  none
+}
+
+// An error has this rule by its triggers' code, and not by a name.
+const must_move_clock: Str = "CLOCK"
+
+fn breaks(rule: Str, statements: [Sql]) -> Bool {
+  refusal_of(statements) is some(reason) and reason.contains(rule)
+}
+
 test "the database refuses to rewrite the past" {
   with_wording(() => {
     _ = enter("/grants", grant("ann", on: "01-10"))
@@ -410,24 +433,100 @@ test "the database refuses to rewrite the past" {
       ("withdrawal_is_kept", "delete from withdrawal"),
       ("message_is_final", "update message set customer = 'bo'"),
       ("message_is_kept", "delete from message"),
-      (
-        "withdrawal_is_not_backdated",
-        """
-          insert into withdrawal (customer, made_at, recorded_at, recorded_by)
-          values ('bo', 'epoch', 'epoch', 1)
-          """,
-      ),
     ]
 
-    with db.Pool = db.new_pool(), Db = test_db.of_scene() {
-      for (rule, statement) in attempts { expect failure_of(statement).contains(rule) }
-    }
+    for (rule, statement) in attempts { expect breaks(rule, [statement]) }
   })
 }
 
-fn failure_of(statement: Sql) -> Text {
-  _ = db.execute(db.unchecked(statement)) catch e { return "{e}" }
-  ""
+test "the database refuses to replace its clock" {
+  with_server(() => {
+    new_clock: Sql = "insert into ledger_clock (id, settled_at) values (1, 'epoch')"
+    expect breaks("clock_is_kept", ["delete from ledger_clock", new_clock])
+    expect breaks("55000", ["truncate ledger_clock", new_clock])  // db_rules' code for a truncate
+  })
+}
+
+// Returns each table of facts, with an insert whose time of recording is the clock's plus `offset`.
+fn inserts(offset: Duration) -> List<(Text, Sql)> {
+  stamp: Sql = "(select settled_at + {offset} from ledger_clock), 1"
+  [
+    (
+      "wording",
+      """
+        insert into wording (text, purposes, is_substantial, effective_at, recorded_at, recorded_by)
+        values ('News?', array['news'], true, '2027-02-01Z', {stamp})
+        """,
+    ),
+    (
+      "consent_grant",
+      """
+        insert into consent_grant
+          (customer, purpose, channel, wording_id, made_at, expires_at, recorded_at, recorded_by)
+        values ('bo', 'news', 'email', 1, '2027-01-10Z', '2027-12-01Z', {stamp})
+        """,
+    ),
+    (
+      "withdrawal",
+      """
+        insert into withdrawal (customer, made_at, recorded_at, recorded_by)
+        values ('ann', '2027-01-20Z', {stamp})
+        """,
+    ),
+    (
+      "message",
+      """
+        insert into message (campaign, customer, purpose, channel, sent_at, recorded_at, recorded_by)
+        values ('spring', 'ann', 'news', 'email', '2027-02-01Z', {stamp})
+        """,
+    ),
+  ]
+}
+
+test "the database takes a fact only at a time that its own transaction moved the clock on to" {
+  with_wording(() => {
+    _ = enter("/grants", grant("ann", on: "01-10"))
+    earlier = list("04-01")
+
+    forward: Sql = "update ledger_clock set settled_at = settled_at + {1us}"
+    back: Sql = "update ledger_clock set settled_at = settled_at - {1us}"
+    for (table_name, insert) in inserts(-1us) + inserts(1us) {
+      expect breaks("{table_name}_is_not_backdated", [forward, insert])
+    }
+
+    for (_, insert) in inserts(0s) {
+      expect breaks(must_move_clock, [insert])
+      expect breaks(must_move_clock, ["update ledger_clock set settled_at = settled_at", insert])
+      expect breaks(must_move_clock, [
+        "update ledger_clock set moved_in = pg_current_xact_id()",
+        insert,
+      ])
+      expect breaks(must_move_clock, [insert, forward])
+      expect breaks("clock_never_goes_back", [back, forward, insert])
+      expect breaks("clock_never_goes_back", [forward, back, insert])
+      expect refusal_of([forward, insert]) is none
+    }
+
+    expect names(earlier) == "ann" and names(list("04-01")) == ""
+    expect is_repeatable(earlier)
+  })
+}
+
+test "a database from before the clock noted who moved it keeps its facts, and takes new ones" {
+  old_facts: Sql = """
+    with clock as (update ledger_clock set settled_at = '2027-02-01Z' returning settled_at)
+    insert into withdrawal (customer, made_at, recorded_at, recorded_by)
+    select 'ann', '2027-01-20Z', settled_at, 1 from clock
+    """
+  first_release = database.Migrations.steps[..21]
+  test_db.run(main, first_release, inserts: [old_facts], () => {
+    (_, unstamped) = inserts(0s)[2]
+    expect breaks(must_move_clock, [unstamped])
+
+    _ = enter("/wordings", wording("01-01"))
+    _ = enter("/grants", grant("ann", on: "01-10"))
+    expect outcome("ann") == "withdrawn"
+  })
 }
 
 // ## Audits
