@@ -66,12 +66,7 @@ pub fn decide(
   known_at: Moment,
 ) -> Decision {
   claim (result.outcome == :permitted) == rules.is_permitted(wordings, history, contact, known_at)
-  claim if result.outcome == :permitted {
-    any grant in history.grants {
-      result.grant_id == grant.id
-        and rules.allows(grant, wordings, history.withdrawals, contact, known_at)
-    }
-  }
+  claim rules.is_right(result, wordings, history, contact, known_at)
 
   grants = history.grants
     .filter(grant => grant.bears_on(contact, known_at))
@@ -81,12 +76,16 @@ pub fn decide(
 
   var decision = Decision { outcome: :no_grant }
   for index, grant in grants {
-    invariant if decision.outcome == :permitted {
-      any good in history.grants {
-        decision.grant_id == good.id
-          and rules.allows(good, wordings, history.withdrawals, contact, known_at)
-      }
+    invariant if index == 0 {
+      decision == Decision { outcome: :no_grant }
     } else {
+      any named in history.grants {
+        rules.agrees_to(named, contact, known_at)
+          and rules.is_true_of(decision, named, wordings, history.withdrawals, contact, known_at)
+      }
+    }
+
+    invariant if decision.outcome != :permitted {
       every earlier in grants[..index] {
         not rules.allows(earlier, wordings, history.withdrawals, contact, known_at)
       }
@@ -95,6 +94,7 @@ pub fn decide(
     agreed = agreed_wording(wordings, grant, contact.at, known_at)
     next = judge(grant, contact.at, agreed, withdrawal, change)
     prove history.grants.has(grant) and grant.bears_on(contact, known_at)
+    prove rules.is_true_of(next, grant, wordings, history.withdrawals, contact, known_at)
     if next.outcome is :permitted or decision.outcome is not :permitted { decision = next }
   }
 
@@ -197,7 +197,8 @@ fn last_withdrawal(withdrawals: [Withdrawal], contact: Contact, known_at: Moment
 
   claim if result is some(found) {
     any withdrawal in withdrawals {
-      rules.objects_to(withdrawal, contact, known_at) and withdrawal.made_at == found.at
+      rules.objects_to(withdrawal, contact, known_at)
+        and found == Event { id: withdrawal.id, at: withdrawal.made_at }
     }
   }
 
@@ -222,7 +223,7 @@ fn last_substantial_change(wordings: [Wording], at: Moment, known_at: Moment) ->
     any wording in wordings {
       wording.is_substantial
         and rules.has_begun(wording, at, known_at)
-        and wording.effective_at == found.at
+        and found == Event { id: wording.id, at: wording.effective_at }
     }
   }
 

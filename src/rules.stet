@@ -1,7 +1,7 @@
 // What permission means, in the specification's words, and what follows from that. None of this
 // runs, and it shares no function with the code in consent.stet, which is proved to agree with it.
 
-import ./consent { Contact, Facts, Grant, History, Plan, Withdrawal, Wording }
+import ./consent { Contact, Decision, Facts, Grant, History, Plan, Withdrawal, Wording }
 
 pub spec fn may_receive(facts: Facts, customer: Text, plan: Plan, known_at: Moment) -> Bool {
   may_contact(
@@ -34,13 +34,18 @@ pub spec fn allows(
   contact: Contact,
   known_at: Moment,
 ) -> Bool {
+  agrees_to(grant, contact, known_at)
+    and contact.at < grant.expires_at
+    and not is_withdrawn(grant, withdrawals, contact, known_at)
+    and has_good_wording(grant, wordings, contact.at, known_at)
+}
+
+pub spec fn agrees_to(grant: Grant, contact: Contact, known_at: Moment) -> Bool {
   grant.recorded_at <= known_at
+    and grant.made_at <= contact.at
     and grant.customer == contact.customer
     and grant.purpose == contact.purpose
     and grant.channel == contact.channel
-    and grant.made_at <= contact.at < grant.expires_at
-    and not is_withdrawn(grant, withdrawals, contact, known_at)
-    and has_good_wording(grant, wordings, contact.at, known_at)
 }
 
 spec fn is_withdrawn(
@@ -84,6 +89,63 @@ spec fn is_superseded(wording: Wording, wordings: [Wording], at: Moment, known_a
 
 pub spec fn has_begun(wording: Wording, at: Moment, known_at: Moment) -> Bool {
   wording.recorded_at <= known_at and wording.effective_at <= at
+}
+
+// ## What a decision says
+
+// The outcome is the right one, and so is everything that's given as its evidence.
+pub spec fn is_right(
+  decision: Decision,
+  wordings: [Wording],
+  history: History,
+  contact: Contact,
+  known_at: Moment,
+) -> Bool {
+  (decision.outcome == :permitted) == is_permitted(wordings, history, contact, known_at)
+    and if decision.outcome == :no_grant {
+      decision == Decision { outcome: :no_grant }
+        and every grant in history.grants { not agrees_to(grant, contact, known_at) }
+    } else {
+      any grant in history.grants {
+        agrees_to(grant, contact, known_at)
+          and is_true_of(decision, grant, wordings, history.withdrawals, contact, known_at)
+      }
+    }
+}
+
+// The decision names this grant, says what became of it, and names whatever ended it.
+pub spec fn is_true_of(
+  decision: Decision,
+  grant: Grant,
+  wordings: [Wording],
+  withdrawals: [Withdrawal],
+  contact: Contact,
+  known_at: Moment,
+) -> Bool {
+  decision.grant_id == grant.id
+    and (decision.outcome == :withdrawn or decision.withdrawal_id is none)
+    and (decision.outcome == :wording_changed or decision.new_wording_id is none)
+    and match decision.outcome {
+      :permitted => allows(grant, wordings, withdrawals, contact, known_at)
+      :no_grant => false
+      :withdrawn => any withdrawal in withdrawals {
+        decision.withdrawal_id == withdrawal.id
+          and objects_to(withdrawal, contact, known_at)
+          and grant.made_at <= withdrawal.made_at
+      }
+      :expired => grant.expires_at <= contact.at
+      :not_in_wording => every wording in wordings {
+        not backs(wording, grant, contact.at, known_at)
+      }
+      :wording_changed => any newer in wordings {
+        decision.new_wording_id == newer.id
+          and newer.is_substantial
+          and has_begun(newer, contact.at, known_at)
+          and any agreed in wordings {
+            backs(agreed, grant, contact.at, known_at) and agreed.effective_at < newer.effective_at
+          }
+      }
+    }
 }
 
 // ## Harm that never happens
