@@ -49,8 +49,8 @@ pub data Contact { customer: Text, purpose: Text, channel: Channel, at: Moment }
 
 pub type Outcome = permitted | no_grant | withdrawn | expired | wording_changed | not_in_wording
 
-// `grant_id` is the grant that permits the contact, or else the latest that might have. The other
-// ids name what ended that grant.
+// `grant_id` is the latest grant that permits the contact, or else the latest that might have. The
+// other ids name what ended that grant. Of two facts from one moment, the higher id is the later.
 pub data Decision is Json {
   outcome: Outcome,
   grant_id: Int? = none,
@@ -70,7 +70,7 @@ pub fn decide(
 
   grants = history.grants
     .filter(grant => grant.bears_on(contact, known_at))
-    .sorted_by(grant => grant.made_at)
+    .sorted_by(grant => (grant.made_at, grant.id))
   withdrawal = last_withdrawal(history.withdrawals, contact, known_at)
   change = last_substantial_change(wordings, contact.at, known_at)
 
@@ -82,6 +82,13 @@ pub fn decide(
       any named in history.grants {
         rules.agrees_to(named, contact, known_at)
           and rules.is_true_of(decision, named, wordings, history.withdrawals, contact, known_at)
+          and grants[..index].has(named)
+          and every other in grants[..index] {
+            if (other.made_at, other.id) > (named.made_at, named.id) {
+              decision.outcome == :permitted
+                and not rules.allows(other, wordings, history.withdrawals, contact, known_at)
+            }
+          }
       }
     }
 
@@ -191,7 +198,7 @@ fn judge(grant: Grant, at: Moment, agreed: Event?, withdrawal: Event?, change: E
 fn last_withdrawal(withdrawals: [Withdrawal], contact: Contact, known_at: Moment) -> Event? {
   claim every withdrawal in withdrawals {
     if rules.objects_to(withdrawal, contact, known_at) {
-      result is some(found) and withdrawal.made_at <= found.at
+      result is some(found) and (withdrawal.made_at, withdrawal.id) <= (found.at, found.id)
     }
   }
 
@@ -215,7 +222,7 @@ fn last_withdrawal(withdrawals: [Withdrawal], contact: Contact, known_at: Moment
 fn last_substantial_change(wordings: [Wording], at: Moment, known_at: Moment) -> Event? {
   claim every wording in wordings {
     if wording.is_substantial and rules.has_begun(wording, at, known_at) {
-      result is some(found) and wording.effective_at <= found.at
+      result is some(found) and (wording.effective_at, wording.id) <= (found.at, found.id)
     }
   }
 
@@ -262,7 +269,11 @@ fn agreed_wording(wordings: [Wording], grant: Grant, at: Moment, known_at: Momen
 }
 
 fn later(first: Event?, second: Event) -> Event {
-  if first is some(event) and second.at < event.at { event } else { second }
+  if first is some(event) and (second.at, second.id) < (event.at, event.id) {
+    event
+  } else {
+    second
+  }
 }
 
 fn Grant.bears_on(self, contact: Contact, known_at: Moment) -> Bool {

@@ -136,3 +136,14 @@ test "a purpose is covered only by wording that names it, once that takes effect
   expect decide(wordings, on_new, Contact { ..offers, at: day(19) }, much_later).outcome
     == :not_in_wording
 }
+
+test "of facts from one moment, a decision names the highest id, whatever their order" {
+  (first, second) = each((1, 2), (2, 1))
+  var history = History { grants: [grant(first, on: 10), grant(second, on: 10)] }
+  expect decide(first_wording, history, news(30), much_later)
+    == Decision { outcome: :permitted, grant_id: 2 }
+
+  history.withdrawals = [withdrawal(first, on: 20), withdrawal(second, on: 20)]
+  expect decide(first_wording, history, news(30), much_later)
+    == Decision { outcome: :withdrawn, grant_id: 2, withdrawal_id: 2 }
+}

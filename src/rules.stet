@@ -109,11 +109,31 @@ pub spec fn is_right(
       any grant in history.grants {
         agrees_to(grant, contact, known_at)
           and is_true_of(decision, grant, wordings, history.withdrawals, contact, known_at)
+          and is_last_candidate(grant, wordings, history, contact, known_at)
       }
     }
 }
 
-// The decision names this grant, says what became of it, and names whatever ended it.
+// No later grant could be named in its place. One that allows the contact can only give way to
+// another that does.
+pub spec fn is_last_candidate(
+  grant: Grant,
+  wordings: [Wording],
+  history: History,
+  contact: Contact,
+  known_at: Moment,
+) -> Bool {
+  every other in history.grants {
+    if agrees_to(other, contact, known_at)
+        and (other.made_at, other.id) > (grant.made_at, grant.id) {
+      allows(grant, wordings, history.withdrawals, contact, known_at)
+        and not allows(other, wordings, history.withdrawals, contact, known_at)
+    }
+  }
+}
+
+// The decision names this grant, says what became of it, and names whatever ended it. If several
+// things did, a withdrawal comes first, and then expiry.
 pub spec fn is_true_of(
   decision: Decision,
   grant: Grant,
@@ -123,6 +143,8 @@ pub spec fn is_true_of(
   known_at: Moment,
 ) -> Bool {
   decision.grant_id == grant.id
+    and (decision.outcome == :withdrawn) == is_withdrawn(grant, withdrawals, contact, known_at)
+    and (decision.outcome is :withdrawn | :expired or contact.at < grant.expires_at)
     and (decision.outcome == :withdrawn or decision.withdrawal_id is none)
     and (decision.outcome == :wording_changed or decision.new_wording_id is none)
     and match decision.outcome {
@@ -130,7 +152,7 @@ pub spec fn is_true_of(
       :no_grant => false
       :withdrawn => any withdrawal in withdrawals {
         decision.withdrawal_id == withdrawal.id
-          and objects_to(withdrawal, contact, known_at)
+          and is_last_objection(withdrawal, withdrawals, contact, known_at)
           and grant.made_at <= withdrawal.made_at
       }
       :expired => grant.expires_at <= contact.at
@@ -139,13 +161,38 @@ pub spec fn is_true_of(
       }
       :wording_changed => any newer in wordings {
         decision.new_wording_id == newer.id
-          and newer.is_substantial
-          and has_begun(newer, contact.at, known_at)
+          and is_last_change(newer, wordings, contact.at, known_at)
           and any agreed in wordings {
             backs(agreed, grant, contact.at, known_at) and agreed.effective_at < newer.effective_at
           }
       }
     }
+}
+
+pub spec fn is_last_objection(
+  withdrawal: Withdrawal,
+  withdrawals: [Withdrawal],
+  contact: Contact,
+  known_at: Moment,
+) -> Bool {
+  objects_to(withdrawal, contact, known_at) and every other in withdrawals {
+    if objects_to(other, contact, known_at) {
+      (other.made_at, other.id) <= (withdrawal.made_at, withdrawal.id)
+    }
+  }
+}
+
+pub spec fn is_last_change(
+  wording: Wording,
+  wordings: [Wording],
+  at: Moment,
+  known_at: Moment,
+) -> Bool {
+  wording.is_substantial and has_begun(wording, at, known_at) and every other in wordings {
+    if other.is_substantial and has_begun(other, at, known_at) {
+      (other.effective_at, other.id) <= (wording.effective_at, wording.id)
+    }
+  }
 }
 
 // ## Harm that never happens
@@ -204,8 +251,33 @@ pub proof fn a_substantial_change_needs_a_fresh_agreement(
   claim consent.decide(wordings, history, contact, known_at).outcome != :permitted
 }
 
-// Two sets of facts give the same answer if they agree on what was recorded by `known_at`. So
-// neither their order nor anything that's recorded later can change it.
+// ## The same question gets the same answer
+
+// The two have the same facts that bear on this contact and were recorded by `known_at`. They may
+// differ in their order, in anything that was recorded later, and in other contacts' facts.
+pub spec fn know_the_same(
+  wordings: [Wording],
+  history: History,
+  other_wordings: [Wording],
+  other_history: History,
+  contact: Contact,
+  known_at: Moment,
+) -> Bool {
+  every fact: Wording {
+    if fact.recorded_at <= known_at { wordings.has(fact) == other_wordings.has(fact) }
+  }
+    and every fact: Grant {
+      if agrees_to(fact, contact, known_at) {
+        history.grants.has(fact) == other_history.grants.has(fact)
+      }
+    }
+    and every fact: Withdrawal {
+      if objects_to(fact, contact, known_at) {
+        history.withdrawals.has(fact) == other_history.withdrawals.has(fact)
+      }
+    }
+}
+
 pub proof fn only_what_was_known_matters(
   wordings: [Wording],
   history: History,
@@ -214,20 +286,33 @@ pub proof fn only_what_was_known_matters(
   contact: Contact,
   known_at: Moment,
 ) {
-  require every fact: Wording {
-    if fact.recorded_at <= known_at { wordings.has(fact) == other_wordings.has(fact) }
-  }
-
-  require every fact: Grant {
-    if fact.recorded_at <= known_at { history.grants.has(fact) == other_history.grants.has(fact) }
-  }
-
-  require every fact: Withdrawal {
-    if fact.recorded_at <= known_at {
-      history.withdrawals.has(fact) == other_history.withdrawals.has(fact)
-    }
-  }
+  require know_the_same(wordings, history, other_wordings, other_history, contact, known_at)
 
   claim is_permitted(wordings, history, contact, known_at)
     == is_permitted(other_wordings, other_history, contact, known_at)
+}
+
+// The reason and the evidence don't change either.
+pub proof fn a_decision_can_be_repeated(
+  wordings: [Wording],
+  history: History,
+  other_wordings: [Wording],
+  other_history: History,
+  contact: Contact,
+  known_at: Moment,
+) {
+  require know_the_same(wordings, history, other_wordings, other_history, contact, known_at)
+  require has_unique_ids(history.grants)
+
+  claim consent.decide(wordings, history, contact, known_at)
+    == consent.decide(other_wordings, other_history, contact, known_at)
+}
+
+// The table's primary key sees to this.
+pub spec fn has_unique_ids(grants: [Grant]) -> Bool {
+  every a in grants {
+    every b in grants {
+      if a.id == b.id { a == b }
+    }
+  }
 }
