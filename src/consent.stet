@@ -108,14 +108,65 @@ pub fn decide(
   decision
 }
 
-// Every wording, and the histories of some customers. One who has done nothing has no entry.
-pub data Facts { wordings: List<Wording>, histories: Map<Text, History> }
+// Every wording, and the grants and withdrawals of some customers.
+pub type Facts {
+  pub readonly wordings: List<Wording>,
+
+  // The claims are about these, just as they were loaded. The code finds them in `histories`.
+  pub readonly loaded: ProofOnly<History>,
+
+  // A customer who has done nothing has no entry.
+  histories: Map<Text, History>,
+}
+  claim are_filed(@loaded.grants, @loaded.withdrawals, @histories)
+
+// Each customer's history has all of their facts, and no fact that wasn't loaded.
+spec fn are_filed(
+  grants: [Grant],
+  withdrawals: [Withdrawal],
+  histories: Map<Text, History>,
+) -> Bool {
+  every fact: Grant {
+    grants.has(fact) == (histories.get(fact.customer) is some(own) and own.grants.has(fact))
+  }
+    and every fact: Withdrawal {
+      withdrawals.has(fact)
+        == (histories.get(fact.customer) is some(own) and own.withdrawals.has(fact))
+    }
+}
+
+pub fn Facts.new(
+  take wordings: List<Wording>,
+  take grants: List<Grant>,
+  take withdrawals: List<Withdrawal>,
+) -> Facts {
+  claim result.wordings == wordings
+  claim result.loaded.grants == grants and result.loaded.withdrawals == withdrawals
+
+  spec loaded = History { grants, withdrawals }
+  var histories = Map<Text, History>()
+  for index, grant in take grants {
+    invariant are_filed(loaded.grants[..index], [], histories)
+
+    histories.get_or_insert(grant.customer, History {}).grants.push(grant)
+  }
+
+  for index, withdrawal in take withdrawals {
+    invariant are_filed(loaded.grants, loaded.withdrawals[..index], histories)
+
+    histories.get_or_insert(withdrawal.customer, History {}).withdrawals.push(withdrawal)
+  }
+
+  Facts { wordings, loaded: proof_only(loaded), histories }
+}
 
 pub fn Facts.decide(self, contact: Contact, known_at: Moment) -> Decision {
-  claim (result.outcome == :permitted) == rules.may_contact(self, contact, known_at)
+  claim rules.is_right(result, @wordings, @loaded, contact, known_at)
 
   history = @histories.get(contact.customer) else return Decision { outcome: :no_grant }
-  decide(@wordings, history, contact, known_at)
+  decision = decide(@wordings, history, contact, known_at)
+  proof rules.stays_right(decision, @wordings, history, @wordings, @loaded, contact, known_at)
+  decision
 }
 
 // A message that's to go to everyone who may get it.

@@ -2,12 +2,25 @@
 
 import server/db
 import ./access
-import ./consent { Contact, Facts, Grant, History, Withdrawal, Wording }
+import ./consent { Contact, Facts, Grant, Withdrawal, Wording }
 import ./ledger { Settled }
 
 // Returns what was known at a settled moment: every wording, and the grants and withdrawals for
 // each contact's customer, purpose and channel. So the result can only decide those contacts.
 pub fn load(contacts: [Contact], known: Settled) -> Facts {
+  // Every row that the database returns is used. That they're the right rows is only tested.
+  claim if succeeds {
+    any db.all<Wording>(_) returned rows { rows == result.wordings }
+  }
+
+  claim if succeeds {
+    any db.all<Grant>(_) returned rows { rows == result.loaded.grants }
+  }
+
+  claim if succeeds {
+    any db.all<Withdrawal>(_) returned rows { rows == result.loaded.withdrawals }
+  }
+
   customers = contacts.map(contact => contact.customer)
   purposes = contacts.map(contact => contact.purpose)
   channels = contacts.map(contact => contact.channel)
@@ -34,14 +47,5 @@ pub fn load(contacts: [Contact], known: Settled) -> Facts {
     order by id
     """)
 
-  var histories = Map<Text, History>()
-  for grant in take grants {
-    histories.get_or_insert(grant.customer, History {}).grants.push(grant)
-  }
-
-  for withdrawal in take withdrawals {
-    histories.get_or_insert(withdrawal.customer, History {}).withdrawals.push(withdrawal)
-  }
-
-  Facts { wordings, histories }
+  Facts(wordings, grants, withdrawals)
 }

@@ -12,8 +12,7 @@ pub spec fn may_receive(facts: Facts, customer: Text, plan: Plan, known_at: Mome
 }
 
 pub spec fn may_contact(facts: Facts, contact: Contact, known_at: Moment) -> Bool {
-  facts.histories.get(contact.customer) is some(history)
-    and is_permitted(facts.wordings, history, contact, known_at)
+  is_permitted(facts.wordings, facts.loaded, contact, known_at)
 }
 
 pub spec fn is_permitted(
@@ -290,6 +289,21 @@ pub proof fn only_what_was_known_matters(
 
   claim is_permitted(wordings, history, contact, known_at)
     == is_permitted(other_wordings, other_history, contact, known_at)
+}
+
+pub proof fn stays_right(
+  decision: Decision,
+  wordings: [Wording],
+  history: History,
+  other_wordings: [Wording],
+  other_history: History,
+  contact: Contact,
+  known_at: Moment,
+) {
+  require know_the_same(wordings, history, other_wordings, other_history, contact, known_at)
+  require is_right(decision, wordings, history, contact, known_at)
+
+  claim is_right(decision, other_wordings, other_history, contact, known_at)
 }
 
 // The reason and the evidence don't change either.
