@@ -180,8 +180,7 @@ pub data Recipient is Json { customer: Text, grant_id: Int }
 
 // Returns those of `customers` who may be contacted, in the same order.
 pub fn Facts.recipients(self, customers: [Text], plan: Plan, known_at: Moment) -> List<Recipient> {
-  claim result.map(recipient => recipient.customer)
-    == customers.filter(customer => rules.may_receive(self, customer, plan, known_at))
+  claim rules.is_the_list(result, self, customers, plan, known_at)
 
   var recipients = List<Recipient>()
   for customer in customers {

@@ -1,15 +1,7 @@
 // What permission means, in the specification's words, and what follows from that. None of this
 // runs, and it shares no function with the code in consent.stet, which is proved to agree with it.
 
-import ./consent { Contact, Decision, Facts, Grant, History, Plan, Withdrawal, Wording }
-
-pub spec fn may_receive(facts: Facts, customer: Text, plan: Plan, known_at: Moment) -> Bool {
-  may_contact(
-    facts,
-    Contact { customer, purpose: plan.purpose, channel: plan.channel, at: plan.at },
-    known_at,
-  )
-}
+import ./consent { Contact, Decision, Facts, Grant, History, Plan, Recipient, Withdrawal, Wording }
 
 pub spec fn may_contact(facts: Facts, contact: Contact, known_at: Moment) -> Bool {
   is_permitted(facts.wordings, facts.loaded, contact, known_at)
@@ -194,6 +186,35 @@ pub spec fn is_last_change(
   }
 }
 
+// ## What a list says
+
+// It has exactly those of `customers` who may be contacted, in order, each with their evidence.
+pub spec fn is_the_list(
+  recipients: [Recipient],
+  facts: Facts,
+  customers: [Text],
+  plan: Plan,
+  known_at: Moment,
+) -> Bool {
+  recipients.map(recipient => recipient.customer)
+      == customers.filter(customer => may_contact(facts, planned(plan, customer), known_at))
+    and every recipient in recipients { has_evidence(recipient, facts, plan, known_at) }
+}
+
+// It names the latest grant that allows the contact.
+pub spec fn has_evidence(recipient: Recipient, facts: Facts, plan: Plan, known_at: Moment) -> Bool {
+  contact = planned(plan, recipient.customer)
+  any grant in facts.loaded.grants {
+    grant.id == recipient.grant_id
+      and allows(grant, facts.wordings, facts.loaded.withdrawals, contact, known_at)
+      and is_last_candidate(grant, facts.wordings, facts.loaded, contact, known_at)
+  }
+}
+
+pub spec fn planned(plan: Plan, customer: Text) -> Contact {
+  Contact { customer, purpose: plan.purpose, channel: plan.channel, at: plan.at }
+}
+
 // ## Harm that never happens
 
 // Nothing here says when the grants were entered, or where they are in the list.
@@ -320,6 +341,76 @@ pub proof fn a_decision_can_be_repeated(
 
   claim consent.decide(wordings, history, contact, known_at)
     == consent.decide(other_wordings, other_history, contact, known_at)
+}
+
+// It has the same recipients in the same order, and the same grant for each.
+pub proof fn a_list_can_be_repeated(
+  facts: Facts,
+  other: Facts,
+  customers: [Text],
+  plan: Plan,
+  known_at: Moment,
+) {
+  require every customer in customers {
+    know_the_same(
+      facts.wordings,
+      facts.loaded,
+      other.wordings,
+      other.loaded,
+      planned(plan, customer),
+      known_at,
+    )
+  }
+
+  claim facts.recipients(customers, plan, known_at) == other.recipients(customers, plan, known_at)
+
+  first = facts.recipients(customers, plan, known_at)
+  second = other.recipients(customers, plan, known_at)
+  prove every customer in customers {
+    may_contact(facts, planned(plan, customer), known_at)
+      == may_contact(other, planned(plan, customer), known_at)
+  } by {
+    only_what_was_known_matters(
+      facts.wordings,
+      facts.loaded,
+      other.wordings,
+      other.loaded,
+      planned(plan, customer),
+      known_at,
+    )
+  }
+
+  prove first.map(recipient => recipient.customer) == second.map(recipient => recipient.customer)
+  prove first.size == second.size
+  prove every index in 0..first.size { first[index] == second[index] } by {
+    prove first[index].customer == second[index].customer
+    prove customers.has(first[index].customer)
+    evidence_is_unique(first[index], facts, second[index], other, plan, known_at)
+  }
+}
+
+proof fn evidence_is_unique(
+  recipient: Recipient,
+  facts: Facts,
+  again: Recipient,
+  other: Facts,
+  plan: Plan,
+  known_at: Moment,
+) {
+  spec contact = planned(plan, recipient.customer)
+
+  require recipient.customer == again.customer
+  require know_the_same(
+    facts.wordings, facts.loaded, other.wordings, other.loaded, contact, known_at,
+  )
+  require has_evidence(recipient, facts, plan, known_at), has_evidence(again, other, plan, known_at)
+
+  claim recipient == again
+
+  prove every grant: Grant {
+    allows(grant, facts.wordings, facts.loaded.withdrawals, contact, known_at)
+      == allows(grant, other.wordings, other.loaded.withdrawals, contact, known_at)
+  }
 }
 
 // The table's primary key sees to this.
