@@ -5,10 +5,11 @@ import server/db
 import server/http
 import server/verbs { Verbs }
 import ./access { Auditor }
-import ./consent { Channel, Contact, Decision, Facts }
+import ./consent { Channel, Contact, Decision, Facts, Verdict }
 import ./facts
 import ./inputs { Campaign, Customer, PageSize, When }
 import ./ledger { Settled }
+import ./rules
 
 pub fn add_routes(edit router: http.Router<Text>) { router.write("POST /audits", audit) }
 
@@ -70,6 +71,15 @@ fn find_messages(auditor: Auditor, question: Question, known: Settled) -> db.Pag
 }
 
 fn sort_messages(messages: [Message], loaded: Facts, known_at: Moment) -> AuditPage {
+  claim result.known_at == known_at and result.next is none
+  claim is_group(result.permitted, :permitted, messages, loaded, known_at)
+  claim is_group(result.forbidden, :forbidden, messages, loaded, known_at)
+  claim is_group(result.forbidden_in_hindsight, :forbidden_in_hindsight, messages, loaded, known_at)
+
+  // No message goes missing, or is counted twice.
+  claim result.permitted.size + result.forbidden.size + result.forbidden_in_hindsight.size
+    == messages.size
+
   var page = AuditPage { known_at }
   for message in messages {
     review = loaded.review(message.contact(), known_at)
@@ -91,4 +101,34 @@ fn sort_messages(messages: [Message], loaded: Facts, known_at: Moment) -> AuditP
 
 fn Message.contact(self) -> Contact {
   Contact { customer: @customer, purpose: @purpose, channel: @channel, at: @sent_at }
+}
+
+// The findings are for exactly the messages that are due this verdict, in order, and each has the
+// right two decisions.
+spec fn is_group(
+  findings: [Finding],
+  verdict: Verdict,
+  messages: [Message],
+  facts: Facts,
+  known_at: Moment,
+) -> Bool {
+  findings.map(finding => finding.message)
+      == messages.filter(message => rules.due_verdict(facts, as_sent(message), known_at) == verdict)
+    and every finding in findings { has_right_decisions(finding, facts, known_at) }
+}
+
+spec fn has_right_decisions(finding: Finding, facts: Facts, known_at: Moment) -> Bool {
+  sent = as_sent(finding.message)
+  rules.is_right(finding.as_known_when_sent, facts.wordings, facts.loaded, sent, known_at: sent.at)
+    and rules.is_right(finding.in_hindsight, facts.wordings, facts.loaded, sent, known_at)
+}
+
+// The claims don't use Message.contact, so that they would notice a slip in it.
+spec fn as_sent(message: Message) -> Contact {
+  Contact {
+    customer: message.customer,
+    purpose: message.purpose,
+    channel: message.channel,
+    at: message.sent_at,
+  }
 }

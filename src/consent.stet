@@ -207,6 +207,10 @@ pub data Review { verdict: Verdict, as_known_when_sent: Decision, in_hindsight: 
 // Judges a sent message twice: by what staff knew as it went out, and by what's known at
 // `known_at`.
 pub fn Facts.review(self, sent: Contact, known_at: Moment) -> Review {
+  claim result.verdict == rules.due_verdict(self, sent, known_at)
+  claim rules.is_right(result.as_known_when_sent, @wordings, @loaded, sent, known_at: sent.at)
+  claim rules.is_right(result.in_hindsight, @wordings, @loaded, sent, known_at)
+
   claim (result.verdict == :permitted) == rules.may_contact(self, sent, known_at)
 
   // Staff aren't blamed for later news, and later news doesn't excuse what they already knew.

@@ -1,7 +1,9 @@
 // What permission means, in the specification's words, and what follows from that. None of this
 // runs, and it shares no function with the code in consent.stet, which is proved to agree with it.
 
-import ./consent { Contact, Decision, Facts, Grant, History, Plan, Recipient, Withdrawal, Wording }
+import ./consent {
+  Contact, Decision, Facts, Grant, History, Plan, Recipient, Verdict, Withdrawal, Wording,
+}
 
 pub spec fn may_contact(facts: Facts, contact: Contact, known_at: Moment) -> Bool {
   is_permitted(facts.wordings, facts.loaded, contact, known_at)
@@ -213,6 +215,18 @@ pub spec fn has_evidence(recipient: Recipient, facts: Facts, plan: Plan, known_a
 
 pub spec fn planned(plan: Plan, customer: Text) -> Contact {
   Contact { customer, purpose: plan.purpose, channel: plan.channel, at: plan.at }
+}
+
+// ## What an audit says
+
+pub spec fn due_verdict(facts: Facts, sent: Contact, known_at: Moment) -> Verdict {
+  if may_contact(facts, sent, known_at) {
+    :permitted
+  } else if may_contact(facts, sent, known_at: sent.at) {
+    :forbidden_in_hindsight
+  } else {
+    :forbidden
+  }
 }
 
 // ## Harm that never happens
