@@ -232,57 +232,77 @@ pub spec fn due_verdict(facts: Facts, sent: Contact, known_at: Moment) -> Verdic
 // ## Harm that never happens
 
 // Nothing here says when the grants were entered, or where they are in the list.
-pub proof fn no_means_no(
-  wordings: [Wording],
-  history: History,
-  contact: Contact,
-  known_at: Moment,
-  no: Withdrawal,
-) {
-  require history.withdrawals.has(no), no.recorded_at <= known_at, no.made_at <= contact.at
+pub proof fn no_means_no(facts: Facts, contact: Contact, known_at: Moment, no: Withdrawal) {
+  require facts.loaded.withdrawals.has(no), no.recorded_at <= known_at, no.made_at <= contact.at
   require no.customer == contact.customer
   require no.purpose is none or no.purpose == contact.purpose
   require no.channel is none or no.channel == contact.channel
-  require every grant in history.grants {
-    if grant.purpose == contact.purpose and grant.channel == contact.channel {
+  require every grant in facts.loaded.grants {
+    if (grant.customer, grant.purpose, grant.channel)
+        == (contact.customer, contact.purpose, contact.channel) {
       grant.made_at <= no.made_at
     }
   }
 
-  claim consent.decide(wordings, history, contact, known_at).outcome != :permitted
+  claim facts.decide(contact, known_at).outcome != :permitted
 }
 
 pub proof fn old_wording_never_covers_a_new_purpose(
-  wordings: [Wording],
-  history: History,
+  facts: Facts,
   contact: Contact,
   known_at: Moment,
 ) {
-  require every grant in history.grants {
-    every wording in wordings {
-      if wording.id == grant.wording_id { not wording.purposes.has(contact.purpose) }
+  require every grant in facts.loaded.grants {
+    every wording in facts.wordings {
+      if grant.customer == contact.customer and wording.id == grant.wording_id {
+        not wording.purposes.has(contact.purpose)
+      }
     }
   }
 
-  claim consent.decide(wordings, history, contact, known_at).outcome != :permitted
+  claim facts.decide(contact, known_at).outcome != :permitted
 }
 
 pub proof fn a_substantial_change_needs_a_fresh_agreement(
-  wordings: [Wording],
-  history: History,
+  facts: Facts,
   contact: Contact,
   known_at: Moment,
   change: Wording,
 ) {
-  require wordings.has(change), change.is_substantial
+  require facts.wordings.has(change), change.is_substantial
   require change.recorded_at <= known_at, change.effective_at <= contact.at
-  require every grant in history.grants {
-    every wording in wordings {
-      if wording.id == grant.wording_id { wording.effective_at < change.effective_at }
+  require every grant in facts.loaded.grants {
+    every wording in facts.wordings {
+      if grant.customer == contact.customer and wording.id == grant.wording_id {
+        wording.effective_at < change.effective_at
+      }
     }
   }
 
-  claim consent.decide(wordings, history, contact, known_at).outcome != :permitted
+  claim facts.decide(contact, known_at).outcome != :permitted
+}
+
+// Whatever is entered afterward, a message that was permitted by all that staff knew when they sent
+// it is never held against them.
+pub proof fn later_news_is_never_blamed_on_staff(
+  then: Facts,
+  now: Facts,
+  sent: Contact,
+  known_at: Moment,
+) {
+  require know_the_same(
+    then.wordings,
+    then.loaded,
+    now.wordings,
+    now.loaded,
+    sent,
+    known_at: sent.at,
+  )
+  require then.decide(sent, known_at: sent.at).outcome == :permitted
+
+  claim now.review(sent, known_at).verdict != :forbidden
+
+  only_what_was_known_matters(then.wordings, then.loaded, now.wordings, now.loaded, sent, sent.at)
 }
 
 // ## The same question gets the same answer
@@ -343,18 +363,43 @@ pub proof fn stays_right(
 
 // The reason and the evidence don't change either.
 pub proof fn a_decision_can_be_repeated(
-  wordings: [Wording],
-  history: History,
-  other_wordings: [Wording],
-  other_history: History,
+  facts: Facts,
+  other: Facts,
   contact: Contact,
   known_at: Moment,
 ) {
-  require know_the_same(wordings, history, other_wordings, other_history, contact, known_at)
-  require has_unique_ids(history.grants)
+  require know_the_same(
+    facts.wordings, facts.loaded, other.wordings, other.loaded, contact, known_at,
+  )
+  require has_unique_ids(facts.loaded.grants)
 
-  claim consent.decide(wordings, history, contact, known_at)
-    == consent.decide(other_wordings, other_history, contact, known_at)
+  claim facts.decide(contact, known_at) == other.decide(contact, known_at)
+
+  again = other.decide(contact, known_at)
+  stays_right(again, other.wordings, other.loaded, facts.wordings, facts.loaded, contact, known_at)
+  only_one_is_right(
+    facts.decide(contact, known_at),
+    again,
+    facts.wordings,
+    facts.loaded,
+    contact,
+    known_at,
+  )
+}
+
+proof fn only_one_is_right(
+  first: Decision,
+  second: Decision,
+  wordings: [Wording],
+  history: History,
+  contact: Contact,
+  known_at: Moment,
+) {
+  require has_unique_ids(history.grants)
+  require is_right(first, wordings, history, contact, known_at)
+  require is_right(second, wordings, history, contact, known_at)
+
+  claim first == second
 }
 
 // It has the same recipients in the same order, and the same grant for each.
