@@ -199,11 +199,17 @@ test "a withdrawal needs its date and a real purpose, but no grant" {
 
 // ## Decisions
 
-fn ask(customer: Str, at: Str = "now", known_at: Str = "now") -> Reply {
+fn ask(
+  customer: Str,
+  at: Str = "now",
+  known_at: Str = "now",
+  purpose: Str = "news",
+  channel: Str = "email",
+) -> Reply {
   question = json.object()
     .put("customer", customer)
-    .put("purpose", "news")
-    .put("channel", "email")
+    .put("purpose", purpose)
+    .put("channel", channel)
     .put("at", moment(at))
     .put("known_at", moment(known_at))
     .finish()
@@ -254,10 +260,16 @@ test "a withdrawal takes effect at once, even if the clock is set back" {
 
 // ## Recipient lists
 
-fn list(at: Str, known_at: Str = "now", purpose: Str = "news", limit: Int = 100) -> Reply {
+fn list(
+  at: Str,
+  known_at: Str = "now",
+  purpose: Str = "news",
+  channel: Str = "email",
+  limit: Int = 100,
+) -> Reply {
   question = json.object()
     .put("purpose", purpose)
-    .put("channel", "email")
+    .put("channel", channel)
     .put("at", moment(at))
     .put("known_at", moment(known_at))
     .put("limit", limit)
@@ -633,71 +645,98 @@ test "each role may do its own work, and nobody else's" {
 // ## A plain model
 // It has no times of recording. What was known is just the entries so far, and it replays those a
 // day at a time. There are few of each value, so that entries overlap and tie.
+//
+// The scene starts on day 0. Things happen, and messages are sent, as a day begins. Staff make
+// their entries later in the day.
 
 type Day = Int where 1 <= it <= 5
+type OfficeDay = Int where 0 <= it <= 6
 type Person = ann | bo
 type Topic = news | offers
 type Medium = email | sms
 
+// A form goes by the day that it takes effect.
 data Yes { person: Person, topic: Topic, medium: Medium, on: Day, days: Day, form: Day }
 data No { person: Person, topic: Topic?, medium: Medium?, on: Day }
 data Form { on: Day, is_substantial: Bool, has_offers: Bool }
-type Entry = yes(Yes) | no(No) | form(Form)
-type Entries = List<Entry> where it.size <= 12
+type News = yes(Yes) | no(No) | form(Form)
 
-fn date(day: Int) -> Text { "02-{day.zero_pad(2)}" }
+data Letter { news: News, arrives: OfficeDay }
+type Letters = List<Letter> where it.size <= 12
 
-fn model_permits(entries: [Entry], person: Person, topic: Topic, at: Int) -> Bool {
-  var held = List<Yes>(), oldest_good_form = 0
-  for today in 1..=at {
+data Entry { news: News, day: Int, id: Int, recorded_at: Text }
+data Mailing { topic: Topic, medium: Medium, on: Int }
+
+fn date(day: Int) -> Text { "03-{(day + 1).zero_pad(2)}" }
+
+// Only a form can be entered ahead of its day.
+fn Letter.day_entered(self) -> Int {
+  match @news {
+    :yes(yes) => max(@arrives, yes.on)
+    :no(no) => max(@arrives, no.on)
+    :form(_) => @arrives
+  }
+}
+
+// Returns the id of the newest grant that the person holds for the mailing.
+fn model_grant(entries: [Entry], person: Person, mailing: Mailing) -> Int? {
+  var held = List<(Int, Yes)>(), oldest_good_form = 0
+  for today in 1..=mailing.on {
     for entry in entries {
-      if entry is :yes(yes) and yes.on == today { held.push(yes) }
-      if entry is :form(form) and form.on == today and form.is_substantial {
+      if entry.news is :yes(yes) and yes.on == today { held.push((entry.id, yes)) }
+      if entry.news is :form(form) and form.on == today and form.is_substantial {
         oldest_good_form = today
       }
     }
 
     for entry in entries {
-      if entry is :no(no) and no.on == today {
+      if entry.news is :no(no) and no.on == today {
         held.retain(
-          yes => (yes.person, yes.topic, yes.medium)
+          ((_, yes)) => (yes.person, yes.topic, yes.medium)
             != (no.person, no.topic else yes.topic, no.medium else yes.medium)
         )
       }
     }
 
-    held.retain(yes => today < yes.on + yes.days and yes.form >= oldest_good_form)
+    held.retain(((_, yes)) => today < yes.on + yes.days and yes.form >= oldest_good_form)
   }
 
-  held.any(yes => yes.person == person and yes.topic == topic and yes.medium == :email)
+  (id, _) = try held.last_where(
+    ((_, yes)) => (yes.person, yes.topic, yes.medium) == (person, mailing.topic, mailing.medium)
+      and yes.form <= mailing.on
+  )
+  id
 }
 
-// Enters it and returns true, unless it couldn't have happened. A form goes by its day.
-fn try_to_enter(entry: Entry, earlier: [Entry]) -> Bool {
-  forms = earlier.filter_map(each => if each is :form(form) { some(form) } else { none })
-  match entry {
+fn find_form(entries: [Entry], on: Int) -> (Entry, Form)? {
+  for entry in entries {
+    if entry.news is :form(form) and form.on == on { return (entry, form) }
+  }
+
+  none
+}
+
+fn could_have_happened(news: News, earlier: [Entry]) -> Bool {
+  match news {
+    :form(form) => find_form(earlier, form.on) is none
+    :no(_) => true
+    :yes(yes) => find_form(earlier, yes.form) is some((entry, form))
+      and (form.on <= yes.on or entry.day < yes.on)
+      and (form.has_offers or yes.topic == :news)
+  }
+}
+
+fn post_news(news: News, earlier: [Entry]) -> Reply {
+  match news {
     :form(form) => {
-      if forms.any(other => other.on == form.on) { return false }
       purposes: List<Text> = if form.has_offers { ["news", "offers"] } else { ["news"] }
-      _ = enter("/wordings", wording(date(form.on), purposes, form.is_substantial))
+      admin().post("/wordings", wording(date(form.on), purposes, form.is_substantial))
     }
     :yes(yes) => {
-      index = forms.find_where(form => form.on == yes.form) else return false
-      if yes.on < yes.form or (yes.topic == :offers and not forms[index].has_offers) {
-        return false
-      }
-
-      _ = enter(
-        "/grants",
-        grant(
-          yes.person.name,
-          date(yes.on),
-          date(yes.on + yes.days),
-          yes.topic.name,
-          yes.medium.name,
-          wording_id: index + 1,
-        ),
-      )
+      wording_id = if find_form(earlier, yes.form) is some((entry, _)) { entry.id } else { 0 }
+      (on, until) = (date(yes.on), date(yes.on + yes.days))
+      body = grant(yes.person.name, on, until, yes.topic.name, yes.medium.name, wording_id)
+      admin().post("/grants", body)
     }
     :no(no) => {
       body = json.object()
@@ -706,60 +745,196 @@ fn try_to_enter(entry: Entry, earlier: [Entry]) -> Bool {
         .put("channel", no.medium?.name)
         .put("made_at", moment(date(no.on)))
         .finish()
-      _ = enter("/withdrawals", body)
+      admin().post("/withdrawals", body)
+    }
+  }
+}
+
+fn prompt_yes(person: Person, topic: Topic, medium: Medium, on: Day) -> Letter {
+  Letter { news: :yes(Yes { person, topic, medium, on, days: 4, form: 1 }), arrives: 0 }
+}
+
+// These give the generated letters something to end, and a list a second page.
+const opening: List<Letter> = [
+  Letter { news: :form(Form { on: 1, is_substantial: false, has_offers: true }), arrives: 0 },
+  prompt_yes(:ann, :news, :email, on: 2),
+  prompt_yes(:bo, :offers, :email, on: 1),
+  prompt_yes(:ann, :offers, :sms, on: 1),
+  prompt_yes(:bo, :offers, :sms, on: 2),
+]
+
+test "decisions, lists and audits agree with the model" (letters: Letters) {
+  set_time_limit(10m)
+  _ = compare_with_model(letters)
+}
+
+test "the model agrees about every kind of withdrawal, entered promptly or late" {
+  set_time_limit(2m)
+  topic: Topic? = each(none, some(Topic.news), some(Topic.offers))
+  medium: Medium? = each(none, some(Medium.email), some(Medium.sms))
+  arrives = each(3, 6)
+  no = No { person: :ann, topic, medium, on: 3 }
+
+  // Ann holds news by email until day 5, and offers by SMS until day 4. Day 3's messages go out
+  // before even a prompt entry.
+  emails = if topic != :offers and medium != :sms {
+    if arrives == 3 { 1 } else { 3 }
+  } else {
+    0
+  }
+
+  texts = if topic != :news and medium != :email {
+    if arrives == 3 { 1 } else { 2 }
+  } else {
+    0
+  }
+
+  expect compare_with_model([Letter { news: :no(no), arrives }]) == emails + texts
+}
+
+test "the model agrees about a substantial change that's entered early or late" {
+  // All four of the opening grants would have been good on day 4, and two of them on day 5.
+  (arrives, in_hindsight) = each((0, 0), (6, 4 + 2))
+  change = Form { on: 4, is_substantial: true, has_offers: true }
+  fresh = Yes { person: :ann, topic: :news, medium: :email, on: 3, days: 5, form: 4 }
+  letters = [Letter { news: :form(change), arrives }, Letter { news: :yes(fresh), arrives }]
+  expect compare_with_model(letters) == in_hindsight
+}
+
+fn mailings() -> List<Mailing> {
+  var all = List<Mailing>()
+  for on in 1..=5 {
+    for topic in Topic.all {
+      for medium in Medium.all { all.push(Mailing { topic, medium, on }) }
     }
   }
 
-  true
+  all
 }
 
-// These come first, so that the generated entries have something to end.
-const opening: List<Entry> = [
-  :form(Form { on: 1, is_substantial: false, has_offers: true }),
-  :yes(Yes { person: :ann, topic: :news, medium: :email, on: 2, days: 4, form: 1 }),
-  :yes(Yes { person: :bo, topic: :offers, medium: :email, on: 1, days: 4, form: 1 }),
-]
-
-test "lists and audits agree with the model, as known after each entry" (generated: Entries) {
-  set_time_limit(10m)
-  compare_with_model(generated)
-}
-
-test "the model agrees about every kind of withdrawal" {
-  topic: Topic? = each(none, some(Topic.news), some(Topic.offers))
-  medium: Medium? = each(none, some(Medium.email), some(Medium.sms))
-  compare_with_model([:no(No { person: :ann, topic, medium, on: 3 })])
-}
-
-fn compare_with_model(later_entries: [Entry]) {
+// Sends every mailing to everybody, and enters each letter on its day. Then it asks about each
+// earlier state of knowledge. Returns how many messages end up forbidden in hindsight.
+fn compare_with_model(letters: [Letter]) -> Int {
+  var in_hindsight = 0
   with_server(() => {
-    var entries = List<Entry>(), moments = List<Text>()
-    for entry in opening + later_entries {
-      if not try_to_enter(entry, entries) { continue }
-      entries.push(entry)
-      moments.push(ask("ann").text_at("known_at"))
+    var entries = List<Entry>(), evenings = List<Text>()
+    for day in 0..=6 {
+      for mailing in mailings().filter(mailing => mailing.on == day) {
+        report = sent(["ann", "bo"], date(day), "spring", mailing.topic.name, mailing.medium.name)
+        _ = enter("/messages", report)
+      }
+
+      for letter in (opening + letters).filter(letter => letter.day_entered() == day) {
+        reply = post_news(letter.news, entries)
+        if could_have_happened(letter.news, entries) {
+          (id, recorded_at) = (reply.int_at("id"), reply.text_at("recorded_at"))
+          entries.push(Entry { news: letter.news, day, id, recorded_at })
+        } else {
+          expect reply.status() == if letter.news is :form(_) { 409 } else { 422 }
+        }
+      }
+
+      evenings.push(ask("ann").text_at("known_at"))
+      move_clock(24h)
     }
 
-    for topic in Topic.all {
-      for at in 1..=5 { compare_day(entries, moments, topic, at) }
+    for mailing in mailings() {
+      for index, entry in entries {
+        compare_list(entries[..index + 1], mailing, entry.recorded_at, limit: 2)
+      }
+
+      compare_list(entries, mailing, known_at: "now", limit: 1)
+      compare_decisions(entries, mailing)
     }
+
+    for day, known_at in evenings { in_hindsight = compare_audit(entries, day, known_at) }
+  })
+
+  in_hindsight
+}
+
+data Continued is json.Json { next: json.RawJson? }
+
+// Returns the first page and all that follow it.
+fn all_pages(path: Str, take first: Reply) -> List<Reply> {
+  var pages: List<Reply> = [first]
+  while json.decode<Continued>(pages[pages.size - 1].body).next is some(next) {
+    pages.push(admin().post(path, next.text()))
+  }
+
+  pages
+}
+
+data Listed is json.Json { customer: Text, grant_id: Int }
+
+fn compare_list(known: [Entry], mailing: Mailing, known_at: Str, limit: Int) {
+  first = list(date(mailing.on), known_at, mailing.topic.name, mailing.medium.name, limit)
+  listed = all_pages("/recipient-lists", first)
+    .flat_map(page => json.decode<List<Listed>>(page.json_at("recipients")))
+  expect listed == Person.all.filter_map(person => {
+    Listed { customer: person.name, grant_id: try model_grant(known, person, mailing) }
   })
 }
 
-// `moments` has a time just after each entry.
-fn compare_day(entries: [Entry], moments: [Text], topic: Topic, at: Int) {
-  for index, known_at in moments {
-    permitted = Person.all.filter(person => model_permits(entries[..index + 1], person, topic, at))
-    expect names(list(date(at), known_at, topic.name)) == spaced(permitted)
-  }
+data Decided is json.Json { outcome: Text, grant_id: Int? }
 
-  // Nothing had been entered by February, so staff knew of no grant.
-  campaign = "{topic.name} {at}"
-  _ = enter("/messages", sent(["ann", "bo"], date(at), campaign, topic.name))
-  allowed = Person.all.filter(person => model_permits(entries, person, topic, at))
-  refused = Person.all.filter(person => not allowed.has(person))
-  found = audit(json.object().put("campaign", campaign).finish())
-  expect groups(found) == "{spaced(allowed)} | {spaced(refused)} | "
+fn Decided.permitted_by(self) -> Int? {
+  if @outcome == "permitted" { @grant_id } else { none }
 }
 
-fn spaced(people: [Person]) -> Text { people.map(person => person.name).join(" ") }
+fn compare_decisions(known: [Entry], mailing: Mailing) {
+  for person in Person.all {
+    reply = ask(person.name, date(mailing.on), "now", mailing.topic.name, mailing.medium.name)
+    expect json.decode<Decided>(reply.json_at("decision")).permitted_by()
+      == model_grant(known, person, mailing)
+  }
+}
+
+data Sent is json.Json { customer: Text, purpose: Text, channel: Text, sent_at: Moment }
+data Found is json.Json { message: Sent, as_known_when_sent: Decided, in_hindsight: Decided }
+
+// Audits as known on the evening of `day`, and returns how many are forbidden in hindsight.
+fn compare_audit(entries: [Entry], day: Int, known_at: Str) -> Int {
+  var expected = List<(Text, Sent, Int?, Int?)>()
+  for mailing in mailings().filter(mailing => mailing.on <= day) {
+    for person in Person.all {
+      then = model_grant(entries.filter(entry => entry.day < mailing.on), person, mailing)
+      later = model_grant(entries.filter(entry => entry.day <= day), person, mailing)
+      group = if later is not none {
+        "permitted"
+      } else if then is none {
+        "forbidden"
+      } else {
+        "forbidden_in_hindsight"
+      }
+
+      message = Sent {
+        customer: person.name,
+        purpose: mailing.topic.name,
+        channel: mailing.medium.name,
+        sent_at: parsed(moment(date(mailing.on))),
+      }
+
+      expected.push((group, message, then, later))
+    }
+  }
+
+  // Pages of seven end in the middle of a report, and mix days, purposes and channels.
+  first = audit(json.object().put("known_at", known_at).put("limit", 7).finish())
+  pages = all_pages("/audits", first)
+  for group in ["permitted", "forbidden", "forbidden_in_hindsight"] {
+    found = pages
+      .flat_map(page => json.decode<List<Found>>(page.json_at(group)))
+      .map(
+        each => (
+          copy group,
+          each.message,
+          each.as_known_when_sent.permitted_by(),
+          each.in_hindsight.permitted_by(),
+        )
+      )
+    expect found == expected.filter(each => each.0 == group)
+  }
+
+  expected.count(each => each.0 == "forbidden_in_hindsight")
+}
