@@ -29,6 +29,11 @@ pub fn stamp(edit tx: Tx, caller: SignedIn<Text>) -> Stamp {
 
 // Refuses a time that's still to come. A grant dated next year would outlive today's withdrawal.
 pub fn Stamp.past_moment(self, when: When) -> Moment {
+  claim match when {
+    :now => succeeds and result == @recorded_at
+    :at(given) => if given > @recorded_at { fails } else { succeeds and result == given }
+  }
+
   moment = when.moment(now: @recorded_at)
   if moment > @recorded_at {
     fail error.new(422, "That time is still to come. For the present, send now.", code: "in_future")
@@ -46,6 +51,14 @@ pub check Settled { pub at: Moment }
 
 // Fails if the moment is still to come, since the answer could then change.
 pub fn settle(known_at: When) -> Settled {
+  claim if succeeds and known_at is :at(asked) { result.at == asked }
+
+  // The database's clock has been seen to reach it.
+  claim if succeeds {
+    any settled_so_far() returned clock { result.at <= clock }
+      or any settle_present() returned clock { result.at <= clock }
+  }
+
   :at(wanted) = known_at else return Settled { at: settle_present() }
   if wanted > settled_so_far() and wanted > settle_present() {
     fail error.new(422, "Nobody can say yet what will be known then.", code: "in_future")

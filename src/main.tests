@@ -258,6 +258,39 @@ test "a withdrawal takes effect at once, even if the clock is set back" {
   })
 }
 
+test "the future begins a microsecond after the present" {
+  with_wording(() => {
+    // The service's "now" stands still while the clock is behind.
+    present = parsed(ask("ann").text_at("known_at"))
+    move_clock(-1h)
+    expect ask("ann", known_at: time.format(present)).status() == 200
+
+    soon = time.format(present + 1us)
+    expect ask("ann", known_at: soon).text_at("code") == "in_future"
+    expect list("now", known_at: soon).text_at("code") == "in_future"
+    expect refusal("/audits", json.object().put("known_at", soon).finish()) == "in_future"
+
+    // An entry moves the present on by a microsecond.
+    too_soon = time.format(present + 2us)
+    expect refusal("/grants", grant("ann", on: too_soon)) == "in_future"
+    expect refusal("/withdrawals", withdrawal("ann", on: too_soon)) == "in_future"
+    expect refusal("/messages", sent(["ann"], on: too_soon)) == "in_future"
+    expect enter("/grants", grant("ann", on: soon)) == soon
+  })
+}
+
+test "a contact now is at the present, whichever moment's knowledge is used" {
+  with_wording(() => {
+    granted = enter("/grants", grant("ann", on: "01-10", until: "03-02"))
+    move_clock(24h)
+    expect outcome("ann", known_at: granted) == "expired"
+    expect names(list("now", known_at: granted)) == ""
+
+    present = ask("ann")
+    expect present.text_at("at") == present.text_at("known_at")
+  })
+}
+
 // ## Recipient lists
 
 fn list(
