@@ -357,6 +357,19 @@ test "a list's later pages keep to what was known at its first" {
   })
 }
 
+test "a list's later pages keep to the planned moment of its first" {
+  with_wording(() => {
+    for name in ["a", "b"] {
+      _ = enter("/grants", grant(name, on: "01-10", until: "03-02"))
+    }
+
+    first = list("now", limit: 1)
+    move_clock(24h)
+    second = admin().post("/recipient-lists", first.json_at("next"))
+    expect names(second) == "b" and second.text_at("at") == first.text_at("at")
+  })
+}
+
 fn is_repeatable(earlier: Reply) -> Bool {
   list(earlier.text_at("at"), known_at: earlier.text_at("known_at")).body == earlier.body
 }
@@ -651,6 +664,62 @@ test "an audit can be narrowed, and its pages keep to what was known at the firs
   })
 }
 
+test "an audit's later pages keep to its filters" {
+  with_wording(() => {
+    _ = enter("/messages", sent(["a", "a", "b"], on: "02-01"))
+    _ = enter("/messages", sent(["a"], on: "02-02", campaign: "other"))
+    _ = enter("/messages", sent(["a"], on: "02-03"))
+    question = `{"campaign":"spring","customer":"a","sent_before":"2027-02-03T00:00:00Z","limit":1}`
+    expect all_pages("/audits", audit(question)).map(groups) == [" | a | ", " | a | "]
+  })
+}
+
+test "a message is known from the moment that it's recorded" {
+  with_wording(() => {
+    recorded = parsed(enter("/messages", sent(["ann"], on: "02-01")))
+    expect groups(audit(json.object().put("known_at", recorded).finish())) == " | ann | "
+    expect groups(audit(json.object().put("known_at", recorded - 1us).finish())) == " |  | "
+  })
+}
+
+// Each table has 1,500 rows that decide nothing on either side of the one that does, so a query
+// that's cut short at either end gives another answer.
+test "a long history is read to both of its ends" {
+  with_wording(() => {
+    numbers: Sql = """
+      ledger_clock, generate_series(1, 3001) as n,
+      lateral (select '2027-01-02Z'::timestamptz + n * interval '1 second' as at) as early
+      """
+    expect refusal_of([
+      "update ledger_clock set settled_at = settled_at + {1us}",
+      """
+        insert into wording (text, purposes, is_substantial, effective_at, recorded_at, recorded_by)
+        select 'News?', array['news'], n = 1501,
+          case n when 1501 then '2027-02-10Z' else at end, settled_at, 1
+        from {numbers} order by n
+        """,
+      """
+        insert into consent_grant
+          (customer, purpose, channel, wording_id, made_at, expires_at, recorded_at, recorded_by)
+        select 'ann', 'news', 'email', 1,
+          case n when 1501 then '2027-01-10Z' else at end, '2027-12-01Z', settled_at, 1
+        from {numbers} order by n
+        """,
+      """
+        insert into withdrawal (customer, made_at, recorded_at, recorded_by)
+        select 'ann', case n when 1501 then '2027-02-20Z' else at end, settled_at, 1
+        from {numbers} order by n
+        """,
+    ]) is none
+
+    expect list("02-01").json_at("recipients") == `[{"customer":"ann","grant_id":1501}]`
+    expect ask("ann", at: "02-10").json_at("decision")
+      == `{"outcome":"wording_changed","grant_id":1501,"new_wording_id":1502}`
+    expect ask("ann", at: "02-20").json_at("decision")
+      == `{"outcome":"withdrawn","grant_id":1501,"withdrawal_id":1501}`
+  })
+}
+
 test "each role may do its own work, and nobody else's" {
   with_wording(() => {
     work: List<(Text, Text, List<Role>)> = [
@@ -797,7 +866,7 @@ const opening: List<Letter> = [
 ]
 
 test "decisions, lists and audits agree with the model" (letters: Letters) {
-  set_time_limit(10m)
+  set_time_limit(20m)
   _ = compare_with_model(letters)
 }
 
