@@ -57,6 +57,14 @@ test "a token stops working once it's replaced or revoked" {
   })
 }
 
+test "the first admin's token outlasts its revocation and its replacement" {
+  with_server(() => {
+    expect admin().delete("/accounts/1/token").status() == 204
+    expect admin().post("/accounts/1/token", "").status() == 201
+    expect admin().get("/accounts").status() == 200
+  })
+}
+
 // ## Wordings
 
 // Turns a day of 2027, such as "02-14", into its first moment. Any other text is left as it is.
@@ -194,6 +202,17 @@ test "a withdrawal needs its date and a real purpose, but no grant" {
     shown = admin().get("/withdrawals/1")
     expect shown.text_at("made_at") == "2027-01-20T00:00:00.000Z"
     expect admin().get("/withdrawals?customer=ann").json_at("items") == "[{shown.body}]"
+  })
+}
+
+test "a withdrawal is kept with its evidence and who entered it" {
+  with_wording(() => {
+    (_, clerk) = (hire(:clerk), hire(:clerk))
+    body = `{"customer":"Ann","channel":"post","made_at":"now","evidence":"letter 17"}`
+    shown = clerk.get("/withdrawals/{clerk.post("/withdrawals", body).int_at("id")}")
+    expect shown.text_at("customer") == "Ann" and shown.text_at("channel") == "post"
+    expect shown.text_at("evidence") == "letter 17" and shown.int_at("recorded_by") == 3
+    expect shown.text_at("made_at") == shown.text_at("recorded_at")
   })
 }
 
@@ -343,6 +362,31 @@ test "a new purpose and a substantial change each need a fresh agreement" {
   })
 }
 
+test "capitals make another customer, and every channel has its own list" {
+  with_wording(() => {
+    channels = ["email", "sms", "phone", "post", "push"]
+    for channel in channels {
+      for name in ["ann", "Ann", channel] {
+        _ = enter("/grants", grant(name, on: "01-10", channel: channel))
+      }
+    }
+
+    _ = enter("/withdrawals", withdrawal("Ann", on: "01-20", channel: none))
+    for channel in channels {
+      expect names(list("now", channel: channel)) == "ann {channel}"
+    }
+  })
+}
+
+test "a wording that drops a purpose ends no grant, and still lets it be withdrawn" {
+  with_wording(() => {
+    for name in ["ann", "bo"] { _ = enter("/grants", grant(name, on: "01-10")) }
+    _ = enter("/wordings", wording("02-01", ["offers"]))
+    _ = enter("/withdrawals", withdrawal("bo", on: "02-10"))
+    expect names(list("now")) == "ann"
+  })
+}
+
 test "a list's later pages keep to what was known at its first" {
   with_wording(() => {
     for name in ["a", "b", "c", "e"] { _ = enter("/grants", grant(name, on: "01-10")) }
@@ -448,6 +492,30 @@ test "messages are recorded with or without permission, all of a report or none"
     expect admin().post("/messages", sent(["cy", ""], on: "02-01")).status() == 400
     expect admin().post("/messages", sent([], on: "02-01")).status() == 400
     expect test_db.rows("select customer from message order by id") == [["ann"], ["bo"]]
+  })
+}
+
+test "each input is taken at its limit, and refused just past it" {
+  with_wording(() => {
+    past = each(0, 1)
+    status = if past == 0 { 201 } else { 400 }
+    evidence = json.object()
+      .put("customer", "ann")
+      .put("made_at", "now")
+      .put("evidence", "é".repeat(2000 + past))
+      .finish()
+    requests: List<(Text, Text)> = [
+      ("/grants", grant("c".repeat(200 + past), on: "01-10")),
+      ("/wordings", wording("02-01", ["p".repeat(64 + past)])),
+      ("/wordings", wording("02-02", List.filled_by(200 + past, number => "p{number}"))),
+      ("/withdrawals", evidence),
+      ("/messages", sent(["ann"], on: "02-01", campaign: "é".repeat(200 + past))),
+    ]
+
+    for (path, body) in requests { expect admin().post(path, body).status() == status }
+    expect list("now", limit: 1000 + past).status() == if past == 0 { 200 } else { 400 }
+    expect admin().post("/wordings", wording("02-03").pad_end((512 << 10) + past)).status()
+      == if past == 0 { 201 } else { 413 }
   })
 }
 
