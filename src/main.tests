@@ -8,6 +8,7 @@ import time
 import server/db { Schema }
 import server/scenarios { Reply, TestClient, anonymous, as_user, kill, move_clock, start }
 import server/test_db
+import server/two_worlds
 
 with scenarios
 
@@ -809,6 +810,39 @@ test "each role may do its own work, and nobody else's" {
     }
 
     for (path, body, _) in work { expect anonymous().post(path, body).status() == 401 }
+  })
+}
+
+// ## What stays hidden
+
+test "nobody without a working token can tell that a customer has withdrawn" {
+  set_time_limit(5m)
+  two_worlds.run(with_wording, worlds => {
+    former = hire(:clerk)
+    expect admin().delete("/accounts/2/token").status() == 204
+    _ = enter("/grants", grant("ann", on: "01-10"))
+    _ = worlds.secretly(
+      owner: admin(),
+      outsiders: [former, anonymous()],
+      () => admin().post("/withdrawals", withdrawal("ann", on: "01-20")),
+    )
+    worlds.also_get(["/withdrawals?customer=ann"])
+  })
+}
+
+test "no reply to other staff depends on an account's token" {
+  set_time_limit(5m)
+  two_worlds.run(with_wording, worlds => {
+    others = [hire(:clerk), hire(:marketer), hire(:auditor)]
+    id = admin().post("/accounts", `{"name":"deputy","role":"admin"}`).int_at("id")
+    issued = worlds.secretly(
+      owner: admin(),
+      outsiders: others + [anonymous()],
+      () => admin().post("/accounts/{id}/token", ""),
+    )
+
+    // Only whoever holds the token can tell that it exists.
+    _ = with_token("admin", issued.text_at("token")).get("/accounts")
   })
 }
 
