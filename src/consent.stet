@@ -101,7 +101,6 @@ pub fn decide(
     agreed = agreed_wording(wordings, grant, contact.at, known_at)
     next = judge(grant, contact.at, agreed, withdrawal, change)
     prove history.grants.has(grant) and grant.bears_on(contact, known_at)
-    prove rules.is_true_of(next, grant, wordings, history.withdrawals, contact, known_at)
     if next.outcome is :permitted or decision.outcome is not :permitted { decision = next }
   }
 

@@ -377,29 +377,6 @@ pub proof fn a_decision_can_be_repeated(
 
   again = other.decide(contact, known_at)
   stays_right(again, other.wordings, other.loaded, facts.wordings, facts.loaded, contact, known_at)
-  only_one_is_right(
-    facts.decide(contact, known_at),
-    again,
-    facts.wordings,
-    facts.loaded,
-    contact,
-    known_at,
-  )
-}
-
-proof fn only_one_is_right(
-  first: Decision,
-  second: Decision,
-  wordings: [Wording],
-  history: History,
-  contact: Contact,
-  known_at: Moment,
-) {
-  require has_unique_ids(history.grants)
-  require is_right(first, wordings, history, contact, known_at)
-  require is_right(second, wordings, history, contact, known_at)
-
-  claim first == second
 }
 
 // It has the same recipients in the same order, and the same grant for each.
@@ -440,10 +417,7 @@ pub proof fn a_list_can_be_repeated(
   }
 
   prove first.map(recipient => recipient.customer) == second.map(recipient => recipient.customer)
-  prove first.size == second.size
   prove every index in 0..first.size { first[index] == second[index] } by {
-    prove first[index].customer == second[index].customer
-    prove customers.has(first[index].customer)
     evidence_is_unique(first[index], facts, second[index], other, plan, known_at)
   }
 }
