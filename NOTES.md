@@ -19,9 +19,11 @@
 2. A withdrawal beats every grant made before it, whatever order they were entered in.
 3. Agreeing to old wording never covers a purpose added later.
 4. After a substantial change to the wording, nobody may be contacted until they agree afresh.
-5. Asking what was known at a past moment always returns the same recipient list.
+5. Asking what was known at a past moment always returns the same recipient list, with the same
+   grant as the evidence for each recipient.
 6. Staff are never blamed for news that came after they sent a message, and a message that the
    customer hadn't allowed is never called permitted.
+7. The reason and the evidence that a decision gives are true.
 
 ## Other rules
 - The service is for one organization. All of its staff may read every customer's consent.
@@ -30,6 +32,8 @@
 - Evidence has up to 2,000 characters, a campaign's name 200, and a request's body 512 KiB.
 - A grant covers the moment that it's made, but not the moment that it expires.
 - A newer, shorter grant doesn't cut an older one short. A grant after a withdrawal counts again.
+- Of two grants or withdrawals made at one moment, a decision names the one that was entered last.
+- If several things ended a grant, the reason given is a withdrawal, then expiry, then the wording.
 - A withdrawal counts from when the customer made it, and doesn't forbid earlier messages.
 - No grant, withdrawal, message or `known_at` may be dated in the future.
 - Wordings are ordered by when they take effect, which may be past or future. A second wording for

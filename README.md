@@ -75,24 +75,57 @@ Send a bearer token and JSON. A `?` marks an optional field. An admin may use ev
 
 ## What's proved, and what isn't
 
-These are proved for any wordings, grants and withdrawals that a decision is given (src/rules.stet
-and src/consent.stet). In each, only what was recorded by `known_at` counts.
+### Proved
 
-- A contact is permitted exactly when the customer had an unexpired, unwithdrawn grant for that
-  purpose and channel, on wording that names the purpose, had taken effect, and hadn't been
-  substantially changed. A decision that permits it names such a grant.
-- A withdrawal beats every grant made before it or at the same moment. Old wording never covers a
-  purpose that it doesn't name. A substantial change ends the grants on all older wording.
-- Neither the order of the facts nor anything recorded later changes whether a contact is permitted.
-- Of the customers who are considered for a list, it has exactly those who may be contacted.
-- A message's verdict is `permitted` exactly when it's permitted in hindsight. Otherwise it's
-  `forbidden_in_hindsight` if it was permitted by what staff knew when they sent it, and `forbidden`
-  if not.
+These hold for any wordings, grants and withdrawals that the database returns, counting only what was
+recorded by `known_at`. src/rules.stet defines the terms.
 
-The database checks at every commit that no fact is updated, deleted or given an old time of
-recording, and that the clock for those times never goes back.
+- **Loading.** No row that the queries return is lost or invented on its way to a decision.
+- **Permission.** A contact is permitted exactly when the customer had an unexpired, unwithdrawn
+  grant for that purpose and channel, on wording that names the purpose, had taken effect, and hadn't
+  been substantially changed. A decision that permits it names the latest such grant.
+- **Harm.** A withdrawal beats every grant made before it or at the same moment. Old wording never
+  covers a purpose that it doesn't name. A substantial change ends the grants on all older wording.
+- **Refusals.** `no_grant` means that no grant had been made for that customer, purpose and channel.
+  Any other reason is true of the latest one, which the refusal names. A `withdrawal_id` or a
+  `new_wording_id` is the latest withdrawal or substantial wording that ended it.
+- **Lists.** Of the customers who are considered, a list has exactly those who may be contacted, each
+  with the latest grant that allows it.
+- **Asking again.** Neither the order of the facts, nor anything recorded later, nor other customers'
+  facts can change a decision, its reason or its ids. That takes grants to have unique ids, as the
+  primary key ensures. Nor can they change a list of the same customers, or its `grant_id`s.
+- **Audits.** Each message that's found for a page is in exactly one group. That's `permitted` if
+  it's permitted in hindsight, or else `forbidden_in_hindsight` if it was permitted by what staff knew
+  when they sent it, or else `forbidden`. Both of its decisions are right in all the ways above.
+  Later news never moves a message that staff knew as permitted into `forbidden`.
 
-The rest is only tested: finding the right customers, facts and messages in SQL, the reason given for
-a refusal, pages, replies, input checks and roles. So is the locking in src/ledger.stet, which a
-repeated list relies on. The tests include a plain model, crashes, lost replies, a clock that's set
-back, and two real servers that race.
+Two checks of time are proved too (src/ledger.stet). The one for an entry's date refuses just the
+dates after its time of recording. The one for `known_at` only passes a moment that the database's
+clock was seen to reach, assuming that two of the database library's calls always give the same
+answers, as `stet prove` reports.
+
+The proofs begin at the rows that a query returns, and end at the decision, list or audit page that a
+handler is given. They're about calls that finish, and a request can still run out of time or memory.
+
+### Checked by the database on every write
+
+- No fact is updated or deleted.
+- The clock for times of recording never goes back, and can't be deleted.
+- A new fact's time of recording is one that its own transaction moved the clock on to. So it's later
+  than every `known_at` that has been answered.
+- No grant, withdrawal or message is dated after its time of recording.
+
+That goes for any route or program, but whoever owns the database can turn the checks off.
+
+### Only tested
+
+- The SQL that finds the right customers, facts and messages, and that saves what was sent.
+- That handlers pass the right question to the proved functions, and send their answers. That
+  includes pages and JSON.
+- That reading the clock waits for writes under way, which a repeated list relies on.
+- The other checks on input, retries, roles and tokens.
+- That no reply shows consent to someone without a token, or a token to other staff.
+
+The tests compare decisions, lists and audits with a plain model, over a week in which news comes
+late. They also have crashes, lost replies, a clock that's set back, and two real servers that race.
+The gate's simulation tries 300 of its 589 single faults.

@@ -4,7 +4,8 @@
 // machine's clock can be set back. So the database has one row, `settled_at`, which only moves
 // forward. A write moves it on, takes the new value as its `recorded_at`, and holds the row's lock
 // until it commits. Whoever reads `settled_at` therefore knows that every fact up to then has been
-// committed, and that no other can ever get such a time.
+// committed, and that no other can ever get such a time. The database refuses a write that skips
+// any of this (database.stet).
 
 import error
 import json { Json }
