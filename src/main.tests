@@ -6,7 +6,7 @@ import sql
 import tasks
 import time
 import server/db { Schema }
-import server/scenarios { Reply, TestClient, anonymous, as_user, kill, move_clock, start }
+import server/scenarios { Reply, TestClient, anonymous, as_user, kill, move_clock, start, wait }
 import server/test_db
 import server/two_worlds
 
@@ -55,6 +55,28 @@ test "a token stops working once it's replaced or revoked" {
     expect admin().delete("/accounts/2/token").status() == 204
     expect second.get("/accounts").status() == 401
     expect admin().delete("/accounts/3/token").status() == 404
+  })
+}
+
+// Sends the second request while the first is still under way.
+fn overlap(first: fn() -> Reply, second: fn() -> Reply) -> (Reply, Reply) {
+  tasks.all(
+    () => first(),
+    () => {
+      wait(1s)
+      second()
+    },
+  )
+}
+
+test "a revoked admin can't get a new token by a request that was already under way" {
+  with_server(() => {
+    deputy = hire(:admin)
+    (replaced, revoked) = overlap(
+      () => deputy.with_slow_body(2s).post("/accounts/2/token", `{}`),
+      () => admin().delete("/accounts/2/token"),
+    )
+    expect revoked.status() == 204 and replaced.status() == 401
   })
 }
 
