@@ -9,3 +9,6 @@ limits src/main.stet
   only src/access may use server/tables
   only src/ledger may use src/access.clock
   nobody may use db.unchecked
+
+  // These trust a sign-in that may have been revoked since. A route takes a caller from src/access.
+  nobody may use http.SignedIn.admit, http.Staff.admit

@@ -835,6 +835,48 @@ test "each role may do its own work, and nobody else's" {
   })
 }
 
+test "no route serves a request whose token ends while it's under way" {
+  set_time_limit(2m)
+  (ending, status) = each(("DELETE", 204), ("POST", 201))
+  requests: List<(Text, Text, Text)> = [
+    ("GET", "/accounts", `{}`),
+    ("POST", "/accounts", `{"name":"spare","role":"admin"}`),
+    ("POST", "/accounts/2/token", `{}`),
+    ("DELETE", "/accounts/2/token", `{}`),
+    ("POST", "/wordings", wording("02-01")),
+    ("GET", "/wordings", `{}`),
+    ("GET", "/wordings/1", `{}`),
+    ("POST", "/grants", grant("ann", on: "01-10")),
+    ("GET", "/grants?customer=ann", `{}`),
+    ("GET", "/grants/1", `{}`),
+    ("POST", "/withdrawals", withdrawal("ann", on: "01-20")),
+    ("GET", "/withdrawals?customer=ann", `{}`),
+    ("GET", "/withdrawals/1", `{}`),
+    ("POST", "/messages", sent(["ann"], on: "02-01")),
+    ("POST", "/decisions", `{"customer":"ann","purpose":"news","channel":"sms"}`),
+    ("POST", "/recipient-lists", `{"purpose":"news","channel":"sms","at":"now"}`),
+    ("POST", "/audits", `{}`),
+  ]
+
+  with_wording(() => {
+    _ = hire(:clerk)
+    id = admin().post("/accounts", `{"name":"deputy","role":"admin"}`).int_at("id")
+    for (method, path, body) in requests {
+      deputy = with_token("deputy", admin().post("/accounts/{id}/token", "").text_at("token"))
+        .with_slow_body(2s)
+
+      // Being slow is no reason to refuse it.
+      expect deputy.call(method, path, body).status() is 200 | 201 | 204
+
+      (late, ended) = overlap(
+        () => deputy.call(method, path, body),
+        () => admin().call(ending, "/accounts/{id}/token", ""),
+      )
+      expect ended.status() == status and late.status() == 401
+    }
+  })
+}
+
 // ## What stays hidden
 
 test "nobody without a working token can tell that a customer has withdrawn" {

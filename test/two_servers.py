@@ -15,19 +15,19 @@ TERM = {"made_at": "2020-02-01T00:00:00Z", "expires_at": "9999-01-01T00:00:00Z"}
 OPENER = urllib.request.build_opener(urllib.request.ProxyHandler({}))
 
 
-def call(path, body=None, server=0):
+def call(path, body=None, server=0, token=TOKEN):
     request = urllib.request.Request(
         f"http://127.0.0.1:{PORTS[server % 2]}{path}",
         data=None if body is None else json.dumps(body).encode(),
-        headers={"authorization": f"Bearer {TOKEN}", "content-type": "application/json"},
+        headers={"authorization": f"Bearer {token}", "content-type": "application/json"},
     )
     with OPENER.open(request, timeout=60) as reply:
         return json.load(reply)
 
 
-def refusal(path, body):
+def refusal(path, body, server=0, token=TOKEN):
     try:
-        call(path, body)
+        call(path, body, server, token)
     except urllib.error.HTTPError as error:
         return error.code
 
@@ -64,6 +64,24 @@ def lists_made_during_writes_can_be_repeated(pool):
     for number, (_, listed) in enumerate(results):
         question = {**NEWS, "at": listed["at"], "known_at": listed["known_at"]}
         assert call("/recipient-lists", question, number + 1) == listed, question
+
+
+def nothing_is_written_with_a_token_once_it_has_ended(pool):
+    clerk = call("/accounts", {"name": "busy", "role": "clerk"})["id"]
+    token = call(f"/accounts/{clerk}/token", {})["token"]
+
+    def write_until_refused(server, token):
+        for _ in range(1000):
+            if code := refusal("/withdrawals", {"customer": "x", "made_at": "now"}, server, token):
+                return code
+
+    for _ in range(10):
+        writers = [pool.submit(write_until_refused, server, token) for server in range(12)]
+        time.sleep(0.05)
+        token = call(f"/accounts/{clerk}/token", {})["token"]
+        marker = call("/withdrawals", {"customer": "marker", "made_at": "now"})["id"]
+        assert [writer.result() for writer in writers] == [401] * 12
+        assert refusal(f"/withdrawals/{marker + 1}", None) == 404, "a write outlasted its token"
 
 
 def largest_requests_work(pool):
@@ -103,6 +121,7 @@ try:
     wait_until_up(1)
     with ThreadPoolExecutor(12) as threads:
         lists_made_during_writes_can_be_repeated(threads)
+        nothing_is_written_with_a_token_once_it_has_ended(threads)
         largest_requests_work(threads)
 finally:
     for process in servers:
