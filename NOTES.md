@@ -24,6 +24,8 @@
 6. Staff are never blamed for news that came after they sent a message, and a message that the
    customer hadn't allowed is never called permitted.
 7. The reason and the evidence that a decision gives are true.
+8. Once a token's revocation or replacement has been answered, nothing more is saved with it, and no
+   request starts to read with it, even one that had begun to arrive.
 
 ## Other rules
 - The service is for one organization. All of its staff may read every customer's consent.

@@ -6,81 +6,129 @@ import json { Json }
 import keys
 import sql { Row }
 import server/auth
-import server/http { SignedIn, Staff }
+import server/db { Tx }
+import server/http { SignedIn }
 import server/tables
 import server/verbs
 
 // ## Callers
 
-// The library knows a role by its position, and takes the last for its `Staff`.
+// The library knows a role by its position.
 pub type Role = auditor | marketer | clerk | admin
 pub Role is Json
 pub Role is Row
 
-pub type Admin = Staff<Text>
+// The account that a request signed in to, and the stored token that it used. ADMIN_TOKEN isn't
+// stored.
+pub type Login { account_id: Int, token_hash: [u8; 32]? }
+
+// Any of the staff, whose token still works.
+pub check Employee { pub account_id: Int }
+
+pub Employee is verbs.Caller<Login> {
+  checks = ["token"]
+  fn admit(take by: SignedIn<Login>, _given: (), edit tx: Tx) -> Employee { confirm(by, edit tx) }
+}
+
+// Manages accounts and wordings.
+pub check Admin { pub caller: Employee }
+
+pub Admin is verbs.Caller<Login> {
+  checks = ["admin"]
+  fn admit(take by: SignedIn<Login>, _given: (), edit tx: Tx) -> Admin {
+    Admin { caller: admit_as(:admin, by, edit tx) }
+  }
+}
 
 // Enters grants and withdrawals.
-pub check Clerk { pub caller: SignedIn<Text> }
+pub check Clerk { pub caller: Employee }
 
-pub Clerk is verbs.Caller<Text> {
+pub Clerk is verbs.Caller<Login> {
   checks = ["clerk"]
-  fn admit(take by: SignedIn<Text>, _given: (), edit _tx: verbs.NoDatabase) -> Clerk {
-    require_role(by, :clerk)
-    Clerk { caller: by }
+  fn admit(take by: SignedIn<Login>, _given: (), edit tx: Tx) -> Clerk {
+    Clerk { caller: admit_as(:clerk, by, edit tx) }
   }
 }
 
 // Reports the messages that were sent.
-pub check Marketer { pub caller: SignedIn<Text> }
+pub check Marketer { pub caller: Employee }
 
-pub Marketer is verbs.Caller<Text> {
+pub Marketer is verbs.Caller<Login> {
   checks = ["marketer"]
-  fn admit(take by: SignedIn<Text>, _given: (), edit _tx: verbs.NoDatabase) -> Marketer {
-    require_role(by, :marketer)
-    Marketer { caller: by }
+  fn admit(take by: SignedIn<Login>, _given: (), edit tx: Tx) -> Marketer {
+    Marketer { caller: admit_as(:marketer, by, edit tx) }
   }
 }
 
 // Reviews the messages that were sent.
-pub check Auditor { pub caller: SignedIn<Text> }
+pub check Auditor { pub caller: Employee }
 
-pub Auditor is verbs.Caller<Text> {
+pub Auditor is verbs.Caller<Login> {
   checks = ["auditor"]
-  fn admit(take by: SignedIn<Text>, _given: (), edit _tx: verbs.NoDatabase) -> Auditor {
-    require_role(by, :auditor)
-    Auditor { caller: by }
+  fn admit(take by: SignedIn<Login>, _given: (), edit tx: Tx) -> Auditor {
+    Auditor { caller: admit_as(:auditor, by, edit tx) }
   }
 }
 
 // An admin may do any role's work.
-fn require_role(caller: SignedIn<Text>, role: Role) {
-  if caller.role != Int(role) and caller.role != Int(Role.admin) { fail error.forbidden() }
+fn admit_as(role: Role, by: SignedIn<Login>, edit tx: Tx) -> Employee {
+  if by.role != Int(role) and by.role != Int(Role.admin) { fail error.forbidden() }
+  confirm(by, edit tx)
+}
+
+// A token can end while its request waits, for its own body or for the database. So it's looked up
+// again here, and a change holds the account's lock from then until it has been saved.
+fn confirm(by: SignedIn<Login>, edit tx: Tx) -> Employee {
+  account_id = by.id.account_id
+  if by.id.token_hash is some(hash) {
+    tx.lock(by.owner())
+    _ = tx.one<Int>("""
+      select id from {Accounts.rows()} where id = {account_id} and token_hash = {hash}
+      """)
+      else fail error.new(401, "That token has been revoked or replaced.", code: "token_ended")
+  }
+
+  Employee { account_id }
+}
+
+// Waits for the account's changes that are under way, so none is saved after its old token ends.
+pub fn set_token(admin: Admin, edit tx: Tx, id: Int, hash: [u8; 32]?) {
+  tx.lock(http.any_owner(name_of(id)))
+  tx.must_change("update {accounts(admin)} set token_hash = {hash} where id = {id}")
 }
 
 // The first migration adds this account.
-const first_admin_id: Str = "1"
+const first_admin_id = 1
 
 data TokenOwner is Row { id: Int, role: Role }
 
 // The first admin's token is a setting. Every other is stored, as its hash.
-pub fn sign_in(request: http.SignInRequest, admin_token: keys.Key) -> auth.SignIn<Text> {
+pub fn sign_in(request: http.SignInRequest, admin_token: keys.Key) -> auth.SignIn<Login> {
   proof = auth.verify_key("ADMIN_TOKEN", request.bearer(), admin_token) catch e {
     return auth.key_unavailable(e)
   }
 
   if proof is not none {
-    return auth.by_proof_lookup(proof, _ => :found(copy first_admin_id, Int(Role.admin)))
+    first_admin = Login { account_id: first_admin_id, token_hash: none }
+    return auth.by_proof_lookup_with_id(
+      proof,
+      _ => :found(first_admin, Int(Role.admin)),
+      login => name_of(login.account_id),
+    )
   }
 
-  auth.by_hash(request.bearer(), hash => {
-    owner = Accounts.whole().find_by_token<TokenOwner>("token_hash", hash) else return :unknown
-    :found("{owner.id}", Int(owner.role))
-  })
+  auth.by_hash_with_id(
+    request.bearer(),
+    hash => {
+      owner = Accounts.whole().find_by_token<TokenOwner>("token_hash", hash) else return :unknown
+      :found(Login { account_id: owner.id, token_hash: hash }, Int(owner.role))
+    },
+    login => name_of(login.account_id),
+  )
 }
 
-pub fn account_id(caller: SignedIn<Text>) -> Int {
-  caller.id.to_int() else panic("sign_in only gives out the ids of accounts")
-}
+// The library keeps an account's lock and its idempotency keys under this name.
+fn name_of(account_id: Int) -> Text { "{account_id}" }
 
 // ## Tables
 // The service is for one organization, and all of its staff may read its consent records.

@@ -4,14 +4,14 @@ import sql { Row }
 import server/db
 import server/http
 import server/verbs { Verbs }
-import ./access { Auditor }
+import ./access { Auditor, Login }
 import ./consent { Channel, Contact, Decision, Facts, Verdict }
 import ./facts
 import ./inputs { Campaign, Customer, PageSize, When }
 import ./ledger { Settled }
 import ./rules
 
-pub fn add_routes(edit router: http.Router<Text>) { router.write("POST /audits", audit) }
+pub fn add_routes(edit router: http.Router<Login>) { router.write("POST /audits", audit) }
 
 data Question is Json {
   campaign: Campaign? = none,

@@ -1,14 +1,15 @@
 // Any of the staff may ask whether one customer could be contacted, and why.
 import json { Json }
-import server/http { SignedIn }
+import server/http
 import server/verbs { Verbs }
+import ./access { Employee, Login }
 import ./consent { Channel, Contact, Decision }
 import ./facts
 import ./inputs { Customer, Purpose, When }
 import ./ledger
 
 // A question is a `write`, since settling its moment may move the ledger's clock.
-pub fn add_routes(edit router: http.Router<Text>) { router.write("POST /decisions", decide) }
+pub fn add_routes(edit router: http.Router<Login>) { router.write("POST /decisions", decide) }
 
 data Question is Json {
   customer: Customer,
@@ -20,7 +21,7 @@ data Question is Json {
 
 data Answer is Json { at: Moment, known_at: Moment, decision: Decision }
 
-fn decide(_: SignedIn<Text>, question: Question) -> Answer {
+fn decide(_: Employee, question: Question) -> Answer {
   (at, known) = ledger.settle_question(question.at, question.known_at)
   contact = Contact {
     customer: question.customer,

@@ -3,16 +3,16 @@ import error
 import json { Json }
 import sql { Row }
 import server/db { Page, Tx }
-import server/http { Created, SignedIn }
+import server/http { Created }
 import server/owned
 import server/row
 import server/verbs { Verbs }
-import ./access { Clerk }
+import ./access { Clerk, Employee, Login }
 import ./consent { Channel, Wording }
 import ./inputs { Customer, Evidence, OfCustomer, Purpose, When }
 import ./ledger { Receipt }
 
-pub fn add_routes(edit router: http.Router<Text>) {
+pub fn add_routes(edit router: http.Router<Login>) {
   router.change("POST /grants", record_grant)
   router.read("GET /grants", list_grants)
   router.query("GET /grants/:id", show_grant)
@@ -68,14 +68,10 @@ data GrantEntry is Json, Row {
   recorded_by: Int,
 }
 
-fn list_grants(
-  _: SignedIn<Text>,
-  wanted: OfCustomer,
-  paging: owned.Wanted<100>,
-) -> Page<GrantEntry> {
+fn list_grants(_: Employee, wanted: OfCustomer, paging: owned.Wanted<100>) -> Page<GrantEntry> {
   db.page<GrantEntry>(access.grants().where("customer = {wanted.customer}"), "id", paging.page())
 }
 
-fn show_grant(_: SignedIn<Text>, edit tx: Tx, id: Int) -> GrantEntry {
+fn show_grant(_: Employee, edit tx: Tx, id: Int) -> GrantEntry {
   error.found(tx.find<GrantEntry>(access.grants(), id))
 }

@@ -11,21 +11,20 @@ import error
 import json { Json }
 import sql { Row }
 import server/db { Tx }
-import server/http { SignedIn }
 import server/row
-import ./access
+import ./access { Employee }
 import ./inputs { When }
 
 // When a fact was entered, and by which account.
 pub check Stamp { pub recorded_at: Moment, pub recorded_by: Int }
 
 // Every other write waits from here until this transaction ends.
-pub fn stamp(edit tx: Tx, caller: SignedIn<Text>) -> Stamp {
+pub fn stamp(edit tx: Tx, caller: Employee) -> Stamp {
   recorded_at = row.required(tx.execute_one<Moment>("""
     update {access.clock()} set settled_at = greatest(now(), settled_at + {1us})
     where id = 1 returning settled_at
     """))
-  Stamp { recorded_at, recorded_by: access.account_id(caller) }
+  Stamp { recorded_at, recorded_by: caller.account_id }
 }
 
 // Refuses a time that's still to come. A grant dated next year would outlive today's withdrawal.

@@ -8,7 +8,7 @@ import system
 import server/config
 import server/db { Db }
 import server/http
-import ./access { Role }
+import ./access { Login, Role }
 import ./accounts
 import ./audits
 import ./database
@@ -19,7 +19,7 @@ import ./recipient_lists
 import ./withdrawals
 import ./wordings
 
-fn add_routes(edit router: http.Router<Text>) {
+fn add_routes(edit router: http.Router<Login>) {
   accounts.add_routes(edit router)
   wordings.add_routes(edit router)
   grants.add_routes(edit router)
@@ -42,7 +42,7 @@ fn main() {
     fail config.invalid("ADMIN_TOKEN", "it's under 16 bytes, so it could be guessed")
   }
 
-  http_config = http.Config { max_body: 512 << 10, staff_role: Int(Role.admin) }
+  http_config = http.Config { max_body: 512 << 10 }
 
   // Check the settings first, since a migration can't be undone.
   http_config.validate(host)

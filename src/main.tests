@@ -80,6 +80,24 @@ test "a revoked admin can't get a new token by a request that was already under 
   })
 }
 
+test "of two admins who revoke each other at once, exactly one is left" {
+  with_server(() => {
+    (second, third) = (hire(:admin), hire(:admin))
+    replies = tasks.map_index(2, index => {
+      if index == 0 {
+        second.delete("/accounts/3/token")
+      } else {
+        third.delete("/accounts/2/token")
+      }
+    })
+
+    statuses = replies.map(reply => reply.status())
+    expect statuses.sorted() == [204, 401]
+    expect [second, third].map(client => client.get("/accounts").status() == 200)
+      == statuses.map(status => status == 204)
+  })
+}
+
 test "the first admin's token outlasts its revocation and its replacement" {
   with_server(() => {
     expect admin().delete("/accounts/1/token").status() == 204
@@ -487,6 +505,18 @@ test "whatever fails or races, a list can be repeated, and a retry records its n
     expect names(list("04-01")) == "bo"
     expect admin().get("/withdrawals?customer=ann").int_at("items.size") == 1
     expect admin().get("/grants?customer=bo").int_at("items.size") == 1
+  })
+}
+
+test "an idempotency key belongs to an account, and outlasts its token" {
+  with_wording(() => {
+    (clerk, other) = (hire(:clerk), hire(:clerk))
+    body = grant("ann", on: "now")
+    first = clerk.with_header("idempotency-key", "k").post("/grants", body)
+    renewed = with_token("renewed", admin().post("/accounts/2/token", "").text_at("token"))
+    expect clerk.with_header("idempotency-key", "k").post("/grants", body).status() == 401
+    expect renewed.with_header("idempotency-key", "k").post("/grants", body).body == first.body
+    expect other.with_header("idempotency-key", "k").post("/grants", body).int_at("id") == 2
   })
 }
 

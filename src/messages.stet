@@ -4,12 +4,12 @@ import sql { Row }
 import server/db { Tx }
 import server/http { Created }
 import server/verbs { Verbs }
-import ./access { Marketer }
+import ./access { Login, Marketer }
 import ./consent { Channel }
 import ./inputs { Campaign, Customer, Purpose, When }
 import ./ledger
 
-pub fn add_routes(edit router: http.Router<Text>) {
+pub fn add_routes(edit router: http.Router<Login>) {
   router.change("POST /messages", record_messages)
 }
 

@@ -2,15 +2,15 @@
 // `known_at` gives the same one.
 import json { Json }
 import server/db
-import server/http { SignedIn }
+import server/http
 import server/verbs { Verbs }
-import ./access
+import ./access { Employee, Login }
 import ./consent { Channel, Plan, Recipient }
 import ./facts
 import ./inputs { Customer, PageSize, Purpose, When }
 import ./ledger { Settled }
 
-pub fn add_routes(edit router: http.Router<Text>) {
+pub fn add_routes(edit router: http.Router<Login>) {
   router.write("POST /recipient-lists", build_list)
 }
 
@@ -27,7 +27,7 @@ data Question is Json {
 data ListPage is Json { at: Moment, known_at: Moment, recipients: List<Recipient>, next: Question? }
 
 // `limit` counts the customers who are considered, which bounds the work however few are permitted.
-fn build_list(_: SignedIn<Text>, request: http.Request, question: Question) -> ListPage {
+fn build_list(_: Employee, request: http.Request, question: Question) -> ListPage {
   (at, known) = ledger.settle_question(question.at, question.known_at)
   var customers = candidates(question, known, count: question.limit + 1)
 

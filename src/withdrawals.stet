@@ -3,16 +3,16 @@ import error
 import json { Json }
 import sql { Row }
 import server/db { Page, Tx }
-import server/http { Created, SignedIn }
+import server/http { Created }
 import server/owned
 import server/row
 import server/verbs { Verbs }
-import ./access { Clerk }
+import ./access { Clerk, Employee, Login }
 import ./consent { Channel }
 import ./inputs { Customer, Evidence, OfCustomer, Purpose, When }
 import ./ledger { Receipt }
 
-pub fn add_routes(edit router: http.Router<Text>) {
+pub fn add_routes(edit router: http.Router<Login>) {
   router.change("POST /withdrawals", record_withdrawal)
   router.read("GET /withdrawals", list_withdrawals)
   router.query("GET /withdrawals/:id", show_withdrawal)
@@ -62,7 +62,7 @@ data WithdrawalEntry is Json, Row {
 }
 
 fn list_withdrawals(
-  _: SignedIn<Text>,
+  _: Employee,
   wanted: OfCustomer,
   paging: owned.Wanted<100>,
 ) -> Page<WithdrawalEntry> {
@@ -70,6 +70,6 @@ fn list_withdrawals(
   db.page<WithdrawalEntry>(rows, "id", paging.page())
 }
 
-fn show_withdrawal(_: SignedIn<Text>, edit tx: Tx, id: Int) -> WithdrawalEntry {
+fn show_withdrawal(_: Employee, edit tx: Tx, id: Int) -> WithdrawalEntry {
   error.found(tx.find<WithdrawalEntry>(access.withdrawals(), id))
 }

@@ -3,14 +3,14 @@ import error
 import json { Json }
 import sql { Row }
 import server/db { Page, Tx }
-import server/http { Created, SignedIn }
+import server/http { Created }
 import server/owned
 import server/verbs { Verbs }
-import ./access { Admin }
+import ./access { Admin, Employee, Login }
 import ./inputs { Purpose, When }
 import ./ledger { Receipt }
 
-pub fn add_routes(edit router: http.Router<Text>) {
+pub fn add_routes(edit router: http.Router<Login>) {
   router.change("POST /wordings", publish)
   router.read("GET /wordings", list_wordings)
   router.query("GET /wordings/:id", show_wording)
@@ -28,7 +28,7 @@ data NewWording is Json {
 
 // Wordings are ordered by `effective_at`, and not by when they're entered, so no two may share one.
 fn publish(admin: Admin, edit tx: Tx, new: NewWording) -> Created<Receipt> {
-  stamp = ledger.stamp(edit tx, http.caller_of_staff(admin))
+  stamp = ledger.stamp(edit tx, admin.caller)
   effective_at = new.effective_at.moment(now: stamp.recorded_at)
   receipt = tx.execute_one<Receipt>("""
     insert into {access.wordings_to_add(admin)}
@@ -52,10 +52,10 @@ data WordingEntry is Json, Row {
   recorded_by: Int,
 }
 
-fn list_wordings(_: SignedIn<Text>, paging: owned.Wanted<20>) -> Page<WordingEntry> {
+fn list_wordings(_: Employee, paging: owned.Wanted<20>) -> Page<WordingEntry> {
   db.page<WordingEntry>(access.wordings(), "effective_at", paging.page())
 }
 
-fn show_wording(_: SignedIn<Text>, edit tx: Tx, id: Int) -> WordingEntry {
+fn show_wording(_: Employee, edit tx: Tx, id: Int) -> WordingEntry {
   error.found(tx.find<WordingEntry>(access.wordings(), id))
 }
