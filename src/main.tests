@@ -98,10 +98,10 @@ test "of two admins who revoke each other at once, exactly one is left" {
   })
 }
 
-test "the first admin's token outlasts its revocation and its replacement" {
+test "the first admin's token can only be changed by its setting, and the routes say so" {
   with_server(() => {
-    expect admin().delete("/accounts/1/token").status() == 204
-    expect admin().post("/accounts/1/token", "").status() == 201
+    expect admin().delete("/accounts/1/token").status() == 409
+    expect admin().post("/accounts/1/token", "").status() == 409
     expect admin().get("/accounts").status() == 200
   })
 }
