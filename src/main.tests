@@ -106,6 +106,49 @@ test "the first admin's token can only be changed by its setting, and the routes
   })
 }
 
+type AccountId = Int where 1 <= it <= 3
+type TokenChange = replace(AccountId) | revoke(AccountId) | new_setting
+type TokenChanges = List<TokenChange> where it.size <= 6
+
+test "only an account's latest token works, going by what the server said it did" (
+  changes: TokenChanges,
+) {
+  set_time_limit(5m)
+  with_server(() => {
+    for _ in 2..=3 {
+      _ = admin().post("/accounts", `{"name":"clerk","role":"clerk"}`)
+    }
+
+    operator = hire(:admin)
+    var issued: List<Text> = [admin_token], latest = Map.of_pairs([(1, copy admin_token)])
+    for index, change in changes {
+      match change {
+        :replace(id) => {
+          reply = operator.post("/accounts/{id}/token", "")
+          expect reply.status() == 201 or id == 1
+          if reply.status() == 201 { latest[id] = reply.text_at("token") }
+        }
+        :revoke(id) => {
+          reply = operator.delete("/accounts/{id}/token")
+          expect reply.status() == 204 or id == 1
+          if reply.status() == 204 { _ = latest.swap_remove(id) }
+        }
+        :new_setting => {
+          latest[1] = "{admin_token}, number {index}"
+          Keys.put("ADMIN_TOKEN", "{admin_token}, number {index}".bytes)
+          start([])
+        }
+      }
+
+      for _, token in latest { issued.push_unique(token) }
+      for token in issued {
+        status = with_token("holder", token).get("/wordings").status()
+        expect status == if latest.values().has(token) { 200 } else { 401 }
+      }
+    }
+  })
+}
+
 // ## Wordings
 
 // Turns a day of 2027, such as "02-14", into its first moment. Any other text is left as it is.
