@@ -48,4 +48,5 @@
   was built. So a message from before the service had any records is never `forbidden_in_hindsight`.
 - A customer who's named twice in a report of messages was sent two.
 - If the database's clock is set back, the service's "now" all but stands still until it catches up.
-- The first admin's token is the ADMIN_TOKEN setting, and is revoked only by changing that.
+- The first admin's token is the ADMIN_TOKEN setting, and is revoked only by changing that. The token
+  routes refuse its account with 409.

@@ -93,6 +93,10 @@ fn confirm(by: SignedIn<Login>, edit tx: Tx) -> Employee {
 
 // Waits for the account's changes that are under way, so none is saved after its old token ends.
 pub fn set_token(admin: Admin, edit tx: Tx, id: Int, hash: [u8; 32]?) {
+  if id == first_admin_id {
+    fail error.conflict("To change that token, set ADMIN_TOKEN.", code: "token_is_a_setting")
+  }
+
   tx.lock(http.any_owner(name_of(id)))
   tx.must_change("update {accounts(admin)} set token_hash = {hash} where id = {id}")
 }

@@ -153,5 +153,14 @@ pub Migrations is db.Schema {
       "message_moves_the_clock",
       "create trigger moves_the_clock after insert on message execute function require_clock_move()",
     ).ignorable(),
+    // A stored token for the first admin would outlast a change of ADMIN_TOKEN.
+    db.step(
+      "first_admin_has_no_stored_token",
+      """
+        update account set token_hash = null where id = 1;
+        alter table account add constraint first_admin_has_no_stored_token
+          check (id <> 1 or token_hash is null)
+        """,
+    ).ignorable(),
   ]
 }

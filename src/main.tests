@@ -751,6 +751,21 @@ test "a database from before the clock noted who moved it keeps its facts, and t
   })
 }
 
+test "a token that an older build stored for the first admin ends, and no other does" {
+  old_tokens: Sql = """
+    with first as (update account set token_hash = sha256('first'))
+    insert into account (name, role, token_hash) values ('second', 'admin', sha256('second'))
+    """
+  second_release = database.Migrations.steps[..27]
+  test_db.run(main, second_release, inserts: [old_tokens], () => {
+    expect with_token("first", "first").get("/accounts").status() == 401
+    expect with_token("second", "second").get("/accounts").status() == 200
+
+    // An error has a check by Postgres's code for one, and not by its name.
+    expect breaks("23514", ["update account set token_hash = sha256('again') where id = 1"])
+  })
+}
+
 // ## Audits
 
 data Audited is json.Json { message: Named }
