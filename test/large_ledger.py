@@ -1,0 +1,103 @@
+#!/usr/bin/env python3
+"""Checks that a request reads the rows that it's about, and not everyone else's.
+
+It counts the rows that Postgres reads, so the machine's speed doesn't matter.
+"""
+import contextlib
+import json
+import os
+import subprocess
+import time
+import urllib.request
+
+TOKEN = "the-admin-token-for-this-script"
+NEWS = {"purpose": "news", "channel": "email"}
+OPENER = urllib.request.build_opener(urllib.request.ProxyHandler({}))
+CUSTOMERS = 50_000
+REPEATS = 40  # Postgres may change a statement's plan once it has been run a few times.
+MOST_ROWS = 200
+
+
+def call(path, body=None):
+    request = urllib.request.Request(
+        os.environ["URL"] + path,
+        data=None if body is None else json.dumps(body).encode(),
+        headers={"authorization": f"Bearer {TOKEN}", "content-type": "application/json"},
+    )
+    with OPENER.open(request, timeout=60) as reply:
+        return json.load(reply)
+
+
+def sql(statements):
+    command = ["psql", os.environ["DATABASE_URL"], "-XAtq", "-c", statements]
+    return subprocess.run(command, check=True, stdout=subprocess.PIPE, text=True).stdout.strip()
+
+
+def wait_for(condition):
+    deadline = time.monotonic() + 60
+    while not condition():
+        assert time.monotonic() < deadline
+        time.sleep(0.05)
+
+
+def is_up():
+    with contextlib.suppress(OSError):
+        return call("/accounts")
+
+
+@contextlib.contextmanager
+def server():
+    process = subprocess.Popen([os.environ["PROGRAM"]], env={**os.environ, "ADMIN_TOKEN": TOKEN})
+    try:
+        wait_for(is_up)
+        yield
+    finally:
+        process.terminate()
+        process.wait(timeout=60)
+
+
+def fill_the_ledger():
+    with server():
+        call("/wordings", {"text": "News?", "purposes": ["news"], "is_substantial": False,
+                           "effective_at": "2020-01-01T00:00:00Z"})
+
+    everyone = f"settled_at, 1 from ledger_clock, generate_series(1, {CUSTOMERS}) as n"
+    sql(f"""
+        update ledger_clock set settled_at = settled_at + interval '1 microsecond';
+        insert into consent_grant
+          (customer, purpose, channel, wording_id, made_at, expires_at, recorded_at, recorded_by)
+        select 'c' || n, 'news', 'email', 1, '2020-02-01Z', '9999-01-01Z', {everyone};
+        insert into withdrawal (customer, made_at, recorded_at, recorded_by)
+        select 'c' || n, '2020-03-01Z', {everyone};
+        insert into message (campaign, customer, purpose, channel, sent_at, recorded_at, recorded_by)
+        select 'k' || n / 1000, 'c' || n, 'news', 'email', '2020-04-01Z', {everyone};
+        analyze consent_grant, withdrawal, message
+        """)
+
+
+def rows_read_so_far():
+    """A connection has reported all that it read by the time that it has closed."""
+    wait_for(lambda: sql("""
+        select count(*) from pg_stat_activity where datname = current_database()
+          and backend_type = 'client backend' and pid <> pg_backend_pid()
+        """) == "0")
+    facts = "relid in ('consent_grant'::regclass, 'withdrawal'::regclass, 'message'::regclass)"
+    return int(sql(f"""
+        select (select sum(seq_tup_read) from pg_stat_user_tables where {facts})
+          + (select sum(idx_tup_read) from pg_stat_user_indexes where {facts})
+        """))
+
+
+def reads_little(path, body=None):
+    before = rows_read_so_far()
+    with server():
+        for _ in range(REPEATS):
+            call(path, body)
+
+    wait_for(lambda: rows_read_so_far() > before)
+    rows = (rows_read_so_far() - before) // REPEATS
+    assert rows <= MOST_ROWS, f"{path} {body} reads {rows} rows"
+
+
+fill_the_ledger()
+reads_little("/decisions", {**NEWS, "customer": "c25000"})
