@@ -70,7 +70,8 @@ def fill_the_ledger():
         insert into withdrawal (customer, made_at, recorded_at, recorded_by)
         select 'c' || n, '2020-03-01Z', {everyone};
         insert into message (campaign, customer, purpose, channel, sent_at, recorded_at, recorded_by)
-        select 'k' || n / 1000, 'c' || n, 'news', 'email', '2020-04-01Z', {everyone};
+        select 'k' || n / 1000, 'c' || n, 'news', 'email',
+          '2020-04-01Z'::timestamptz + n * interval '1 second', {everyone};
         analyze consent_grant, withdrawal, message
         """)
 
@@ -88,16 +89,32 @@ def rows_read_so_far():
         """))
 
 
-def reads_little(path, body=None):
+def rows_read_by(path, body):
     before = rows_read_so_far()
     with server():
         for _ in range(REPEATS):
             call(path, body)
 
     wait_for(lambda: rows_read_so_far() > before)
-    rows = (rows_read_so_far() - before) // REPEATS
-    assert rows <= MOST_ROWS, f"{path} {body} reads {rows} rows"
+    return (rows_read_so_far() - before) // REPEATS
 
+
+# Each of these is about ten customers at most.
+REQUESTS = [
+    ("/decisions", {**NEWS, "customer": "c25000"}),
+    ("/recipient-lists", {**NEWS, "at": "now", "limit": 10}),
+    ("/recipient-lists", {**NEWS, "at": "now", "limit": 10, "after": "c3"}),
+    ("/audits", {"limit": 10}),
+    ("/audits", {"limit": 10, "campaign": "k25"}),
+    ("/audits", {"limit": 10, "customer": "c25000"}),
+    ("/audits", {"limit": 10, "sent_from": "2020-04-01T06:00:00Z"}),
+    ("/grants?customer=c25000", None),
+    ("/grants/25000", None),
+    ("/withdrawals?customer=c25000", None),
+    ("/withdrawals/25000", None),
+]
 
 fill_the_ledger()
-reads_little("/decisions", {**NEWS, "customer": "c25000"})
+costs = [(rows_read_by(path, body), path, body) for path, body in REQUESTS]
+too_costly = [cost for cost in costs if cost[0] > MOST_ROWS]
+assert not too_costly, too_costly
