@@ -36,9 +36,11 @@ pub fn load(contacts: [Contact], known: Settled) -> Facts {
       select * from unnest({customers}::text[], {purposes}::text[], {channels}::text[]))
     order by id
     """)
+
+  // Postgres can't use the customers' index for the `exists` alone, and would read the whole table.
   withdrawals = db.all<Withdrawal>("""
     select id, customer, purpose, channel, made_at, recorded_at from {access.withdrawals()}
-    where recorded_at <= {known.at} and exists (
+    where recorded_at <= {known.at} and customer = any({customers}::text[]) and exists (
       select 1 from unnest({customers}::text[], {purposes}::text[], {channels}::text[])
         as contact (customer, purpose, channel)
       where withdrawal.customer = contact.customer
