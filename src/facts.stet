@@ -10,15 +10,18 @@ import ./ledger { Settled }
 pub fn load(contacts: [Contact], known: Settled) -> Facts {
   // Every row that the database returns is used. That they're the right rows is only tested.
   claim if succeeds {
-    any db.all<Wording>(_) returned rows { rows == result.wordings }
+    db.all<Wording>(_) returned _
+      and every db.all<Wording>(_) returned rows { rows == result.wordings }
   }
 
   claim if succeeds {
-    any db.all<Grant>(_) returned rows { rows == result.loaded.grants }
+    db.all<Grant>(_) returned _
+      and every db.all<Grant>(_) returned rows { rows == result.loaded.grants }
   }
 
   claim if succeeds {
-    any db.all<Withdrawal>(_) returned rows { rows == result.loaded.withdrawals }
+    db.all<Withdrawal>(_) returned _
+      and every db.all<Withdrawal>(_) returned rows { rows == result.loaded.withdrawals }
   }
 
   customers = contacts.map(contact => contact.customer)

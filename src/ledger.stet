@@ -52,6 +52,9 @@ pub check Settled { pub at: Moment }
 // Fails if the moment is still to come, since the answer could then change.
 pub fn settle(known_at: When) -> Settled {
   claim if succeeds and known_at is :at(asked) { result.at == asked }
+  claim if succeeds and known_at is :now {
+    any settle_present() returned present { result.at == present }
+  }
 
   // The database's clock has been seen to reach it.
   claim if succeeds {
@@ -69,6 +72,17 @@ pub fn settle(known_at: When) -> Settled {
 
 // Returns both of a question's moments. If both are "now", they're the same.
 pub fn settle_question(at: When, known_at: When) -> (Moment, Settled) {
+  claim if succeeds {
+    any settle(asked) returned known { asked == known_at and known.at == result.1.at }
+  }
+
+  claim if succeeds {
+    match at {
+      :at(asked) => result.0 == asked
+      :now => any settle_present() returned present { result.0 == present }
+    }
+  }
+
   known = settle(known_at)
   match at {
     :at(moment) => (moment, known)

@@ -394,6 +394,18 @@ test "a contact now is at the present, whichever moment's knowledge is used" {
   })
 }
 
+test "a grant expires even if nothing has been entered or asked since it was made" {
+  with_wording(() => {
+    _ = enter("/grants", grant("ann", on: "01-10", until: "03-02"))
+    move_clock(24h)
+    if each(true, false) {
+      expect outcome("ann") == "expired"
+    } else {
+      expect names(list("now")) == ""
+    }
+  })
+}
+
 // ## Recipient lists
 
 fn list(
