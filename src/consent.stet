@@ -212,7 +212,8 @@ pub fn Facts.review(self, sent: Contact, known_at: Moment) -> Review {
 
   claim (result.verdict == :permitted) == rules.may_contact(self, sent, known_at)
 
-  // Staff aren't blamed for later news, and later news doesn't excuse what they already knew.
+  // Staff aren't blamed for later news, and a message that they knew to be forbidden is never put
+  // down to hindsight. It can still turn out to be permitted, if a grant is entered late.
   claim if rules.may_contact(self, sent, known_at: sent.at) {
     result.verdict != :forbidden
   } else {

@@ -231,20 +231,37 @@ pub spec fn due_verdict(facts: Facts, sent: Contact, known_at: Moment) -> Verdic
 
 // ## Harm that never happens
 
+// The decision gives this grant as its evidence, and it's the customer's own for such a contact.
+spec fn rests_on(decision: Decision, grant: Grant, contact: Contact) -> Bool {
+  decision.grant_id == grant.id
+    and (grant.customer, grant.purpose, grant.channel)
+      == (contact.customer, contact.purpose, contact.channel)
+}
+
 // Nothing here says when the grants were entered, or where they are in the list.
 pub proof fn no_means_no(facts: Facts, contact: Contact, known_at: Moment, no: Withdrawal) {
+  spec decision = facts.decide(contact, known_at)
+
   require facts.loaded.withdrawals.has(no), no.recorded_at <= known_at, no.made_at <= contact.at
   require no.customer == contact.customer
   require no.purpose is none or no.purpose == contact.purpose
   require no.channel is none or no.channel == contact.channel
-  require every grant in facts.loaded.grants {
-    if (grant.customer, grant.purpose, grant.channel)
-        == (contact.customer, contact.purpose, contact.channel) {
-      grant.made_at <= no.made_at
+
+  claim if decision.outcome == :permitted {
+    any grant in facts.loaded.grants {
+      rests_on(decision, grant, contact) and no.made_at < grant.made_at
     }
   }
+}
 
-  claim facts.decide(contact, known_at).outcome != :permitted
+pub proof fn an_expired_grant_permits_nothing(facts: Facts, contact: Contact, known_at: Moment) {
+  spec decision = facts.decide(contact, known_at)
+
+  claim if decision.outcome == :permitted {
+    any grant in facts.loaded.grants {
+      rests_on(decision, grant, contact) and grant.made_at <= contact.at < grant.expires_at
+    }
+  }
 }
 
 pub proof fn old_wording_never_covers_a_new_purpose(
@@ -252,15 +269,15 @@ pub proof fn old_wording_never_covers_a_new_purpose(
   contact: Contact,
   known_at: Moment,
 ) {
-  require every grant in facts.loaded.grants {
-    every wording in facts.wordings {
-      if grant.customer == contact.customer and wording.id == grant.wording_id {
-        not wording.purposes.has(contact.purpose)
+  spec decision = facts.decide(contact, known_at)
+
+  claim if decision.outcome == :permitted {
+    any grant in facts.loaded.grants {
+      rests_on(decision, grant, contact) and any agreed in facts.wordings {
+        agreed.id == grant.wording_id and agreed.purposes.has(contact.purpose)
       }
     }
   }
-
-  claim facts.decide(contact, known_at).outcome != :permitted
 }
 
 pub proof fn a_substantial_change_needs_a_fresh_agreement(
@@ -269,17 +286,18 @@ pub proof fn a_substantial_change_needs_a_fresh_agreement(
   known_at: Moment,
   change: Wording,
 ) {
+  spec decision = facts.decide(contact, known_at)
+
   require facts.wordings.has(change), change.is_substantial
   require change.recorded_at <= known_at, change.effective_at <= contact.at
-  require every grant in facts.loaded.grants {
-    every wording in facts.wordings {
-      if grant.customer == contact.customer and wording.id == grant.wording_id {
-        wording.effective_at < change.effective_at
+
+  claim if decision.outcome == :permitted {
+    any grant in facts.loaded.grants {
+      rests_on(decision, grant, contact) and any agreed in facts.wordings {
+        agreed.id == grant.wording_id and change.effective_at <= agreed.effective_at
       }
     }
   }
-
-  claim facts.decide(contact, known_at).outcome != :permitted
 }
 
 // Whatever is entered afterward, a message that was permitted by all that staff knew when they sent
