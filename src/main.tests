@@ -650,6 +650,15 @@ fn breaks(rule: Str, statements: [Sql]) -> Bool {
   refusal_of(statements) is some(reason) and reason.contains(rule)
 }
 
+// The tests below cover each of these, so they fail for a new table until it has the same rules.
+fn tables_of_facts() -> List<Text> {
+  test_db.rows("""
+    select table_name::text from information_schema.columns
+    where table_schema = current_schema() and column_name = 'recorded_at'
+    """)
+    .filter_map(row => row[0])
+}
+
 test "the database refuses to rewrite the past" {
   with_wording(() => {
     _ = enter("/grants", grant("ann", on: "01-10"))
@@ -670,6 +679,11 @@ test "the database refuses to rewrite the past" {
     ]
 
     for (rule, statement) in attempts { expect breaks(rule, [statement]) }
+    for name in tables_of_facts() {
+      for rule in ["{name}_is_final", "{name}_is_kept"] {
+        expect attempts.any(((tried, _)) => tried == rule)
+      }
+    }
   })
 }
 
@@ -721,6 +735,7 @@ test "the database takes a fact only at a time that its own transaction moved th
   with_wording(() => {
     _ = enter("/grants", grant("ann", on: "01-10"))
     earlier = list("04-01")
+    expect inserts(0s).map(((name, _)) => name).sorted() == tables_of_facts().sorted()
 
     forward: Sql = "update ledger_clock set settled_at = settled_at + {1us}"
     back: Sql = "update ledger_clock set settled_at = settled_at - {1us}"
