@@ -265,6 +265,17 @@ test "a grant that can't have been made is refused" {
   })
 }
 
+test "a grant is refused if its expiry couldn't be shown as RFC 3339" {
+  with_wording(() => {
+    // In UTC, this is in the year 10000.
+    forever_in_new_york = grant("ann", on: "01-10", until: "9999-12-31T23:59:59-05:00")
+    expect admin().post("/grants", forever_in_new_york).status() == 400
+
+    _ = enter("/grants", grant("ann", on: "01-10", until: "9999-12-31T18:59:59-05:00"))
+    expect admin().get("/grants/1").text_at("expires_at") == "9999-12-31T23:59:59.000Z"
+  })
+}
+
 fn withdrawal(customer: Str, on: Str, purpose: Text? = "news", channel: Text? = "email") -> Text {
   json.object()
     .put("customer", customer)
