@@ -638,6 +638,39 @@ test "each input is taken at its limit, and refused just past it" {
   })
 }
 
+test "every field takes a time exactly if it's in the years 0 to 9999 in UTC" {
+  set_time_limit(2m)
+  (given, is_in_range) = each(
+    ("0000-01-01T01:00:00+01:00", true),
+    ("0000-01-01T00:59:59.999999+01:00", false),
+    ("9999-12-31T18:59:59.999999-05:00", true),
+    ("9999-12-31T19:00:00-05:00", false),
+  )
+  with_wording(() => {
+    replies = [
+      ("effective_at", admin().post("/wordings", wording(given))),
+      ("a grant's made_at", admin().post("/grants", grant("ann", on: given))),
+      ("expires_at", admin().post("/grants", grant("ann", on: "01-10", until: given))),
+      ("a withdrawal's made_at", admin().post("/withdrawals", withdrawal("ann", on: given))),
+      ("sent_at", admin().post("/messages", sent(["ann"], on: given))),
+      ("a decision's at", ask("ann", at: given)),
+      ("a decision's known_at", ask("ann", known_at: given)),
+      ("a list's at", list(given)),
+      ("a list's known_at", list("now", known_at: given)),
+      ("an audit's known_at", audit(json.object().put("known_at", given).finish())),
+      ("sent_from", audit(json.object().put("sent_from", given).finish())),
+      ("sent_before", audit(json.object().put("sent_before", given).finish())),
+    ]
+
+    // A time that's in range may still be an impossible one, which gets 422.
+    wrong = replies.filter(((_, reply)) => {
+      if is_in_range { reply.status() is not 200 | 201 | 422 } else { reply.status() != 400 }
+    })
+
+    expect wrong.map(((field, _)) => field) == []
+  })
+}
+
 // ## The database's own rules
 // These send the statements that a later route, or an operator, might.
 
