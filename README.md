@@ -59,8 +59,9 @@ Send a bearer token and JSON. A `?` marks an optional field. An admin may use ev
 | `GET /healthz` | no token | |
 
 - **Channels** are `email`, `sms`, `phone`, `post` and `push`.
-- **Times** are RFC 3339, with an offset. `made_at`, `sent_at`, `effective_at`, `at` and `known_at`
-  may be `"now"`, which is the default where they're optional.
+- **Times** are RFC 3339, with an offset, and fall in the years 0 to 9999 in UTC. `made_at`,
+  `sent_at`, `effective_at`, `at` and `known_at` may be `"now"`, which is the default where they're
+  optional.
 - **A decision's** `outcome` is `permitted`, `no_grant`, `withdrawn`, `expired`, `wording_changed` or
   `not_in_wording` (the agreed wording hasn't taken effect). Its `grant_id`, and its `withdrawal_id`
   or `new_wording_id`, lead to the evidence.

@@ -1,6 +1,7 @@
 // Auditors sort past messages by whether they were permitted, and whether staff could have known.
 import json { Json }
 import sql { Row }
+import time { Timestamp }
 import server/db
 import server/http
 import server/verbs { Verbs }
@@ -16,8 +17,8 @@ pub fn add_routes(edit router: http.Router<Login>) { router.write("POST /audits"
 data Question is Json {
   campaign: Campaign? = none,
   customer: Customer? = none,
-  sent_from: Moment? = none,
-  sent_before: Moment? = none,
+  sent_from: Timestamp? = none,
+  sent_before: Timestamp? = none,
   known_at: When = :now,
   after: Text? = none,
   limit: PageSize = inputs.max_page_size,
@@ -62,8 +63,8 @@ fn find_messages(auditor: Auditor, question: Question, known: Settled) -> db.Pag
   var rows = access.messages(auditor).where("recorded_at <= {known.at}")
   if question.campaign is some(campaign) { rows = rows.where("campaign = {campaign}") }
   if question.customer is some(customer) { rows = rows.where("customer = {customer}") }
-  if question.sent_from is some(from) { rows = rows.where("sent_at >= {from}") }
-  if question.sent_before is some(before) { rows = rows.where("sent_at < {before}") }
+  if question.sent_from is some(from) { rows = rows.where("sent_at >= {from.moment()}") }
+  if question.sent_before is some(before) { rows = rows.where("sent_at < {before.moment()}") }
   db.page<Message>(rows, "sent_at, id", db.PageRequest {
     after: question.after,
     limit: question.limit,

@@ -2,6 +2,7 @@
 import error
 import json { Json }
 import sql { Row }
+import time { Timestamp }
 import server/db { Page, Tx }
 import server/http { Created }
 import server/owned
@@ -24,7 +25,7 @@ data NewGrant is Json {
   channel: Channel,
   wording_id: Int,
   made_at: When,
-  expires_at: Moment,
+  expires_at: Timestamp,
   evidence: Evidence? = none,
 }
 
@@ -42,7 +43,8 @@ fn record_grant(clerk: Clerk, edit tx: Tx, new: NewGrant) -> Created<Receipt> {
     fail error.new(422, "That wording didn't exist yet.", code: "before_wording")
   }
 
-  if new.expires_at <= made_at {
+  expires_at = new.expires_at.moment()
+  if expires_at <= made_at {
     fail error.new(422, "A grant has to expire after it's made.", code: "expires_too_soon")
   }
 
@@ -50,7 +52,7 @@ fn record_grant(clerk: Clerk, edit tx: Tx, new: NewGrant) -> Created<Receipt> {
     insert into {access.grants_to_add(clerk)} (customer, purpose, channel, wording_id, made_at,
       expires_at, evidence, recorded_at, recorded_by)
     values ({new.customer}, {new.purpose}, {new.channel}, {wording.id}, {made_at},
-      {new.expires_at}, {new.evidence}, {stamp.recorded_at}, {stamp.recorded_by})
+      {expires_at}, {new.evidence}, {stamp.recorded_at}, {stamp.recorded_by})
     returning id, recorded_at
     """)))
 }
