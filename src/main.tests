@@ -2,10 +2,13 @@
 // clock starts on 2027-03-01, just after 09:00 UTC.
 import json
 import keys { FakeKeys }
+import sim
 import sql
 import tasks
 import time
+import server/access_test
 import server/db { Schema }
+import server/request_search
 import server/scenarios { Reply, TestClient, anonymous, as_user, kill, move_clock, start, wait }
 import server/test_db
 import server/two_worlds
@@ -992,6 +995,42 @@ test "each role may do its own work, and nobody else's" {
 
     for (path, body, _) in work { expect anonymous().post(path, body).status() == 401 }
   })
+}
+
+// Hires one of each role, and shows each route a request that works. A role is refused every route
+// that isn't listed for it here, including any that's added later.
+fn set_up_office(name: Str) -> access_test.Customer {
+  (clerk, marketer, auditor) = (hire(:clerk), hire(:marketer), hire(:auditor))
+  _ = enter("/wordings", wording("now"))
+  _ = enter("/grants", grant(name, on: "01-10"))
+  _ = enter("/withdrawals", withdrawal(name, on: "01-20"))
+  _ = enter("/messages", sent([name], on: "02-01"))
+  for path in ["/grants", "/withdrawals"] { _ = admin().get("{path}?customer={name}") }
+  _ = (ask(name), list("now"), audit())
+
+  writes = "POST PUT PATCH DELETE /* except /decisions /recipient-lists"
+  reads = "GET /* except /wordings/* /grants/* /withdrawals/* /healthz"
+  access_test.Customer {
+    people: [admin(), clerk, marketer, auditor],
+    refused: [
+      (clerk, "{writes} /grants /withdrawals"),
+      (marketer, "{writes} /messages"),
+      (auditor, "{writes} /audits"),
+      (clerk, reads),
+      (marketer, reads),
+      (auditor, reads),
+    ],
+  }
+}
+
+test "every route refuses the roles that it isn't listed for" {
+  set_time_limit(10m)
+  access_test.run(with_wording, set_up_office, [:shared("/*")])
+}
+
+test "no generated request panics or gets a 500" (seed: sim.Seed) {
+  set_time_limit(10m)
+  request_search.run(with_wording, seed, set_up_office)
 }
 
 test "no route serves a request whose token ends while it's under way" {
