@@ -85,8 +85,9 @@ recorded by `known_at`. src/rules.stet defines the terms.
 - **Permission.** A contact is permitted exactly when the customer had an unexpired, unwithdrawn
   grant for that purpose and channel, on wording that names the purpose, had taken effect, and hadn't
   been substantially changed. A decision that permits it names the latest such grant.
-- **Harm.** A withdrawal beats every grant made before it or at the same moment. Old wording never
-  covers a purpose that it doesn't name. A substantial change ends the grants on all older wording.
+- **Harm.** A withdrawal beats every grant made before it or at the same moment. An expired grant
+  permits nothing. Old wording never covers a purpose that it doesn't name. A substantial change ends
+  the grants on all older wording.
 - **Refusals.** `no_grant` means that no grant had been made for that customer, purpose and channel.
   Any other reason is true of the latest one, which the refusal names. A `withdrawal_id` or a
   `new_wording_id` is the latest withdrawal or substantial wording that ended it.
@@ -100,10 +101,10 @@ recorded by `known_at`. src/rules.stet defines the terms.
   when they sent it, or else `forbidden`. Both of its decisions are right in all the ways above.
   Later news never moves a message that staff knew as permitted into `forbidden`.
 
-Two checks of time are proved too (src/ledger.stet). The one for an entry's date refuses just the
-dates after its time of recording. The one for `known_at` only passes a moment that the database's
-clock was seen to reach, assuming that two of the database library's calls always give the same
-answers, as `stet prove` reports.
+Some of the handling of time is proved too (src/ledger.stet). The check on an entry's date refuses
+just the dates after its time of recording. A question uses the moments that it gave, its "now" is a
+fresh reading of the clock, and its `known_at` is one that the clock was seen to reach. That part assumes
+that two of the database library's calls always give the same answers, as `stet prove` reports.
 
 The proofs begin at the rows that a query returns, and end at the decision, list or audit page that a
 handler is given. They're about calls that finish, and a request can still run out of time or memory.
@@ -122,9 +123,11 @@ That goes for any route or program, but whoever owns the database can turn the c
 
 - The SQL that finds the right customers, facts and messages, and that saves what was sent.
 - That handlers pass the right question to the proved functions, and send their answers. That
-  includes pages and JSON.
-- That reading the clock waits for writes under way, which a repeated list relies on.
-- The other checks on input, retries, roles and tokens.
+  includes pages and JSON, and that a valid question is answered at all.
+- That reading the clock gives the present, and waits for writes under way. A repeated list relies on
+  that.
+- The other checks on input, retries, roles and tokens, including a token that ends during a request.
+- That a request about a few customers reads only a few rows of a large database.
 - That no reply shows consent to someone without a token, or a token to other staff.
 
 The tests compare decisions, lists and audits with a plain model, over a week in which news comes
