@@ -3,15 +3,35 @@
 ## Open questions
 - **How is a message sorted if its grant was entered only after it was sent?** The spec has three
   groups for four cases. The customer had agreed, so it's `permitted`. The audit shows beside it
-  that staff knew of no grant then.
+  that staff knew of no grant then. But so a clerk can clear a `forbidden` message by entering a
+  backdated grant, which needs no evidence. The alternative is a fourth group.
 - **Is a planned date a day or a moment?** A moment, with its offset from UTC. A day needs a time
-  zone, and permission can end in the middle of one. The same goes for the date on a paper form.
+  zone, and permission can end in the middle of one. The same goes for the date on a paper form. So
+  a letter that's entered as midnight loses to a grant from later that day, and clerks should enter
+  the end of the day. The alternative is to take a bare date, and let a withdrawal win all of it.
+- **Should a withdrawal for an unknown customer be flagged?** It's accepted, since the grant may be
+  entered later. So one for `Ann` gets 201 while `ann` stays on the lists. The alternative is for the
+  reply to say how many grants it ended.
+- **Should a withdrawal be kept if no wording names its purpose yet?** It's refused as a likely
+  misspelling, so wordings have to be entered first, or the withdrawal sent again.
+- **Does a shorter renewal, or a wording that drops a purpose, end a grant?** Neither does, and a new
+  grant on the older wording still counts. To end them, enter a withdrawal or a substantial wording.
 - **Who wins a tie?** A withdrawal beats a grant that was made at the same moment.
 - **Who says how long a grant lasts, and which change is substantial?** Staff do, on each grant and
   each wording. There is one series of wordings, so a substantial change applies to every purpose.
 - **How is a mistaken entry corrected, or a customer erased?** The spec asks for neither, and both
   have to be squared with rule 5, so neither is possible. A mistaken grant can be withdrawn. A
   mistaken withdrawal or substantial wording takes a fresh grant.
+- **What if the database's clock is set far ahead by mistake?** One request takes the service's "now"
+  there for good, since rule 5 needs it never to go back. Until real time catches up, grants expire
+  early, and a grant made "now" outlives a later withdrawal that has its real date. The alternative
+  is to refuse service when the clock jumps, until an operator confirms it.
+- **Should what an admin handed out end with their token?** It doesn't. An admin can take any other
+  stored account's token and make entries in its name, and the database doesn't record who took it.
+  So after an admin's token leaks, replace every account's.
+- **How long may a customer's history be?** There's no limit, and a page loads the whole of each. A
+  page of 1,000 customers works with 365 grants each, and runs out of memory with 1,095. A smaller
+  `limit` gets past that. The alternative is a quota, which would refuse real consent.
 
 ## Rules that must always hold
 1. Nobody may be contacted without an unexpired grant of their own for that purpose and channel, and
