@@ -17,6 +17,15 @@ Postgres 14 or later has to be installed.
 `stet release` builds out/main, which also needs DATABASE_URL. HOST and PORT say where it listens,
 and HOSTS lists the names that it answers to. Any number of copies can share a database.
 
+Two mistakes don't mend themselves:
+
+- **Tokens outlast the admin who issued them.** An admin can take any other stored account's token,
+  and the database doesn't record who did. So when an admin leaves, or their token leaks, replace
+  every account's token.
+- **A database clock that's set far ahead isn't undone.** One request takes the service's "now" there
+  for good. Until real time catches up, grants expire early, and a grant made "now" outlives a later
+  withdrawal that has its real date.
+
 ## An example
 
 Run this in a shell that has the same ADMIN_TOKEN.
