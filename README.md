@@ -71,6 +71,9 @@ Send a bearer token and JSON. A `?` marks an optional field. An admin may use ev
 - **Times** are RFC 3339, with an offset, and fall in the years 0 to 9999 in UTC. `made_at`,
   `sent_at`, `effective_at`, `at` and `known_at` may be `"now"`, which is the default where they're
   optional.
+- **A withdrawal's reply** has `grants_covered`, and 0 may mean a misspelled customer. It counts the
+  grants already entered for exactly that customer, within its purpose and channel, and made at or
+  before its `made_at`. Those that had expired or been withdrawn count too.
 - **A decision's** `outcome` is `permitted`, `no_grant`, `withdrawn`, `expired`, `wording_changed` or
   `not_in_wording` (the agreed wording hasn't taken effect). Its `grant_id`, and its `withdrawal_id`
   or `new_wording_id`, lead to the evidence.
@@ -131,6 +134,7 @@ That goes for any route or program, but whoever owns the database can turn the c
 ### Only tested
 
 - The SQL that finds the right customers, facts and messages, and that saves what was sent.
+- The count in `grants_covered`, including while grants are being entered.
 - That handlers pass the right question to the proved functions, and send their answers. That
   includes pages and JSON, and that a valid question is answered at all.
 - That reading the clock gives the present, and waits for writes under way. A repeated list relies on

@@ -42,7 +42,7 @@ pub fn Stamp.past_moment(self, when: When) -> Moment {
   moment
 }
 
-// The reply to a request that records one fact.
+// The reply to a request that records a wording or a grant.
 pub data Receipt is Json, Row { id: Int, recorded_at: Moment }
 
 // A moment whose knowledge is complete: all that was recorded by then has been committed, and all

@@ -589,6 +589,69 @@ test "an idempotency key belongs to an account, and outlasts its token" {
   })
 }
 
+// ## What a withdrawal covers
+
+const in_2036: Str = "2036-01-01T00:00:00Z"
+
+// Starts with wording 1, which has covered news and offers since 2026 began.
+fn with_wording_of_2026(scene: fn()) {
+  with_server(() => {
+    _ = enter("/wordings", wording("2026-01-01T00:00:00Z", ["news", "offers"]))
+    scene()
+  })
+}
+
+// Enters a withdrawal, and returns how many grants it covers.
+fn covered_by(body: Str) -> Int {
+  reply = admin().post("/withdrawals", body)
+  expect reply.status() == 201
+  reply.int_at("grants_covered")
+}
+
+test "a withdrawal says how many grants it covers, even expired or withdrawn ones" {
+  with_wording_of_2026(() => {
+    _ = enter("/grants", grant("ann", on: "2026-02-01T10:00:00Z", until: "2026-08-01T00:00:00Z"))
+    _ = enter("/grants", grant("ann", "2026-03-01T10:00:00Z", in_2036, "offers", "sms"))
+    _ = enter("/grants", grant("ann", on: "2026-12-15T10:00:00Z", until: in_2036))
+
+    on = "2026-12-01T00:00:00Z"
+    expect covered_by(withdrawal("Ann", on, purpose: none, channel: none)) == 0
+    expect covered_by(withdrawal("ann", on, purpose: "news", channel: none)) == 1
+    expect covered_by(withdrawal("ann", on, purpose: none, channel: none)) == 2
+    expect ask("ann").json_at("decision") == `{"outcome":"permitted","grant_id":3}`
+  })
+}
+
+test "only the reply to a withdrawal has its count" {
+  with_wording(() => {
+    _ = enter("/withdrawals", withdrawal("ann", on: "01-20"))
+    replies = [
+      admin().post("/wordings", wording("02-01")),
+      admin().post("/grants", grant("ann", on: "01-10")),
+      admin().get("/withdrawals/1"),
+      admin().get("/withdrawals?customer=ann"),
+    ]
+
+    for reply in replies {
+      expect reply.status() is 200 | 201 and not reply.contains("grants_covered")
+    }
+  })
+}
+
+test "a repeated withdrawal gets its first count, though it beats a grant that was entered since" {
+  with_wording_of_2026(() => {
+    client = admin().with_header("idempotency-key", "letter-17")
+    body = withdrawal("di", on: "2026-12-01T00:00:00Z")
+    first = client.post("/withdrawals", body)
+    expect first.int_at("grants_covered") == 0
+
+    _ = enter("/grants", grant("di", on: "2026-06-01T00:00:00Z", until: in_2036))
+    again = client.post("/withdrawals", body)
+    expect again.status() == 201 and again.body == first.body
+    expect outcome("di") == "withdrawn"
+  })
+}
+
 // ## Messages
 
 fn sent(
@@ -1157,10 +1220,7 @@ fn model_grant(entries: [Entry], person: Person, mailing: Mailing) -> Int? {
 
     for entry in entries {
       if entry.news is :no(no) and no.on == today {
-        held.retain(
-          ((_, yes)) => (yes.person, yes.topic, yes.medium)
-            != (no.person, no.topic else yes.topic, no.medium else yes.medium)
-        )
+        held.retain(((_, yes)) => not no.is_about(yes))
       }
     }
 
@@ -1172,6 +1232,15 @@ fn model_grant(entries: [Entry], person: Person, mailing: Mailing) -> Int? {
       and yes.form <= mailing.on
   )
   id
+}
+
+// Counts the grants so far that a withdrawal covers, whatever has become of them.
+fn model_covered(earlier: [Entry], no: No) -> Int {
+  earlier.count(entry => entry.news is :yes(yes) and no.is_about(yes) and yes.on <= no.on)
+}
+
+fn No.is_about(self, yes: Yes) -> Bool {
+  (yes.person, yes.topic, yes.medium) == (@person, @topic else yes.topic, @medium else yes.medium)
 }
 
 fn find_form(entries: [Entry], on: Int) -> (Entry, Form)? {
@@ -1293,6 +1362,10 @@ fn compare_with_model(letters: [Letter]) -> Int {
       for letter in (opening + letters).filter(letter => letter.day_entered() == day) {
         reply = post_news(letter.news, entries)
         if could_have_happened(letter.news, entries) {
+          if letter.news is :no(no) {
+            expect reply.int_at("grants_covered") == model_covered(entries, no)
+          }
+
           (id, recorded_at) = (reply.int_at("id"), reply.text_at("recorded_at"))
           entries.push(Entry { news: letter.news, day, id, recorded_at })
         } else {

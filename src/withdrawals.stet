@@ -10,7 +10,7 @@ import server/verbs { Verbs }
 import ./access { Clerk, Employee, Login }
 import ./consent { Channel }
 import ./inputs { Customer, Evidence, OfCustomer, Purpose, When }
-import ./ledger { Receipt }
+import ./ledger
 
 pub fn add_routes(edit router: http.Router<Login>) {
   router.change("POST /withdrawals", record_withdrawal)
@@ -27,8 +27,11 @@ data NewWithdrawal is Json {
   evidence: Evidence? = none,
 }
 
+// `grants_covered` lets a clerk see a miss, as when the customer's id is misspelled.
+data WithdrawalReceipt is Json, Row { id: Int, recorded_at: Moment, grants_covered: Int }
+
 // The customer needn't have a grant, since that may be entered afterward.
-fn record_withdrawal(clerk: Clerk, edit tx: Tx, new: NewWithdrawal) -> Created<Receipt> {
+fn record_withdrawal(clerk: Clerk, edit tx: Tx, new: NewWithdrawal) -> Created<WithdrawalReceipt> {
   // A misspelled purpose would look like a withdrawal, and stop nothing.
   if new.purpose is some(purpose) and not is_in_any_wording(edit tx, purpose) {
     fail error.new(422, "No wording names this purpose.", code: "unknown_purpose")
@@ -36,12 +39,21 @@ fn record_withdrawal(clerk: Clerk, edit tx: Tx, new: NewWithdrawal) -> Created<R
 
   stamp = ledger.stamp(edit tx, clerk.caller)
   made_at = stamp.past_moment(new.made_at)
-  Created(row.required(tx.execute_one<Receipt>("""
+
+  // The stamp has waited for every earlier grant and holds back every later one, so the count is of
+  // just those that were entered before this.
+  Created(row.required(tx.execute_one<WithdrawalReceipt>("""
     insert into {access.withdrawals_to_add(clerk)}
       (customer, purpose, channel, made_at, evidence, recorded_at, recorded_by)
     values ({new.customer}, {new.purpose}, {new.channel}, {made_at}, {new.evidence},
       {stamp.recorded_at}, {stamp.recorded_by})
-    returning id, recorded_at
+    returning id, recorded_at, (
+      select count(*) from {access.grants()}
+      where consent_grant.customer = withdrawal.customer
+        and (withdrawal.purpose is null or consent_grant.purpose = withdrawal.purpose)
+        and (withdrawal.channel is null or consent_grant.channel = withdrawal.channel)
+        and consent_grant.made_at <= withdrawal.made_at
+      ) as grants_covered
     """)))
 }
 

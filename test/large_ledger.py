@@ -112,6 +112,8 @@ REQUESTS = [
     ("/grants/25000", None),
     ("/withdrawals?customer=c25000", None),
     ("/withdrawals/25000", None),
+    ("/withdrawals", {"customer": "c30000", "made_at": "now"}),
+    ("/withdrawals", {**NEWS, "customer": "c30000", "made_at": "now"}),
 ]
 
 fill_the_ledger()

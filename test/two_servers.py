@@ -7,6 +7,7 @@ import time
 import urllib.error
 import urllib.request
 from concurrent.futures import ThreadPoolExecutor
+from datetime import datetime
 
 TOKEN = "the-admin-token-for-this-script"
 PORTS = [int(os.environ["PORT"]), int(os.environ["PORT"]) + 1]
@@ -66,6 +67,23 @@ def lists_made_during_writes_can_be_repeated(pool):
         assert call("/recipient-lists", question, number + 1) == listed, question
 
 
+def a_withdrawal_counts_just_the_grants_entered_before_it(pool):
+    def write(number):
+        customer = {"customer": "racer", "purpose": "news", "channel": "sms"}
+        if number % 3 == 0:
+            return call("/withdrawals", {**customer, "made_at": "now"}, number)
+        return call("/grants", {**customer, **TERM, "wording_id": 1}, number)
+
+    grants = 0
+    receipts = pool.map(write, range(300))
+    for receipt in sorted(receipts, key=lambda each: datetime.fromisoformat(each["recorded_at"])):
+        if "grants_covered" in receipt:
+            assert receipt["grants_covered"] == grants, (receipt, grants)
+        else:
+            grants += 1
+    assert grants == 200
+
+
 def nothing_is_written_with_a_token_once_it_has_ended(pool):
     clerk = call("/accounts", {"name": "busy", "role": "clerk"})["id"]
     token = call(f"/accounts/{clerk}/token", {})["token"]
@@ -121,6 +139,7 @@ try:
     wait_until_up(1)
     with ThreadPoolExecutor(12) as threads:
         lists_made_during_writes_can_be_repeated(threads)
+        a_withdrawal_counts_just_the_grants_entered_before_it(threads)
         nothing_is_written_with_a_token_once_it_has_ended(threads)
         largest_requests_work(threads)
 finally:
