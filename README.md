@@ -44,7 +44,8 @@ post /messages '{"campaign": "winter", "purpose": "news", "channel": "email",
   "sent_at": "now", "customers": ["ann"]}'
 
 # Then her letter turns up, and the audit has the message under forbidden_in_hindsight.
-post /withdrawals '{"customer": "ann", "made_at": "2026-12-01T00:00:00Z", "evidence": "letter 17"}'
+post /withdrawals '{"customer": "ann", "made_on": "2026-12-01", "utc_offset": "+01:00",
+  "evidence": "letter 17"}'
 post /audits '{"campaign": "winter"}'
 ```
 
@@ -56,7 +57,7 @@ Send a bearer token and JSON. A `?` marks an optional field. An admin may use ev
 |-|-|-|
 | `POST /wordings` | admin | `text`, `purposes`, `is_substantial`, `effective_at` |
 | `POST /grants` | clerk | `customer`, `purpose`, `channel`, `wording_id`, `made_at`, `expires_at`, `evidence?` |
-| `POST /withdrawals` | clerk | `customer`, `purpose?`, `channel?`, `made_at`, `evidence?`. With no purpose or no channel, it's for all of them |
+| `POST /withdrawals` | clerk | `customer`, `purpose?`, `channel?`, `evidence?`, and either `made_at` or `made_on` with `utc_offset`. With no purpose or no channel, it's for all of them |
 | `POST /messages` | marketer | `campaign`, `purpose`, `channel`, `sent_at`, `customers` (up to 1,000) |
 | `POST /decisions` | any | `customer`, `purpose`, `channel`, `at?`, `known_at?` |
 | `POST /recipient-lists` | any | `purpose`, `channel`, `at`, `known_at?`, `limit?` |
@@ -71,6 +72,11 @@ Send a bearer token and JSON. A `?` marks an optional field. An admin may use ev
 - **Times** are RFC 3339, with an offset, and fall in the years 0 to 9999 in UTC. `made_at`,
   `sent_at`, `effective_at`, `at` and `known_at` may be `"now"`, which is the default where they're
   optional.
+- **A letter** has a day and no time, so a withdrawal may have `"made_on": "2026-12-01"` and a
+  `utc_offset` such as `Z` or `+01:00`. Its `made_at` is then that day's last microsecond, or its
+  `recorded_at` if the day isn't over. So it beats the day's grants up to then. The hour of a letter
+  can't be known, so a message sent earlier on that day isn't forbidden by it. A day that hasn't
+  begun gets 422. No other route takes a day.
 - **A withdrawal's reply** has `grants_covered`, and 0 may mean a misspelled customer. It counts the
   grants already entered for exactly that customer, within its purpose and channel, and made at or
   before its `made_at`. Those that had expired or been withdrawn count too.
@@ -114,9 +120,13 @@ recorded by `known_at`. src/rules.stet defines the terms.
   Later news never moves a message that staff knew as permitted into `forbidden`.
 
 Some of the handling of time is proved too (src/ledger.stet). The check on an entry's date refuses
-just the dates after its time of recording. A question uses the moments that it gave, its "now" is a
-fresh reading of the clock, and its `known_at` is one that the clock was seen to reach. That part assumes
-that two of the database library's calls always give the same answers, as `stet prove` reports.
+just the dates after its time of recording, and just the days that haven't begun by then. The moment
+that's worked out for a day is the latest one of that day, at its offset, that isn't after the time of
+recording. Reading the day and the offset, and saving that moment, are only tested.
+
+A question uses the moments that it gave, its "now" is a fresh reading of the clock, and its `known_at`
+is one that the clock was seen to reach. That part assumes that two of the database library's calls
+always give the same answers, as `stet prove` reports.
 
 The proofs begin at the rows that a query returns, and end at the decision, list or audit page that a
 handler is given. They're about calls that finish, and a request can still run out of time or memory.

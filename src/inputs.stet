@@ -55,9 +55,42 @@ pub fn When.moment(self, now: Moment) -> Moment {
   }
 }
 
+// How far a place's clocks are ahead of UTC.
+pub data UtcOffset { minutes: time.Offset }
+
+pub UtcOffset is Shown {
+  fn text(self) -> Text {
+    sign = if @minutes < 0 { "-" } else { "+" }
+    "{sign}{(@minutes.abs() / 60).zero_pad(2)}:{(@minutes.abs() % 60).zero_pad(2)}"
+  }
+}
+
+pub UtcOffset is FromText {
+  misfit = "must be Z, or an offset such as +01:00"
+
+  fn read(text: Str) -> UtcOffset? {
+    // The library's parser would also take +01, +0100, or a fraction of a second in front.
+    if text.bytes is not ['Z' | 'z'] | ['+' | '-', _, _, ':', _, _] { return none }
+    (_, minutes) = time.Timestamp.parse_zoned("2000-01-01T00:00:00{text}") catch _ { return none }
+    UtcOffset { minutes }
+  }
+}
+
+// A date as the clocks of some place have it, such as the one on a letter.
+pub data LocalDay { date: time.Date, offset: UtcOffset }
+
 expect is_customer("CRM/1001")
 expect not is_customer(each("", "ann ", "ann\n", "ann\u{a0}"))
 expect is_purpose("partner-offers_2")
 expect not is_purpose(each("", "News", "news ", "né"))
 expect When.read("2027-03-01T10:00:00+01:00") == When.read("2027-03-01T09:00:00Z")
 expect When.read(each("", "2027-03-01", "2027-03-01T09:00:00")) is none
+expect UtcOffset.read(each("Z", "z", "+00:00", "-00:00"))?.minutes == 0
+expect UtcOffset.read("-03:30")?.minutes == -210
+
+expect UtcOffset.read(each("", "UTC", "+01", "+0100", "01:00", "+24:00", "+01:60", ".1234Z"))
+  is none
+
+test "every offset is read back from its text" (offset: UtcOffset) {
+  expect UtcOffset.read("{offset}") == offset
+}

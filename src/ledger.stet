@@ -13,7 +13,7 @@ import sql { Row }
 import server/db { Tx }
 import server/row
 import ./access { Employee }
-import ./inputs { When }
+import ./inputs { LocalDay, When }
 
 // When a fact was entered, and by which account.
 pub check Stamp { pub recorded_at: Moment, pub recorded_by: Int }
@@ -40,6 +40,32 @@ pub fn Stamp.past_moment(self, when: When) -> Moment {
   }
 
   moment
+}
+
+// Returns the last moment of the day that has come so far, and refuses a day that hasn't begun.
+pub fn Stamp.latest_moment_of(self, day: LocalDay) -> Moment {
+  claim fails == (days_after(day, @recorded_at) < 0)
+  claim if succeeds { days_after(day, result) == 0 and result <= @recorded_at }
+
+  // Nothing that was done by the end of that day, and before this entry, counts as later.
+  claim if succeeds {
+    every moment: Moment {
+      if days_after(day, moment) <= 0 and moment <= @recorded_at { moment <= result }
+    }
+  }
+
+  start = day.date.start_of_day() - 1m * day.offset.minutes
+  if start > @recorded_at {
+    fail error.new(422, "That day hasn't begun at that offset.", code: "in_future")
+  }
+
+  min(start + 24h - 1us, @recorded_at)
+}
+
+// How many days past `day` its place's calendar is at that moment.
+spec fn days_after(day: LocalDay, moment: Moment) -> Int {
+  local_micros = moment.micros() + day.offset.minutes * 60_000_000
+  local_micros.floor_div(86_400_000_000) - day.date.day_number()
 }
 
 // The reply to a request that records a wording or a grant.

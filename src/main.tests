@@ -652,6 +652,101 @@ test "a repeated withdrawal gets its first count, though it beats a grant that w
   })
 }
 
+// ## A withdrawal that has only a day
+
+fn letter(customer: Str, on: Str, offset: Str = "Z") -> Text {
+  json.object().put("customer", customer).put("made_on", on).put("utc_offset", offset).finish()
+}
+
+test "a letter beats the grants of its day, and forbids none of that day's earlier messages" {
+  with_wording_of_2026(() => {
+    _ = enter("/grants", grant("bo", on: "2026-12-01T09:00:00Z", until: in_2036))
+    _ = enter("/messages", sent(["bo"], on: "2026-12-01T15:00:00Z"))
+    expect covered_by(letter("bo", on: "2026-12-01", offset: "+01:00")) == 1
+    expect admin().get("/withdrawals/1").text_at("made_at") == "2026-12-01T22:59:59.999999Z"
+    expect outcome("bo") == "withdrawn"
+    expect groups(audit()) == "bo |  | "
+
+    _ = enter("/grants", grant("bo", on: "2026-12-01T23:00:00Z", until: in_2036))
+    expect ask("bo").json_at("decision") == `{"outcome":"permitted","grant_id":2}`
+  })
+}
+
+test "a letter of today counts as made when it's entered" {
+  with_wording_of_2026(() => {
+    _ = enter("/grants", grant("cy", on: "now", until: in_2036))
+    move_clock(each(0s, -1h))
+    expect covered_by(letter("cy", on: "2027-03-01")) == 1
+    shown = admin().get("/withdrawals/1")
+    expect shown.text_at("made_at") == shown.text_at("recorded_at")
+    expect outcome("cy") == "withdrawn"
+
+    _ = enter("/grants", grant("cy", on: "now", until: in_2036))
+    expect outcome("cy") == "permitted"
+    expect refusal("/withdrawals", letter("cy", on: "2027-03-03")) == "in_future"
+  })
+}
+
+test "a letter beats a grant from its day's last microsecond at any offset, and none after" {
+  with_wording_of_2026(() => {
+    offsets = ["Z", "-00:00", "+05:45", "-00:30", "-03:30", "+23:59", "-23:59"]
+    for index, offset in offsets {
+      customer = "c{index}"
+      _ = enter("/grants", grant(customer, on: "2026-12-31T23:59:59.999999{offset}"))
+      expect covered_by(letter(customer, "2026-12-31", offset)) == 1
+      expect outcome(customer) == "withdrawn"
+
+      _ = enter("/grants", grant(customer, on: "2027-01-01T00:00:00{offset}"))
+      expect covered_by(letter(customer, "2026-12-31", offset)) == 1
+      expect outcome(customer) == "permitted"
+    }
+  })
+}
+
+test "a day has begun or not by its own offset, however far off it is" {
+  with_wording(() => {
+    _ = enter("/withdrawals", letter("ann", on: "0000-01-01", offset: "+23:59"))
+    expect admin().get("/withdrawals/1").text_at("made_at") == "0000-01-01T00:00:59.999999Z"
+
+    _ = enter("/withdrawals", letter("ann", on: "2027-03-02", offset: "+15:00"))
+    _ = enter("/withdrawals", letter("ann", on: "2027-03-01", offset: "-09:00"))
+    early = [("2027-03-02", "+14:00"), ("2027-03-01", "-10:00"), ("9999-12-31", "-23:59")]
+    for (on, offset) in early {
+      expect refusal("/withdrawals", letter("ann", on, offset)) == "in_future"
+    }
+  })
+}
+
+test "a withdrawal takes a moment, or a day with its offset, and no other route takes a day" {
+  with_wording(() => {
+    malformed: List<Text> = [
+      letter("ann", on: "2026-02-30"),
+      letter("ann", on: "2026-12-01T00:00:00Z"),
+      letter("ann", on: "now"),
+      letter("ann", on: "2026-12-01", offset: "+24:00"),
+      letter("ann", on: "2026-12-01", offset: "+0100"),
+      letter("ann", on: "2026-12-01", offset: ""),
+      `{"customer":"ann","made_on":20000,"utc_offset":"Z"}`,
+      `{"customer":"ann","made_on":"2026-12-01","utc_offset":60}`,
+      `{"customer":"ann","made_on":"2026-12-01"}`,
+      `{"customer":"ann","made_on":"2026-12-01","utc_offset":"Z","made_at":"now"}`,
+      `{"customer":"ann","made_on":"2026-12-01","made_at":"now"}`,
+      `{"customer":"ann","made_at":"2026-12-01T00:00:00Z","utc_offset":"Z"}`,
+      `{"customer":"ann","made_at":"2026-12-01"}`,
+      `{"customer":"ann","utc_offset":"Z"}`,
+      `{"customer":"ann"}`,
+      `{"customer":"ann","purpose":"nwes"}`,
+    ]
+
+    for body in malformed { expect admin().post("/withdrawals", body).status() == 400 }
+    expect test_db.rows("select id from withdrawal").is_empty()
+
+    by_day =
+      grant("ann", on: "now").replace(`"made_at":"now"`, `"made_on":"2027-01-10","utc_offset":"Z"`)
+    expect admin().post("/grants", by_day).status() == 400
+  })
+}
+
 // ## Messages
 
 fn sent(
@@ -1067,6 +1162,7 @@ fn set_up_office(name: Str) -> access_test.Customer {
   _ = enter("/wordings", wording("now"))
   _ = enter("/grants", grant(name, on: "01-10"))
   _ = enter("/withdrawals", withdrawal(name, on: "01-20"))
+  _ = enter("/withdrawals", letter(name, on: "2027-01-20"))
   _ = enter("/messages", sent([name], on: "02-01"))
   for path in ["/grants", "/withdrawals"] { _ = admin().get("{path}?customer={name}") }
   _ = (ask(name), list("now"), audit())
@@ -1176,7 +1272,8 @@ test "no reply to other staff depends on an account's token" {
 // day at a time. There are few of each value, so that entries overlap and tie.
 //
 // The scene starts on day 0. Things happen, and messages are sent, as a day begins. Staff make
-// their entries later in the day.
+// their entries later in the day. A withdrawal that's dated by its day comes after that day's
+// messages.
 
 type Day = Int where 1 <= it <= 5
 type OfficeDay = Int where 0 <= it <= 6
@@ -1186,7 +1283,7 @@ type Medium = email | sms
 
 // A form goes by the day that it takes effect.
 data Yes { person: Person, topic: Topic, medium: Medium, on: Day, days: Day, form: Day }
-data No { person: Person, topic: Topic?, medium: Medium?, on: Day }
+data No { person: Person, topic: Topic?, medium: Medium?, on: Day, is_by_day: Bool = false }
 data Form { on: Day, is_substantial: Bool, has_offers: Bool }
 type News = yes(Yes) | no(No) | form(Form)
 
@@ -1219,7 +1316,7 @@ fn model_grant(entries: [Entry], person: Person, mailing: Mailing) -> Int? {
     }
 
     for entry in entries {
-      if entry.news is :no(no) and no.on == today {
+      if entry.news is :no(no) and no.on == today and not (no.is_by_day and today == mailing.on) {
         held.retain(((_, yes)) => not no.is_about(yes))
       }
     }
@@ -1278,9 +1375,13 @@ fn post_news(news: News, earlier: [Entry]) -> Reply {
         .put("customer", no.person.name)
         .put("purpose", no.topic?.name)
         .put("channel", no.medium?.name)
-        .put("made_at", moment(date(no.on)))
-        .finish()
-      admin().post("/withdrawals", body)
+      dated = if no.is_by_day {
+        body.put("made_on", "2027-{date(no.on)}").put("utc_offset", "Z")
+      } else {
+        body.put("made_at", moment(date(no.on)))
+      }
+
+      admin().post("/withdrawals", dated.finish())
     }
   }
 }

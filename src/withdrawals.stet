@@ -2,6 +2,7 @@
 import error
 import json { Json }
 import sql { Row }
+import time { Date }
 import server/db { Page, Tx }
 import server/http { Created }
 import server/owned
@@ -9,7 +10,7 @@ import server/row
 import server/verbs { Verbs }
 import ./access { Clerk, Employee, Login }
 import ./consent { Channel }
-import ./inputs { Customer, Evidence, OfCustomer, Purpose, When }
+import ./inputs { Customer, Evidence, LocalDay, OfCustomer, Purpose, UtcOffset, When }
 import ./ledger
 
 pub fn add_routes(edit router: http.Router<Login>) {
@@ -23,8 +24,20 @@ data NewWithdrawal is Json {
   customer: Customer,
   purpose: Purpose? = none,
   channel: Channel? = none,
-  made_at: When,
+  made_at: When? = none,
+  made_on: Date? = none,
+  utc_offset: UtcOffset? = none,
   evidence: Evidence? = none,
+}
+
+type Made = at(When) | on(LocalDay)
+
+fn NewWithdrawal.made(self) -> Made {
+  match (@made_at, @made_on, @utc_offset) {
+    (some(when), none, none) => :at(when)
+    (none, some(date), some(offset)) => :on(LocalDay { date, offset })
+    else => fail error.bad_request("Send either made_at, or made_on with utc_offset.")
+  }
 }
 
 // `grants_covered` lets a clerk see a miss, as when the customer's id is misspelled.
@@ -32,13 +45,18 @@ data WithdrawalReceipt is Json, Row { id: Int, recorded_at: Moment, grants_cover
 
 // The customer needn't have a grant, since that may be entered afterward.
 fn record_withdrawal(clerk: Clerk, edit tx: Tx, new: NewWithdrawal) -> Created<WithdrawalReceipt> {
+  made = new.made()
+
   // A misspelled purpose would look like a withdrawal, and stop nothing.
   if new.purpose is some(purpose) and not is_in_any_wording(edit tx, purpose) {
     fail error.new(422, "No wording names this purpose.", code: "unknown_purpose")
   }
 
   stamp = ledger.stamp(edit tx, clerk.caller)
-  made_at = stamp.past_moment(new.made_at)
+  made_at = match made {
+    :at(when) => stamp.past_moment(when)
+    :on(day) => stamp.latest_moment_of(day)
+  }
 
   // The stamp has waited for every earlier grant and holds back every later one, so the count is of
   // just those that were entered before this.
