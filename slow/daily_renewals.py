@@ -1,0 +1,41 @@
+#!/usr/bin/env python3
+"""Lists and audits 1,000 customers who have renewed daily for three years. After `stet build`:
+
+    PROGRAM=tmp/main PORT=8090 DATA=$(mktemp -d) kit/bin/with-database slow/daily_renewals.py
+"""
+import pathlib
+import sys
+
+sys.path.insert(0, str(pathlib.Path(__file__).resolve().parent.parent / "test"))
+from bulk import call, pages, server, sql
+
+
+def three_years_of_daily_renewals():
+    """The grants are entered a day at a time, so the last 1,000 are the latest."""
+    customers = [f"c{number:04}" for number in range(1000)]
+    sql("""
+        insert into consent_grant
+          (id, customer, purpose, channel, wording_id, made_at, expires_at, recorded_at, recorded_by)
+        select n + 1, 'c' || lpad((n % 1000)::text, 4, '0'), 'news', 'email', 1,
+          now() - (1095 - n / 1000) * interval '24 hours', '9999-01-01Z', settled_at, 1
+        from ledger_clock, generate_series(0, 1094999) as n;
+        analyze consent_grant
+        """)
+    topic = {"purpose": "news", "channel": "email"}
+    call("/messages", {**topic, "campaign": "daily", "sent_at": "now", "customers": customers})
+
+    for limit in [{}, {"limit": 1000}, {"limit": 200}]:
+        listed = pages("/recipient-lists", {**topic, "at": "now", **limit})
+        assert [each for page in listed for each in page["recipients"]] == [
+            {"customer": customer, "grant_id": 1_094_001 + index}
+            for index, customer in enumerate(customers)
+        ]
+
+        audited = pages("/audits", {"campaign": "daily", **limit})
+        permitted = [each["message"]["customer"] for page in audited for each in page["permitted"]]
+        assert permitted == customers
+        assert not any(page["forbidden"] or page["forbidden_in_hindsight"] for page in audited)
+
+
+with server():
+    three_years_of_daily_renewals()
