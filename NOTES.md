@@ -4,9 +4,6 @@
 - **How is a mistaken entry corrected, or a customer erased?** The spec asks for neither, and both
   have to be squared with rule 5, so neither is possible. A mistaken grant can be withdrawn. A
   mistaken withdrawal or substantial wording takes a fresh grant.
-- **How long may a customer's history be?** There's no limit, and a page loads the whole of each. A
-  page of 1,000 customers works with 365 grants each, and runs out of memory with 1,095. A smaller
-  `limit` gets past that. The alternative is a quota, which would refuse real consent.
 
 ## Rules that must always hold
 1. Nobody may be contacted without an unexpired grant of their own for that purpose and channel, and
@@ -24,6 +21,7 @@
 9. A withdrawal entered by its day beats every grant made on or before that day, except one made after
    the withdrawal was entered.
 10. `grants_covered` is 0 only if the withdrawal beats no grant entered before it.
+11. A list's or an audit's pages add up to the same answer, however they're cut.
 
 ## Other rules
 The owner has settled these:
@@ -37,6 +35,7 @@ The owner has settled these:
 - A withdrawal that covers no grant is accepted, since the grant may be entered later.
 - Only a withdrawal may be dated by a day. It counts as made in that day's last microsecond, or when
   it's entered if that's sooner.
+- No grant or withdrawal is refused because a history is long.
 
 The rest are the program's own:
 - The service is for one organization. All of its staff may read every customer's consent.

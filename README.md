@@ -88,6 +88,12 @@ Send a bearer token and JSON. A `?` marks an optional field. An admin may use ev
 - **To get an answer again,** send the `at` and `known_at` that came with it.
 - **Lists and audits come in pages.** While a reply has a `next`, post that to the same route. A
   list's page considers up to 1,000 customers, so it can be short or empty and still have a `next`.
+- **Long histories make shorter pages.** A page stops before its `limit` only if it would need over
+  150,000 grants and withdrawals, or if an audit would go through over 2 million, counting a
+  customer's history once for each of their messages.
+- **One customer's history** for a purpose and channel can have 200,000 grants and withdrawals. More
+  are still accepted, but from about 250,000 that customer's decision can get 500 for lack of memory,
+  as can the page that starts with them. To get past them in a list, send their id as `after`.
 - **To retry a write safely,** send the same `Idempotency-Key` header, within a day.
 - **Errors** are `{"error": …}`. Malformed input gets 400, and an impossible fact or question gets 422
   with a `code`.
@@ -99,7 +105,9 @@ Send a bearer token and JSON. A `?` marks an optional field. An admin may use ev
 These hold for any wordings, grants and withdrawals that the database returns, counting only what was
 recorded by `known_at`. src/rules.stet defines the terms.
 
-- **Loading.** No row that the queries return is lost or invented on its way to a decision.
+- **Loading.** No row that the queries return is lost or invented on its way to a decision. If
+  there are more than a page has room for, none of them is used, and the facts are loaded again for
+  fewer contacts, but never for none.
 - **Permission.** A contact is permitted exactly when the customer had an unexpired, unwithdrawn
   grant for that purpose and channel, on wording that names the purpose, had taken effect, and hadn't
   been substantially changed. A decision that permits it names the latest such grant.
@@ -144,6 +152,8 @@ That goes for any route or program, but whoever owns the database can turn the c
 ### Only tested
 
 - The SQL that finds the right customers, facts and messages, and that saves what was sent.
+- That pages add up to the same answer however they're cut, and that long histories fit in a
+  request's memory and time. slow/daily_renewals.py tries a million grants, outside the gate.
 - The count in `grants_covered`, including while grants are being entered.
 - That handlers pass the right question to the proved functions, and send their answers. That
   includes pages and JSON, and that a valid question is answered at all.

@@ -48,8 +48,15 @@ data AuditPage is Json {
 
 fn audit(auditor: Auditor, request: http.Request, question: Question) -> AuditPage {
   known = ledger.settle(question.known_at)
-  messages = find_messages(auditor, question, known)
-  loaded = facts.load(messages.items.map(message => message.contact()), known)
+  var messages = find_messages(auditor, question, known)
+  (loaded, loaded_count) = facts.load(messages.items.map(message => message.contact()), known)
+
+  // Only the database library can make a shorter page's cursor. It finds the same messages again,
+  // since `known` is settled.
+  count = count_to_review(messages.items[..loaded_count], loaded)
+  if count < messages.items.size {
+    messages = find_messages(auditor, Question { ..question, limit: count }, known)
+  }
 
   var page = request.compute(() => sort_messages(messages.items, loaded, known.at))
   if messages.next is some(after) {
@@ -69,6 +76,23 @@ fn find_messages(auditor: Auditor, question: Question, known: Settled) -> db.Pag
     after: question.after,
     limit: question.limit,
   })
+}
+
+// A customer's history is loaded once, but gone through for each of their messages. This many facts
+// take about a second.
+const max_reviewed_facts = 2_000_000
+
+// Returns how many of the messages, from the first, a page has time for.
+fn count_to_review(messages: [Message], loaded: Facts) -> Size {
+  claim min(messages.size, 1) <= result <= messages.size
+
+  var reviewed = 0
+  for index, message in messages {
+    reviewed += loaded.history_size(message.customer)
+    if reviewed > max_reviewed_facts { return max(index, 1) }
+  }
+
+  messages.size
 }
 
 fn sort_messages(messages: [Message], loaded: Facts, known_at: Moment) -> AuditPage {

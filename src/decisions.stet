@@ -30,6 +30,7 @@ fn decide(_: Employee, question: Question) -> Answer {
     at,
   }
 
-  decision = facts.load([contact], known).decide(contact, known.at)
+  (loaded, _) = facts.load([contact], known)
+  decision = loaded.decide(contact, known.at)
   Answer { at, known_at: known.at, decision }
 }

@@ -5,52 +5,91 @@ import ./access
 import ./consent { Contact, Facts, Grant, Withdrawal, Wording }
 import ./ledger { Settled }
 
+// This many grants and withdrawals fit in a request's memory, even with the longest ids.
+const max_facts = 150_000
+
+// Returns the facts for the first of the contacts, and how many contacts that is. It's all of them
+// unless their histories are too long to hold at once, and it's never none, so pages always
+// advance.
+pub fn load(contacts: [Contact], known: Settled) -> (Facts, Size) {
+  claim if succeeds { min(contacts.size, 1) <= result.1 <= contacts.size }
+  claim if succeeds {
+    any load_whole(asked, as_of, _) returned some(whole) {
+      asked == contacts[..result.1] and as_of.at == known.at and identical(whole, result.0)
+    }
+  }
+
+  // Only one contact's own history can take more.
+  claim if succeeds and result.1 > 1 {
+    result.0.loaded.grants.size + result.0.loaded.withdrawals.size <= max_facts
+  }
+
+  // Counting the rows first would slow down every ordinary page.
+  var count: Size = contacts.size
+  loop {
+    room: Int? = if count > 1 { max_facts } else { none }
+    if take load_whole(contacts[..count], known, room) is some(whole) { return (whole, count) }
+    count = count.ceil_div(4)
+  }
+}
+
 // Returns what was known at a settled moment: every wording, and the grants and withdrawals for
 // each contact's customer, purpose and channel. So the result can only decide those contacts.
-pub fn load(contacts: [Contact], known: Settled) -> Facts {
+// Returns none if there are more grants and withdrawals than `room`, and reads just enough to tell.
+fn load_whole(contacts: [Contact], known: Settled, room: Int?) -> Facts? {
   // Every row that the database returns is used. That they're the right rows is only tested.
-  claim if succeeds {
+  claim if succeeds and result is some(whole) {
     db.all<Wording>(_) returned _
-      and every db.all<Wording>(_) returned rows { rows == result.wordings }
+      and every db.all<Wording>(_) returned rows { rows == whole.wordings }
   }
 
-  claim if succeeds {
+  claim if succeeds and result is some(whole) {
     db.all<Grant>(_) returned _
-      and every db.all<Grant>(_) returned rows { rows == result.loaded.grants }
+      and every db.all<Grant>(_) returned rows { rows == whole.loaded.grants }
   }
 
-  claim if succeeds {
+  claim if succeeds and result is some(whole) {
     db.all<Withdrawal>(_) returned _
-      and every db.all<Withdrawal>(_) returned rows { rows == result.loaded.withdrawals }
+      and every db.all<Withdrawal>(_) returned rows { rows == whole.loaded.withdrawals }
+  }
+
+  claim if succeeds and result is some(whole) and room is some(most) {
+    whole.loaded.grants.size + whole.loaded.withdrawals.size <= most
   }
 
   customers = contacts.map(contact => contact.customer)
   purposes = contacts.map(contact => contact.purpose)
   channels = contacts.map(contact => contact.channel)
 
+  // A limit of null is no limit. Each stands outside a materialized query, since Postgres would
+  // otherwise choose a plan for getting a few rows, which doubles an ordinary page's time.
+  grants = db.all<Grant>("""
+    with found as materialized (
+      select id, customer, purpose, channel, wording_id, made_at, expires_at, recorded_at
+      from {access.grants()}
+      where recorded_at <= {known.at} and (customer, purpose, channel) in (
+        select * from unnest({customers}::text[], {purposes}::text[], {channels}::text[])))
+    select * from found limit {room.map(most => most + 1)}
+    """)
+  if room is some(most) and grants.size > most { return none }
+
+  // Postgres can't use the customers' index for the `exists` alone, and would read the whole table.
+  withdrawals = db.all<Withdrawal>("""
+    with found as materialized (
+      select id, customer, purpose, channel, made_at, recorded_at from {access.withdrawals()}
+      where recorded_at <= {known.at} and customer = any({customers}::text[]) and exists (
+        select 1 from unnest({customers}::text[], {purposes}::text[], {channels}::text[])
+          as contact (customer, purpose, channel)
+        where withdrawal.customer = contact.customer
+          and (withdrawal.purpose is null or withdrawal.purpose = contact.purpose)
+          and (withdrawal.channel is null or withdrawal.channel = contact.channel)))
+    select * from found limit {room.map(most => most - grants.size + 1)}
+    """)
+  if room is some(most) and grants.size + withdrawals.size > most { return none }
+
   wordings = db.all<Wording>("""
     select id, purposes, is_substantial, effective_at, recorded_at from {access.wordings()}
     where recorded_at <= {known.at} order by id
     """)
-  grants = db.all<Grant>("""
-    select id, customer, purpose, channel, wording_id, made_at, expires_at, recorded_at
-    from {access.grants()}
-    where recorded_at <= {known.at} and (customer, purpose, channel) in (
-      select * from unnest({customers}::text[], {purposes}::text[], {channels}::text[]))
-    order by id
-    """)
-
-  // Postgres can't use the customers' index for the `exists` alone, and would read the whole table.
-  withdrawals = db.all<Withdrawal>("""
-    select id, customer, purpose, channel, made_at, recorded_at from {access.withdrawals()}
-    where recorded_at <= {known.at} and customer = any({customers}::text[]) and exists (
-      select 1 from unnest({customers}::text[], {purposes}::text[], {channels}::text[])
-        as contact (customer, purpose, channel)
-      where withdrawal.customer = contact.customer
-        and (withdrawal.purpose is null or withdrawal.purpose = contact.purpose)
-        and (withdrawal.channel is null or withdrawal.channel = contact.channel))
-    order by id
-    """)
-
   Facts(wordings, grants, withdrawals)
 }

@@ -24,10 +24,15 @@ fn add_routes(edit router: http.Router<Login>) {
   wordings.add_routes(edit router)
   grants.add_routes(edit router)
   withdrawals.add_routes(edit router)
-  decisions.add_routes(edit router)
-  recipient_lists.add_routes(edit router)
   messages.add_routes(edit router)
-  audits.add_routes(edit router)
+
+  // Reading the rows of long histories can take more than the usual 250 ms without a pause.
+  router.with(http.Options { cpu: 10s }, questions => {
+    decisions.add_routes(edit questions)
+    recipient_lists.add_routes(edit questions)
+    audits.add_routes(edit questions)
+  })
+
   router.health("/healthz", () => true)
   router.require_sign_in()
 }

@@ -27,18 +27,21 @@ data Question is Json {
 data ListPage is Json { at: Moment, known_at: Moment, recipients: List<Recipient>, next: Question? }
 
 // `limit` counts the customers who are considered, which bounds the work however few are permitted.
+// A page stops short of that if their histories are long.
 fn build_list(_: Employee, request: http.Request, question: Question) -> ListPage {
   (at, known) = ledger.settle_question(question.at, question.known_at)
-  var customers = candidates(question, known, count: question.limit + 1)
+  ahead = candidates(question, known, count: question.limit + 1)
+
+  plan = Plan { purpose: question.purpose, channel: question.channel, at }
+  contacts = ahead.first_items(question.limit).map(customer => plan.contact(customer))
+  (loaded, count) = facts.load(contacts, known)
+  customers = ahead[..count]
 
   var next: Question? = none
-  if customers.size > question.limit {
-    customers.truncate(question.limit)
+  if count < ahead.size {
     next = Question { ..question, at: :at(at), known_at: :at(known.at), after: customers.last() }
   }
 
-  plan = Plan { purpose: question.purpose, channel: question.channel, at }
-  loaded = facts.load(customers.map(customer => plan.contact(customer)), known)
   recipients = request.compute(() => loaded.recipients(customers, plan, known.at))
   ListPage { at, known_at: known.at, recipients, next }
 }
