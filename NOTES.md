@@ -1,11 +1,12 @@
 # Notes
 
 ## Open questions
-- **How is a mistaken entry corrected, or a customer erased?** The spec asks for neither, and both
-  have to be squared with rule 5, so neither is possible. A mistaken grant can be withdrawn. A
-  mistaken withdrawal or substantial wording takes a fresh grant.
+- **Where does a struck-out message's `correction_id` go?** The ticket gives it to "a message in an
+  audit", so it's in the finding's `message`, and not beside the two decisions.
 
 ## Rules that must always hold
+In rules 1 to 4, 9 and 10, an entry counts as corrected by then: one that's struck out never happened.
+
 1. Nobody may be contacted without an unexpired grant of their own for that purpose and channel, and
    everybody who has one may be, unless a rule below stops it.
 2. A withdrawal beats every grant made before it, whatever order they were entered in.
@@ -22,6 +23,12 @@
    the withdrawal was entered.
 10. `grants_covered` is 0 only if the withdrawal beats no grant entered before it.
 11. A list's or an audit's pages add up to the same answer, however they're cut.
+12. A correction changes no decision, list or audit finding for a `known_at` before it was recorded.
+13. From that moment, all of it counts at once: decisions and lists are as if the mistaken entries had
+    been right from the start.
+14. No correction makes a message vanish from an audit, or blames staff for trusting an entry that
+    hadn't been corrected when they sent it.
+15. A refused correction saves nothing, no entry is struck out twice, and nothing is ever erased.
 
 ## Other rules
 The owner has settled these:
@@ -36,6 +43,10 @@ The owner has settled these:
 - Only a withdrawal may be dated by a day. It counts as made in that day's last microsecond, or when
   it's entered if that's sooner.
 - No grant or withdrawal is refused because a history is long.
+- A clerk may correct grants, and only an admin may correct withdrawals, messages and wordings.
+- Striking out can't be undone, but the fact can be entered again.
+- A wording is never struck out. Only its `is_substantial` is corrected, and the latest correction
+  known stands.
 
 The rest are the program's own:
 - The service is for one organization. All of its staff may read every customer's consent.
@@ -58,6 +69,9 @@ The rest are the program's own:
 - Staff are taken to know all that was entered by the time a message was sent, even after its list
   was built. So a message from before the service had any records is never `forbidden_in_hindsight`.
 - A customer who's named twice in a report of messages was sent two.
+- A clerk's malformed correction gets 400, even if it's of a kind that would get 403.
+- A correction's field that doesn't belong with its kind gets 400 even if it's null.
+- A list doesn't count a customer toward its `limit` once all of their grants for it are struck out.
 - If the database's clock is set back, the service's "now" all but stands still until it catches up.
 - The first admin's token is the ADMIN_TOKEN setting, and is revoked only by changing that. The token
   routes refuse its account with 409.
