@@ -71,7 +71,8 @@ The rest are the program's own:
 - A customer who's named twice in a report of messages was sent two.
 - A clerk's malformed correction gets 400, even if it's of a kind that would get 403.
 - A correction's field that doesn't belong with its kind gets 400 even if it's null.
-- A list doesn't count a customer toward its `limit` once all of their grants for it are struck out.
+- Struck-out entries still count toward a list's `limit` and a history's length. So a page can be
+  shorter than if they had never been entered, though the whole list is the same.
 - If the database's clock is set back, the service's "now" all but stands still until it catches up.
 - The first admin's token is the ADMIN_TOKEN setting, and is revoked only by changing that. The token
   routes refuse its account with 409.

@@ -174,3 +174,16 @@ Messages is tables.Shared { name = "message" }
 
 pub fn messages(_: Auditor) -> sql.Rows<Messages> { Messages.rows().read_only() }
 pub fn messages_to_add(_: Marketer) -> sql.Writable<Messages, sql.Everyone> { Messages.rows() }
+
+pub type Corrections {}
+Corrections is tables.Shared { name = "correction" }
+
+pub fn corrections_to_add(_: Clerk) -> sql.Writable<Corrections, sql.Everyone> {
+  Corrections.rows()
+}
+
+pub type Strikes {}
+Strikes is tables.Shared { name = "strike" }
+
+pub fn strikes() -> sql.Rows<Strikes> { Strikes.rows().read_only() }
+pub fn strikes_to_add(_: Clerk) -> sql.Writable<Strikes, sql.Everyone> { Strikes.rows() }

@@ -2,7 +2,8 @@
 //
 // Every fact has two times: when it happened (`made_at` or `effective_at`), and when staff entered
 // it (`recorded_at`). Every question has two as well: the moment of the contact (`at`), and the
-// moment whose knowledge is to be used (`known_at`).
+// moment whose knowledge is to be used (`known_at`). A fact that was a mistake also has the time
+// that its correction was recorded (`corrected_at`), and only counts for a `known_at` before that.
 
 import json { Json }
 import sql { Row }
@@ -29,6 +30,7 @@ pub data Grant is Row {
   made_at: Moment,
   expires_at: Moment,
   recorded_at: Moment,
+  corrected_at: Moment? = none,
 }
 
 // A withdrawal with no purpose is for every purpose, and likewise for its channel.
@@ -336,8 +338,12 @@ fn later(first: Event?, second: Event) -> Event {
   }
 }
 
+fn is_believed(recorded_at: Moment, corrected_at: Moment?, known_at: Moment) -> Bool {
+  recorded_at <= known_at and not (corrected_at is some(corrected) and corrected <= known_at)
+}
+
 fn Grant.bears_on(self, contact: Contact, known_at: Moment) -> Bool {
-  @recorded_at <= known_at
+  is_believed(@recorded_at, @corrected_at, known_at)
     and @made_at <= contact.at
     and @customer == contact.customer
     and @purpose == contact.purpose

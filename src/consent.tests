@@ -100,6 +100,13 @@ test "a late withdrawal changes what was true, but not what was known" {
   expect outcome(history, news(30), known_at: day(50)) == :withdrawn
 }
 
+test "a struck-out grant counts until its correction is known, whatever moment is asked about" {
+  history = History { grants: [Grant { ..grant(1, on: 10), corrected_at: day(50) }] }
+  contact = news(each(30, 60))
+  expect outcome(history, contact, known_at: day(50) - 1us) == :permitted
+  expect outcome(history, contact, known_at: day(50)) == :no_grant
+}
+
 test "a shorter grant doesn't cut an earlier one short" {
   history = History {
     grants: [grant(1, on: 10), Grant { ..grant(2, on: 20), expires_at: day(25) }],

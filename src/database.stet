@@ -162,5 +162,33 @@ pub Migrations is db.Schema {
           check (id <> 1 or token_hash is null)
         """,
     ).ignorable(),
+    // A strike is one entry that a correction struck out. An older build would go on counting it.
+    db.step(
+      "create_correction",
+      """
+        create table correction (
+          id bigserial primary key,
+          kind text not null,
+          ids bigint[] not null,
+          reason text not null,
+          recorded_at timestamptz not null,
+          recorded_by bigint not null references account);
+        create table strike (
+          kind text not null,
+          entry_id bigint not null,
+          correction_id bigint not null references correction,
+          recorded_at timestamptz not null,
+          primary key (kind, entry_id));
+        create trigger moves_the_clock after insert on correction
+          execute function require_clock_move();
+        create trigger moves_the_clock after insert on strike execute function require_clock_move()
+        """,
+    ).block_rollback(),
+    db_rules.on_insert("correction_is_not_backdated", "correction", is_stamped),
+    db_rules.on_update("correction_is_final", "correction", "false"),
+    db_rules.on_delete("correction_is_kept", "correction", "false"),
+    db_rules.on_insert("strike_is_not_backdated", "strike", is_stamped),
+    db_rules.on_update("strike_is_final", "strike", "false"),
+    db_rules.on_delete("strike_is_kept", "strike", "false"),
   ]
 }

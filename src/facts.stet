@@ -69,7 +69,10 @@ fn load_whole(contacts: [Contact], known: Settled, room: Int?) -> Facts? {
       from {access.grants()}
       where recorded_at <= {known.at} and (customer, purpose, channel) in (
         select * from unnest({customers}::text[], {purposes}::text[], {channels}::text[])))
-    select * from found limit {room.map(most => most + 1)}
+    select page.*, strike.recorded_at as corrected_at
+    from (select * from found limit {room.map(most => most + 1)}) as page
+      left join {access.strikes()}
+        on kind = 'grant' and entry_id = id and strike.recorded_at <= {known.at}
     """)
   if room is some(most) and grants.size > most { return none }
 

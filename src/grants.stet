@@ -68,12 +68,20 @@ data GrantEntry is Json, Row {
   evidence: Text?,
   recorded_at: Moment,
   recorded_by: Int,
+  correction_id: Int?,
+}
+
+fn entries() -> sql.Rows<GrantEntry> {
+  """
+    select consent_grant.*, correction_id
+    from {access.grants()} left join {access.strikes()} on kind = 'grant' and entry_id = id
+    """
 }
 
 fn list_grants(_: Employee, wanted: OfCustomer, paging: owned.Wanted<100>) -> Page<GrantEntry> {
-  db.page<GrantEntry>(access.grants().where("customer = {wanted.customer}"), "id", paging.page())
+  db.page<GrantEntry>(entries().where("customer = {wanted.customer}"), "id", paging.page())
 }
 
 fn show_grant(_: Employee, edit tx: Tx, id: Int) -> GrantEntry {
-  error.found(tx.find<GrantEntry>(access.grants(), id))
+  error.found(tx.find<GrantEntry>(entries(), id))
 }

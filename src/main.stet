@@ -11,6 +11,7 @@ import server/http
 import ./access { Login, Role }
 import ./accounts
 import ./audits
+import ./corrections
 import ./database
 import ./decisions
 import ./grants
@@ -25,6 +26,7 @@ fn add_routes(edit router: http.Router<Login>) {
   grants.add_routes(edit router)
   withdrawals.add_routes(edit router)
   messages.add_routes(edit router)
+  corrections.add_routes(edit router)
 
   // Reading the rows of long histories can take more than the usual 250 ms without a pause.
   router.with(http.Options { cpu: 10s }, questions => {

@@ -870,6 +870,11 @@ test "the database refuses to rewrite the past" {
     _ = enter("/withdrawals", withdrawal("ann", on: "01-20"))
     _ = enter("/messages", sent(["ann"], on: "02-01"))
     _ = enter("/wordings", wording("02-01"))
+    _ = enter("/corrections", correction("grant", [1]))
+
+    // No strike refers to this correction, so only its own rule keeps it.
+    (_, unused) = inserts(0s)[4]
+    expect refusal_of(["update ledger_clock set settled_at = settled_at + {1us}", unused]) is none
 
     attempts: List<(Str, Sql)> = [
       ("clock_never_goes_back", "update ledger_clock set settled_at = 'epoch'"),
@@ -881,6 +886,10 @@ test "the database refuses to rewrite the past" {
       ("withdrawal_is_kept", "delete from withdrawal"),
       ("message_is_final", "update message set customer = 'bo'"),
       ("message_is_kept", "delete from message"),
+      ("correction_is_final", "update correction set reason = 'none'"),
+      ("correction_is_kept", "delete from correction where id = 2"),
+      ("strike_is_final", "update strike set entry_id = 2"),
+      ("strike_is_kept", "delete from strike"),
     ]
 
     for (rule, statement) in attempts { expect breaks(rule, [statement]) }
@@ -933,12 +942,28 @@ fn inserts(offset: Duration) -> List<(Text, Sql)> {
         values ('spring', 'ann', 'news', 'email', '2027-02-01Z', {stamp})
         """,
     ),
+    (
+      "correction",
+      """
+        insert into correction (kind, ids, reason, recorded_at, recorded_by)
+        values ('grant', array[1], 'typo', {stamp})
+        """,
+    ),
+    (
+      "strike",
+      """
+        insert into strike (kind, entry_id, recorded_at, correction_id)
+        values ('grant', 1, {stamp})
+        """,
+    ),
   ]
 }
 
 test "the database takes a fact only at a time that its own transaction moved the clock on to" {
   with_wording(() => {
     _ = enter("/grants", grant("ann", on: "01-10"))
+    _ = enter("/grants", grant("cy", on: "01-10"))
+    _ = enter("/corrections", correction("grant", [2]))
     earlier = list("04-01")
     expect inserts(0s).map(((name, _)) => name).sorted() == tables_of_facts().sorted()
 
@@ -1164,6 +1189,8 @@ fn set_up_office(name: Str) -> access_test.Customer {
   _ = enter("/withdrawals", withdrawal(name, on: "01-20"))
   _ = enter("/withdrawals", letter(name, on: "2027-01-20"))
   _ = enter("/messages", sent([name], on: "02-01"))
+  mistake = admin().post("/grants", grant(name, on: "01-11")).int_at("id")
+  _ = enter("/corrections", correction("grant", [mistake]))
   for path in ["/grants", "/withdrawals"] { _ = admin().get("{path}?customer={name}") }
   _ = (ask(name), list("now"), audit())
 
@@ -1172,7 +1199,7 @@ fn set_up_office(name: Str) -> access_test.Customer {
   access_test.Customer {
     people: [admin(), clerk, marketer, auditor],
     refused: [
-      (clerk, "{writes} /grants /withdrawals"),
+      (clerk, "{writes} /grants /withdrawals /corrections"),
       (marketer, "{writes} /messages"),
       (auditor, "{writes} /audits"),
       (clerk, reads),
@@ -1231,6 +1258,87 @@ test "no route serves a request whose token ends while it's under way" {
       )
       expect ended.status() == status and late.status() == 401
     }
+  })
+}
+
+// ## Corrections
+
+const in_february: Str = "2026-02-01T10:00:00Z"
+
+// Starts with wording 1, which has covered news since 2026 began, and a grant for each customer.
+fn with_grants(customers: [Str], scene: fn()) {
+  with_server(() => {
+    _ = enter("/wordings", wording("2026-01-01T00:00:00Z"))
+    for customer in customers { _ = enter("/grants", grant(customer, in_february, in_2036)) }
+    scene()
+  })
+}
+
+fn correction(kind: Str, ids: [Int], reason: Str = "a mistake") -> Text {
+  json.object().put("kind", kind).put("ids", ids).put("reason", reason).finish()
+}
+
+fn just_before(recorded_at: Str) -> Text { time.format(parsed(recorded_at) - 1us) }
+
+test "once a grant is struck out, a decision falls back on the rest, and it's still listed" {
+  with_grants(["hal"], () => {
+    _ = enter("/withdrawals", withdrawal("hal", on: "2026-05-01T00:00:00Z"))
+    _ = enter("/grants", grant("hal", on: "2026-07-01T00:00:00Z", until: in_2036))
+    entered = admin().get("/grants/2").body
+    expect ask("hal").json_at("decision") == `{"outcome":"permitted","grant_id":2}`
+
+    corrected = enter("/corrections", correction("grant", [2]))
+    expect ask("hal", known_at: corrected).json_at("decision")
+      == `{"outcome":"withdrawn","grant_id":1,"withdrawal_id":1}`
+    expect outcome("hal", known_at: just_before(corrected)) == "permitted"
+    expect covered_by(withdrawal("hal", on: "now")) == 1
+
+    (first, second) = (admin().get("/grants/1"), admin().get("/grants/2"))
+    expect not first.contains("correction_id")
+    expect second.body == entered.trim_suffix("}") + `,"correction_id":1}`
+    expect admin().get("/grants?customer=hal").json_at("items") == "[{first.body},{second.body}]"
+  })
+}
+
+test "a correction of several grants changes later lists, and no page of an earlier one" {
+  with_grants(["a", "b", "b", "c", "d"], () => {
+    earlier = list("now", limit: 2)
+    _ = enter("/corrections", correction("grant", [5, 1, 3]))
+    expect list("now").json_at("recipients")
+      == `[{"customer":"b","grant_id":2},{"customer":"c","grant_id":4}]`
+    expect list(earlier.text_at("at"), earlier.text_at("known_at"), limit: 2).body == earlier.body
+    expect names(admin().post("/recipient-lists", earlier.json_at("next"))) == "c d"
+  })
+}
+
+test "a grant is struck out once, an unknown id is refused first, and the fact can be re-entered" {
+  with_grants(["ann", "bo"], () => {
+    _ = enter("/corrections", correction("grant", [1]))
+    again = admin().post("/corrections", correction("grant", [2, 1]))
+    expect again.status() == 409 and again.text_at("code") == "already_corrected"
+    for unknown in [3, 0, Int.min_value(), Int.max_value()] {
+      expect refusal("/corrections", correction("grant", [1, 2, unknown])) == "unknown_entry"
+    }
+
+    expect names(list("now")) == "bo"
+    _ = enter("/grants", grant("ann", in_february, in_2036))
+    expect names(list("now")) == "ann bo"
+  })
+}
+
+test "a correction's ids and reason are taken at their limits, and refused just past them" {
+  with_grants(["ann"], () => {
+    expect refusal("/corrections", correction("grant", List.filled_by(1000, n => n)))
+      == "unknown_entry"
+    malformed = [
+      correction("grant", List.filled_by(1001, n => n)),
+      correction("grant", [9], reason: "é".repeat(2001)),
+      correction("grant", [9], reason: "a\0b"),
+      correction("account", [1]),
+    ]
+
+    for body in malformed { expect admin().post("/corrections", body).status() == 400 }
+    _ = enter("/corrections", correction("grant", [1], reason: "é".repeat(2000)))
   })
 }
 

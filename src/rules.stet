@@ -33,8 +33,16 @@ pub spec fn allows(
     and has_good_wording(grant, wordings, contact.at, known_at)
 }
 
+// A fact counts from when it's recorded until a correction of it is.
+spec fn stands(recorded_at: Moment, corrected_at: Moment?, known_at: Moment) -> Bool {
+  match corrected_at {
+    none => recorded_at <= known_at
+    some(corrected) => recorded_at <= known_at < corrected
+  }
+}
+
 pub spec fn agrees_to(grant: Grant, contact: Contact, known_at: Moment) -> Bool {
-  grant.recorded_at <= known_at
+  stands(grant.recorded_at, grant.corrected_at, known_at)
     and grant.made_at <= contact.at
     and grant.customer == contact.customer
     and grant.purpose == contact.purpose

@@ -71,6 +71,9 @@ fn record_withdrawal(clerk: Clerk, edit tx: Tx, new: NewWithdrawal) -> Created<W
         and (withdrawal.purpose is null or consent_grant.purpose = withdrawal.purpose)
         and (withdrawal.channel is null or consent_grant.channel = withdrawal.channel)
         and consent_grant.made_at <= withdrawal.made_at
+        and not exists (
+          select 1 from {access.strikes()}
+          where strike.kind = 'grant' and strike.entry_id = consent_grant.id)
       ) as grants_covered
     """)))
 }

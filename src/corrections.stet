@@ -1,0 +1,63 @@
+// Staff put mistaken entries right. The entries stay as they were, and a correction is one more
+// fact, so the record still shows what staff believed before it.
+import error
+import json { Json }
+import sql { Row }
+import server/db { Tx }
+import server/http { Created }
+import server/row
+import server/verbs { Verbs }
+import ./access { Clerk, Login }
+import ./ledger { Receipt }
+
+pub fn add_routes(edit router: http.Router<Login>) { router.change("POST /corrections", correct) }
+
+pub type Kind = grant
+pub Kind is Json
+pub Kind is Row
+
+type Ids = List<Int>
+  where 1 <= it.size <= 1000 and Set.of(it).size == it.size, "must be 1 to 1,000 different ids"
+
+// The database would refuse a NUL too, but only after the ids had been looked up.
+type Reason = Text
+  where not it.is_blank() and it.char_count() <= 2000 and not it.has('\0'),
+    "must be up to 2,000 characters, and not blank"
+
+data OfGrants { ids: Ids, reason: Reason }
+
+type NewCorrection = grant(OfGrants)
+NewCorrection is Json { tag = :member("kind") }
+
+fn correct(clerk: Clerk, edit tx: Tx, new: NewCorrection) -> Created<Receipt> {
+  :grant(OfGrants { ids, reason }) = new
+  kind = Kind.grant
+
+  // The stamp comes first, so that of two corrections of an entry, the second sees the first.
+  stamp = ledger.stamp(edit tx, clerk.caller)
+  if tx.all<Int>("select id from {access.grants()} where id = any({ids})").size < ids.size {
+    fail error.new(422, "There's no such entry.", code: "unknown_entry")
+  }
+
+  if is_any_struck_out(edit tx, kind, ids) {
+    fail error.conflict("That correction has already been made.", code: "already_corrected")
+  }
+
+  receipt = row.required(tx.execute_one<Receipt>("""
+    insert into {access.corrections_to_add(clerk)} (kind, ids, reason, recorded_at, recorded_by)
+    values ({kind}, {ids.sorted()}::bigint[], {reason}, {stamp.recorded_at}, {stamp.recorded_by})
+    returning id, recorded_at
+    """))
+  tx.execute("""
+    insert into {access.strikes_to_add(clerk)} (kind, entry_id, correction_id, recorded_at)
+    select {kind}, unnest({ids}::bigint[]), {receipt.id}, {stamp.recorded_at}
+    """)
+  Created(receipt)
+}
+
+fn is_any_struck_out(edit tx: Tx, kind: Kind, ids: [Int]) -> Bool {
+  tx.one<Int>("""
+    select entry_id from {access.strikes()} where kind = {kind} and entry_id = any({ids}) limit 1
+    """)
+    is not none
+}
