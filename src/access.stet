@@ -178,6 +178,8 @@ pub fn messages_to_add(_: Marketer) -> sql.Writable<Messages, sql.Everyone> { Me
 pub type Corrections {}
 Corrections is tables.Shared { name = "correction" }
 
+pub fn corrections() -> sql.Rows<Corrections> { Corrections.rows().read_only() }
+
 pub fn corrections_to_add(_: Clerk) -> sql.Writable<Corrections, sql.Everyone> {
   Corrections.rows()
 }

@@ -3,14 +3,19 @@
 import error
 import json { Json }
 import sql { Row }
-import server/db { Tx }
+import server/db { Page, Tx }
 import server/http { Created }
+import server/owned
 import server/row
 import server/verbs { Verbs }
-import ./access { Clerk, Login }
+import ./access { Clerk, Employee, Login }
 import ./ledger { Receipt }
 
-pub fn add_routes(edit router: http.Router<Login>) { router.change("POST /corrections", correct) }
+pub fn add_routes(edit router: http.Router<Login>) {
+  router.change("POST /corrections", correct)
+  router.read("GET /corrections", list_corrections)
+  router.query("GET /corrections/:id", show_correction)
+}
 
 pub type Kind = grant
 pub Kind is Json
@@ -60,4 +65,21 @@ fn is_any_struck_out(edit tx: Tx, kind: Kind, ids: [Int]) -> Bool {
     select entry_id from {access.strikes()} where kind = {kind} and entry_id = any({ids}) limit 1
     """)
     is not none
+}
+
+data CorrectionEntry is Json, Row {
+  id: Int,
+  kind: Kind,
+  ids: List<Int>,
+  reason: Text,
+  recorded_at: Moment,
+  recorded_by: Int,
+}
+
+fn list_corrections(_: Employee, paging: owned.Wanted<100>) -> Page<CorrectionEntry> {
+  db.page<CorrectionEntry>(access.corrections(), "id", paging.page())
+}
+
+fn show_correction(_: Employee, edit tx: Tx, id: Int) -> CorrectionEntry {
+  error.found(tx.find<CorrectionEntry>(access.corrections(), id))
 }

@@ -1195,7 +1195,7 @@ fn set_up_office(name: Str) -> access_test.Customer {
   _ = (ask(name), list("now"), audit())
 
   writes = "POST PUT PATCH DELETE /* except /decisions /recipient-lists"
-  reads = "GET /* except /wordings/* /grants/* /withdrawals/* /healthz"
+  reads = "GET /* except /wordings/* /grants/* /withdrawals/* /corrections/* /healthz"
   access_test.Customer {
     people: [admin(), clerk, marketer, auditor],
     refused: [
@@ -1237,6 +1237,9 @@ test "no route serves a request whose token ends while it's under way" {
     ("GET", "/withdrawals?customer=ann", `{}`),
     ("GET", "/withdrawals/1", `{}`),
     ("POST", "/messages", sent(["ann"], on: "02-01")),
+    ("POST", "/corrections", correction("grant", [1])),
+    ("GET", "/corrections", `{}`),
+    ("GET", "/corrections/1", `{}`),
     ("POST", "/decisions", `{"customer":"ann","purpose":"news","channel":"sms"}`),
     ("POST", "/recipient-lists", `{"purpose":"news","channel":"sms","at":"now"}`),
     ("POST", "/audits", `{}`),
@@ -1339,6 +1342,32 @@ test "a correction's ids and reason are taken at their limits, and refused just 
 
     for body in malformed { expect admin().post("/corrections", body).status() == 400 }
     _ = enter("/corrections", correction("grant", [1], reason: "é".repeat(2000)))
+  })
+}
+
+test "any staff can read corrections back, in order of entry and in pages" {
+  with_grants(["ann", "bo", "cy"], () => {
+    receipt = hire(:clerk).post("/corrections", correction("grant", [3, 2], reason: "form 7"))
+    _ = enter("/corrections", correction("grant", [1]))
+    recorded_at = receipt.json_at("recorded_at")
+    expect receipt.body == `{"id":1,"recorded_at":` + recorded_at + "}"
+
+    for role in Role.all {
+      client = hire(role)
+      shown = client.get("/corrections/1").body
+      expect shown
+        == `{"id":1,"kind":"grant","ids":[2,3],"reason":"form 7","recorded_at":`
+          + recorded_at
+          + `,"recorded_by":2}`
+
+      first = client.get("/corrections?limit=1")
+      second = client.get("/corrections?after={first.text_at("next")}")
+      expect first.json_at("items") == "[{shown}]"
+      expect second.json_at("items") == "[{client.get("/corrections/2").body}]"
+    }
+
+    expect admin().get("/corrections/3").status() == 404
+    expect anonymous().get(each("/corrections", "/corrections/1")).status() == 401
   })
 }
 
