@@ -10,6 +10,7 @@ import server/db { Tx }
 import server/http { SignedIn }
 import server/tables
 import server/verbs
+import ./corrections { Kind }
 
 // ## Callers
 
@@ -48,6 +49,25 @@ pub Clerk is verbs.Caller<Login> {
   fn admit(take by: SignedIn<Login>, _given: (), edit tx: Tx) -> Clerk {
     Clerk { caller: admit_as(:clerk, by, edit tx) }
   }
+}
+
+// Corrects mistaken entries, of the kinds that `permit` allows.
+pub check Corrector { pub clerk: Clerk, is_admin: Bool }
+
+pub Corrector is verbs.Caller<Login> {
+  checks = ["clerk"]
+  fn admit(take by: SignedIn<Login>, _given: (), edit tx: Tx) -> Corrector {
+    is_admin = by.role == Int(Role.admin)
+    Corrector { clerk: Clerk { caller: admit_as(:clerk, by, edit tx) }, is_admin }
+  }
+}
+
+// The caller may correct entries of this kind.
+pub check Permit { pub kind: Kind }
+
+pub fn Corrector.permit(self, kind: Kind) -> Permit {
+  if kind != :grant and not @is_admin { fail error.forbidden() }
+  Permit { kind }
 }
 
 // Reports the messages that were sent.
@@ -180,7 +200,7 @@ Corrections is tables.Shared { name = "correction" }
 
 pub fn corrections() -> sql.Rows<Corrections> { Corrections.rows().read_only() }
 
-pub fn corrections_to_add(_: Clerk) -> sql.Writable<Corrections, sql.Everyone> {
+pub fn corrections_to_add(_: Permit) -> sql.Writable<Corrections, sql.Everyone> {
   Corrections.rows()
 }
 
@@ -188,4 +208,4 @@ pub type Strikes {}
 Strikes is tables.Shared { name = "strike" }
 
 pub fn strikes() -> sql.Rows<Strikes> { Strikes.rows().read_only() }
-pub fn strikes_to_add(_: Clerk) -> sql.Writable<Strikes, sql.Everyone> { Strikes.rows() }
+pub fn strikes_to_add(_: Permit) -> sql.Writable<Strikes, sql.Everyone> { Strikes.rows() }

@@ -41,6 +41,7 @@ pub data Withdrawal is Row {
   channel: Channel?,
   made_at: Moment,
   recorded_at: Moment,
+  corrected_at: Moment? = none,
 }
 
 // What a customer has granted and withdrawn, in any order.
@@ -351,7 +352,7 @@ fn Grant.bears_on(self, contact: Contact, known_at: Moment) -> Bool {
 }
 
 fn Withdrawal.bears_on(self, contact: Contact, known_at: Moment) -> Bool {
-  @recorded_at <= known_at
+  is_believed(@recorded_at, @corrected_at, known_at)
     and @made_at <= contact.at
     and @customer == contact.customer
     and (@purpose is none or @purpose == contact.purpose)

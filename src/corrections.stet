@@ -8,7 +8,7 @@ import server/http { Created }
 import server/owned
 import server/row
 import server/verbs { Verbs }
-import ./access { Clerk, Employee, Login }
+import ./access { Corrector, Employee, Login, Permit }
 import ./ledger { Receipt }
 
 pub fn add_routes(edit router: http.Router<Login>) {
@@ -17,7 +17,7 @@ pub fn add_routes(edit router: http.Router<Login>) {
   router.query("GET /corrections/:id", show_correction)
 }
 
-pub type Kind = grant
+pub type Kind = grant | withdrawal
 pub Kind is Json
 pub Kind is Row
 
@@ -30,17 +30,25 @@ type Reason = Text
     "must be up to 2,000 characters, and not blank"
 
 data OfGrants { ids: Ids, reason: Reason }
+data OfWithdrawals { ids: Ids, reason: Reason }
 
-type NewCorrection = grant(OfGrants)
+type NewCorrection = grant(OfGrants) | withdrawal(OfWithdrawals)
 NewCorrection is Json { tag = :member("kind") }
 
-fn correct(clerk: Clerk, edit tx: Tx, new: NewCorrection) -> Created<Receipt> {
-  :grant(OfGrants { ids, reason }) = new
-  kind = Kind.grant
+fn NewCorrection.common_fields(self) -> (Kind, List<Int>, Text) {
+  match self {
+    :grant(of) => (:grant, of.ids, of.reason)
+    :withdrawal(of) => (:withdrawal, of.ids, of.reason)
+  }
+}
+
+fn correct(corrector: Corrector, edit tx: Tx, new: NewCorrection) -> Created<Receipt> {
+  (kind, ids, reason) = new.common_fields()
+  permit = corrector.permit(kind)
 
   // The stamp comes first, so that of two corrections of an entry, the second sees the first.
-  stamp = ledger.stamp(edit tx, clerk.caller)
-  if tx.all<Int>("select id from {access.grants()} where id = any({ids})").size < ids.size {
+  stamp = ledger.stamp(edit tx, corrector.clerk.caller)
+  if existing_ids(edit tx, permit, ids).size < ids.size {
     fail error.new(422, "There's no such entry.", code: "unknown_entry")
   }
 
@@ -49,15 +57,22 @@ fn correct(clerk: Clerk, edit tx: Tx, new: NewCorrection) -> Created<Receipt> {
   }
 
   receipt = row.required(tx.execute_one<Receipt>("""
-    insert into {access.corrections_to_add(clerk)} (kind, ids, reason, recorded_at, recorded_by)
+    insert into {access.corrections_to_add(permit)} (kind, ids, reason, recorded_at, recorded_by)
     values ({kind}, {ids.sorted()}::bigint[], {reason}, {stamp.recorded_at}, {stamp.recorded_by})
     returning id, recorded_at
     """))
   tx.execute("""
-    insert into {access.strikes_to_add(clerk)} (kind, entry_id, correction_id, recorded_at)
+    insert into {access.strikes_to_add(permit)} (kind, entry_id, correction_id, recorded_at)
     select {kind}, unnest({ids}::bigint[]), {receipt.id}, {stamp.recorded_at}
     """)
   Created(receipt)
+}
+
+fn existing_ids(edit tx: Tx, permit: Permit, ids: [Int]) -> List<Int> {
+  match permit.kind {
+    :grant => tx.all<Int>("select id from {access.grants()} where id = any({ids})")
+    :withdrawal => tx.all<Int>("select id from {access.withdrawals()} where id = any({ids})")
+  }
 }
 
 fn is_any_struck_out(edit tx: Tx, kind: Kind, ids: [Int]) -> Bool {

@@ -86,7 +86,10 @@ fn load_whole(contacts: [Contact], known: Settled, room: Int?) -> Facts? {
         where withdrawal.customer = contact.customer
           and (withdrawal.purpose is null or withdrawal.purpose = contact.purpose)
           and (withdrawal.channel is null or withdrawal.channel = contact.channel)))
-    select * from found limit {room.map(most => most - grants.size + 1)}
+    select page.*, strike.recorded_at as corrected_at
+    from (select * from found limit {room.map(most => most - grants.size + 1)}) as page
+      left join {access.strikes()}
+        on kind = 'withdrawal' and entry_id = id and strike.recorded_at <= {known.at}
     """)
   if room is some(most) and grants.size + withdrawals.size > most { return none }
 

@@ -1163,6 +1163,7 @@ test "each role may do its own work, and nobody else's" {
       ("/grants", grant("ann", on: "01-10"), [:admin, :clerk]),
       ("/withdrawals", withdrawal("ann", on: "01-20"), [:admin, :clerk]),
       ("/messages", sent(["ann"], on: "02-01"), [:admin, :marketer]),
+      ("/corrections", correction("withdrawal", [1]), [:admin]),
       ("/audits", `{}`, [:admin, :auditor]),
       ("/decisions", `{"customer":"ann","purpose":"news","channel":"sms"}`, copy Role.all),
       ("/recipient-lists", `{"purpose":"news","channel":"sms","at":"now"}`, copy Role.all),
@@ -1368,6 +1369,35 @@ test "any staff can read corrections back, in order of entry and in pages" {
 
     expect admin().get("/corrections/3").status() == 404
     expect anonymous().get(each("/corrections", "/corrections/1")).status() == 401
+  })
+}
+
+fn audit_as_of(known_at: Str) -> Reply { audit(json.object().put("known_at", known_at).finish()) }
+
+test "an admin strikes out somebody else's withdrawal, and a retry gets the first reply" {
+  with_grants(["bo"], () => {
+    _ = enter("/withdrawals", withdrawal("bo", on: "2026-06-01T00:00:00Z"))
+    _ = enter("/messages", sent(["bo"], on: "now"))
+    entered = admin().get("/withdrawals/1").body
+    expect groups(audit()) == " | bo | "
+
+    body = correction("withdrawal", [1])
+    expect hire(:clerk).post("/corrections", body).status() == 403
+    client = admin().with_header("idempotency-key", "k")
+    first = client.post("/corrections", body)
+    expect first.status() == 201
+    expect ask("bo").json_at("decision") == `{"outcome":"permitted","grant_id":1}`
+    expect groups(audit()) == "bo |  | "
+    expect audit().text_at("permitted.0.as_known_when_sent.outcome") == "withdrawn"
+    expect groups(audit_as_of(just_before(first.text_at("recorded_at")))) == " | bo | "
+
+    (again, unkeyed) = (client.post("/corrections", body), admin().post("/corrections", body))
+    expect again.status() == 201 and again.body == first.body
+    expect unkeyed.status() == 409 and unkeyed.text_at("code") == "already_corrected"
+
+    shown = admin().get("/withdrawals/1").body
+    expect shown == entered.trim_suffix("}") + `,"correction_id":1}`
+    expect admin().get("/withdrawals?customer=bo").json_at("items") == "[{shown}]"
   })
 }
 

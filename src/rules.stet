@@ -61,7 +61,7 @@ spec fn is_withdrawn(
 }
 
 pub spec fn objects_to(withdrawal: Withdrawal, contact: Contact, known_at: Moment) -> Bool {
-  withdrawal.recorded_at <= known_at
+  stands(withdrawal.recorded_at, withdrawal.corrected_at, known_at)
     and withdrawal.made_at <= contact.at
     and withdrawal.customer == contact.customer
     and (if withdrawal.purpose is some(purpose) { purpose == contact.purpose } else { true })
@@ -251,6 +251,7 @@ pub proof fn no_means_no(facts: Facts, contact: Contact, known_at: Moment, no: W
   spec decision = facts.decide(contact, known_at)
 
   require facts.loaded.withdrawals.has(no), no.recorded_at <= known_at, no.made_at <= contact.at
+  require not (no.corrected_at is some(corrected) and corrected <= known_at)
   require no.customer == contact.customer
   require no.purpose is none or no.purpose == contact.purpose
   require no.channel is none or no.channel == contact.channel

@@ -92,6 +92,14 @@ data WithdrawalEntry is Json, Row {
   evidence: Text?,
   recorded_at: Moment,
   recorded_by: Int,
+  correction_id: Int?,
+}
+
+fn entries() -> sql.Rows<WithdrawalEntry> {
+  """
+    select withdrawal.*, correction_id
+    from {access.withdrawals()} left join {access.strikes()} on kind = 'withdrawal' and entry_id = id
+    """
 }
 
 fn list_withdrawals(
@@ -99,10 +107,10 @@ fn list_withdrawals(
   wanted: OfCustomer,
   paging: owned.Wanted<100>,
 ) -> Page<WithdrawalEntry> {
-  rows = access.withdrawals().where("customer = {wanted.customer}")
+  rows = entries().where("customer = {wanted.customer}")
   db.page<WithdrawalEntry>(rows, "id", paging.page())
 }
 
 fn show_withdrawal(_: Employee, edit tx: Tx, id: Int) -> WithdrawalEntry {
-  error.found(tx.find<WithdrawalEntry>(access.withdrawals(), id))
+  error.found(tx.find<WithdrawalEntry>(entries(), id))
 }
