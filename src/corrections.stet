@@ -8,8 +8,10 @@ import server/http { Created }
 import server/owned
 import server/row
 import server/verbs { Verbs }
-import ./access { Corrector, Employee, Login, Permit }
-import ./ledger { Receipt }
+import ./access { Clerk, Corrector, Employee, Login, Permit }
+import ./grants { NewGrant }
+import ./ledger { Receipt, Stamp }
+import ./withdrawals { NewWithdrawal, WithdrawalReceipt }
 
 pub fn add_routes(edit router: http.Router<Login>) {
   router.change("POST /corrections", correct)
@@ -29,8 +31,11 @@ type Reason = Text
   where not it.is_blank() and it.char_count() <= 2000 and not it.has('\0'),
     "must be up to 2,000 characters, and not blank"
 
-data OfGrants { ids: Ids, reason: Reason }
-data OfWithdrawals { ids: Ids, reason: Reason }
+data OfGrants { ids: Ids, reason: Reason, replacement: NewGrant? = none }
+  where replacement is none or ids.size == 1, "a replacement is for a single id"
+
+data OfWithdrawals { ids: Ids, reason: Reason, replacement: NewWithdrawal? = none }
+  where replacement is none or ids.size == 1, "a replacement is for a single id"
 
 type NewCorrection = grant(OfGrants) | withdrawal(OfWithdrawals)
 NewCorrection is Json { tag = :member("kind") }
@@ -42,9 +47,17 @@ fn NewCorrection.common_fields(self) -> (Kind, List<Int>, Text) {
   }
 }
 
-fn correct(corrector: Corrector, edit tx: Tx, new: NewCorrection) -> Created<Receipt> {
+// What the replacement's own route would answer. Only a withdrawal's has `grants_covered`.
+data Replaced is Json { id: Int, recorded_at: Moment, grants_covered: Int? = none }
+
+data Corrected is Json { id: Int, recorded_at: Moment, replacement: Replaced? }
+
+fn correct(corrector: Corrector, edit tx: Tx, new: NewCorrection) -> Created<Corrected> {
   (kind, ids, reason) = new.common_fields()
   permit = corrector.permit(kind)
+
+  // A replacement whose date is malformed gets its 400 before any id is looked up.
+  if new is :withdrawal(of) and of.replacement is some(withdrawal) { _ = withdrawal.made() }
 
   // The stamp comes first, so that of two corrections of an entry, the second sees the first.
   stamp = ledger.stamp(edit tx, corrector.clerk.caller)
@@ -56,16 +69,33 @@ fn correct(corrector: Corrector, edit tx: Tx, new: NewCorrection) -> Created<Rec
     fail error.conflict("That correction has already been made.", code: "already_corrected")
   }
 
-  receipt = row.required(tx.execute_one<Receipt>("""
-    insert into {access.corrections_to_add(permit)} (kind, ids, reason, recorded_at, recorded_by)
-    values ({kind}, {ids.sorted()}::bigint[], {reason}, {stamp.recorded_at}, {stamp.recorded_by})
-    returning id, recorded_at
+  replacement = add_replacement(corrector.clerk, edit tx, new, stamp)
+  id = row.required(tx.execute_one<Int>("""
+    insert into {access.corrections_to_add(permit)}
+      (kind, ids, reason, replacement_id, recorded_at, recorded_by)
+    values ({kind}, {ids.sorted()}::bigint[], {reason}, {replacement?.id},
+      {stamp.recorded_at}, {stamp.recorded_by})
+    returning id
     """))
   tx.execute("""
     insert into {access.strikes_to_add(permit)} (kind, entry_id, correction_id, recorded_at)
-    select {kind}, unnest({ids}::bigint[]), {receipt.id}, {stamp.recorded_at}
+    select {kind}, unnest({ids}::bigint[]), {id}, {stamp.recorded_at}
     """)
-  Created(receipt)
+  Created(Corrected { id, recorded_at: stamp.recorded_at, replacement })
+}
+
+fn add_replacement(clerk: Clerk, edit tx: Tx, new: NewCorrection, stamp: Stamp) -> Replaced? {
+  match new {
+    :grant(of) => {
+      Receipt { id, recorded_at } = grants.add(clerk, edit tx, try of.replacement, stamp)
+      Replaced { id, recorded_at }
+    }
+    :withdrawal(of) => {
+      WithdrawalReceipt { id, recorded_at, grants_covered } =
+        withdrawals.add(clerk, edit tx, try of.replacement, stamp)
+      Replaced { id, recorded_at, grants_covered }
+    }
+  }
 }
 
 fn existing_ids(edit tx: Tx, permit: Permit, ids: [Int]) -> List<Int> {
@@ -89,6 +119,7 @@ data CorrectionEntry is Json, Row {
   reason: Text,
   recorded_at: Moment,
   recorded_by: Int,
+  replacement_id: Int?,
 }
 
 fn list_corrections(_: Employee, paging: owned.Wanted<100>) -> Page<CorrectionEntry> {

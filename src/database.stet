@@ -171,6 +171,7 @@ pub Migrations is db.Schema {
           kind text not null,
           ids bigint[] not null,
           reason text not null,
+          replacement_id bigint,
           recorded_at timestamptz not null,
           recorded_by bigint not null references account);
         create table strike (

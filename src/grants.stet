@@ -11,7 +11,7 @@ import server/verbs { Verbs }
 import ./access { Clerk, Employee, Login }
 import ./consent { Channel, Wording }
 import ./inputs { Customer, Evidence, OfCustomer, Purpose, When }
-import ./ledger { Receipt }
+import ./ledger { Receipt, Stamp }
 
 pub fn add_routes(edit router: http.Router<Login>) {
   router.change("POST /grants", record_grant)
@@ -19,7 +19,7 @@ pub fn add_routes(edit router: http.Router<Login>) {
   router.query("GET /grants/:id", show_grant)
 }
 
-data NewGrant is Json {
+pub data NewGrant is Json {
   customer: Customer,
   purpose: Purpose,
   channel: Channel,
@@ -29,15 +29,20 @@ data NewGrant is Json {
   evidence: Evidence? = none,
 }
 
-// A grant that's already expired, withdrawn or superseded is still recorded, since it was made.
 fn record_grant(clerk: Clerk, edit tx: Tx, new: NewGrant) -> Created<Receipt> {
+  Created(add(clerk, edit tx, new))
+}
+
+// A grant that's already expired, withdrawn or superseded is still recorded, since it was made. A
+// replacement is given its correction's stamp.
+pub fn add(clerk: Clerk, edit tx: Tx, new: NewGrant, given: Stamp? = none) -> Receipt {
   wording = tx.find<Wording>(access.wordings(), new.wording_id)
     else fail error.new(422, "There's no such wording.", code: "unknown_wording")
   if not wording.purposes.has(new.purpose) {
     fail error.new(422, "That wording doesn't name this purpose.", code: "not_in_wording")
   }
 
-  stamp = ledger.stamp(edit tx, clerk.caller)
+  stamp = given else ledger.stamp(edit tx, clerk.caller)
   made_at = stamp.past_moment(new.made_at)
   if made_at < min(wording.effective_at, wording.recorded_at) {
     fail error.new(422, "That wording didn't exist yet.", code: "before_wording")
@@ -48,13 +53,13 @@ fn record_grant(clerk: Clerk, edit tx: Tx, new: NewGrant) -> Created<Receipt> {
     fail error.new(422, "A grant has to expire after it's made.", code: "expires_too_soon")
   }
 
-  Created(row.required(tx.execute_one<Receipt>("""
+  row.required(tx.execute_one<Receipt>("""
     insert into {access.grants_to_add(clerk)} (customer, purpose, channel, wording_id, made_at,
       expires_at, evidence, recorded_at, recorded_by)
     values ({new.customer}, {new.purpose}, {new.channel}, {wording.id}, {made_at},
       {expires_at}, {new.evidence}, {stamp.recorded_at}, {stamp.recorded_by})
     returning id, recorded_at
-    """)))
+    """))
 }
 
 data GrantEntry is Json, Row {

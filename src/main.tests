@@ -1191,7 +1191,7 @@ fn set_up_office(name: Str) -> access_test.Customer {
   _ = enter("/withdrawals", letter(name, on: "2027-01-20"))
   _ = enter("/messages", sent([name], on: "02-01"))
   mistake = admin().post("/grants", grant(name, on: "01-11")).int_at("id")
-  _ = enter("/corrections", correction("grant", [mistake]))
+  _ = enter("/corrections", replacing("grant", mistake, grant(name, on: "01-12")))
   for path in ["/grants", "/withdrawals"] { _ = admin().get("{path}?customer={name}") }
   _ = (ask(name), list("now"), audit())
 
@@ -1398,6 +1398,118 @@ test "an admin strikes out somebody else's withdrawal, and a retry gets the firs
     shown = admin().get("/withdrawals/1").body
     expect shown == entered.trim_suffix("}") + `,"correction_id":1}`
     expect admin().get("/withdrawals?customer=bo").json_at("items") == "[{shown}]"
+  })
+}
+
+fn with_field(body: Str, name: Str, value: Str) -> Text {
+  "{body.trim_suffix("}")},{json.quote(name)}:{value}}"
+}
+
+fn replacing(kind: Str, id: Int, replacement: Str) -> Text {
+  with_field(correction(kind, [id]), "replacement", replacement)
+}
+
+test "a grant for the wrong customer is replaced, and staff aren't blamed for having trusted it" {
+  with_grants(["ann"], () => {
+    expect names(list("now")) == "ann"
+    _ = enter("/messages", sent(["ann"], on: "now"))
+    body = replacing("grant", 1, grant("anne", in_february, in_2036))
+    reply = hire(:clerk).post("/corrections", body)
+    expect reply.status() == 201
+    corrected = reply.text_at("recorded_at")
+    expect reply.json_at("replacement")
+      == json.object().put("id", 2).put("recorded_at", corrected).finish()
+
+    expect list("now").json_at("recipients") == `[{"customer":"anne","grant_id":2}]`
+    expect names(list("now", known_at: corrected)) == "anne"
+    expect list("now", known_at: just_before(corrected)).json_at("recipients")
+      == `[{"customer":"ann","grant_id":1}]`
+    for at in ["now", "2026-06-01T00:00:00Z"] {
+      expect ask("ann", at).json_at("decision") == `{"outcome":"no_grant"}`
+    }
+
+    _ = enter("/messages", sent(["ann"], on: "now"))
+    found = audit()
+    expect groups(found) == " | ann | ann" and found.int_at("forbidden.0.message.id") == 2
+    expect found.text_at("forbidden_in_hindsight.0.as_known_when_sent.outcome") == "permitted"
+    expect found.text_at("forbidden_in_hindsight.0.in_hindsight.outcome") == "no_grant"
+
+    expect admin().get("/grants/1").int_at("correction_id") == 1
+    expect admin().get("/corrections/1").int_at("replacement_id") == 2
+    added = admin().get("/grants/2")
+    expect added.text_at("recorded_at") == corrected and added.int_at("recorded_by") == 2
+    expect not added.contains("correction_id")
+    expect covered_by(withdrawal("ann", on: "now")) == 0
+  })
+}
+
+test "a withdrawal with the wrong date is replaced by one that has only a day" {
+  with_grants(["cy"], () => {
+    _ = enter("/withdrawals", withdrawal("cy", on: "2026-12-10T00:00:00Z"))
+    reply = admin().post("/corrections", replacing("withdrawal", 1, letter("cy", "2026-12-01")))
+    corrected = reply.text_at("recorded_at")
+    expect reply.json_at("replacement")
+      == json.object().put("id", 2).put("recorded_at", corrected).put("grants_covered", 1).finish()
+
+    expect ask("cy", known_at: corrected).json_at("decision")
+      == `{"outcome":"withdrawn","grant_id":1,"withdrawal_id":2}`
+    expect ask("cy", known_at: just_before(corrected)).json_at("decision")
+      == `{"outcome":"withdrawn","grant_id":1,"withdrawal_id":1}`
+    expect outcome("cy", "2026-12-05T12:00:00Z", corrected) == "withdrawn"
+    expect outcome("cy", "2026-12-05T12:00:00Z", just_before(corrected)) == "permitted"
+  })
+}
+
+test "a replacement gets its own route's refusal, after a bad id unless it's malformed" {
+  with_grants(["ann", "bo"], () => {
+    for name in ["cy", "di"] { _ = enter("/withdrawals", withdrawal(name, on: "01-20")) }
+    for kind in ["grant", "withdrawal"] { _ = enter("/corrections", correction(kind, [2])) }
+    refused: List<(Str, Text, Int)> = [
+      ("grant", grant("ann", on: "01-10", wording_id: 9), 422),
+      ("grant", grant("ann", on: "01-10", purpose: "offers"), 422),
+      ("grant", grant("ann", on: "2025-01-01T00:00:00Z"), 422),
+      ("grant", grant("ann", on: "03-02"), 422),
+      ("grant", grant("ann ", on: "01-10"), 400),
+      ("grant", with_field(grant("ann", on: "01-10"), "color", "1"), 400),
+      ("grant", withdrawal("ann", on: "01-20"), 400),
+      ("withdrawal", withdrawal("ann", on: "01-20", purpose: "nwes"), 422),
+      ("withdrawal", letter("ann", on: "2027-03-03"), 422),
+      ("withdrawal", `{"customer":"ann","made_on":"2026-12-01"}`, 400),
+      ("withdrawal", `{"customer":"ann"}`, 400),
+      ("withdrawal", grant("ann", on: "01-10"), 400),
+    ]
+
+    for (kind, body, status) in refused {
+      replies = [1, 2, 3].map(id => admin().post("/corrections", replacing(kind, id, body)))
+      if status == 400 {
+        expect replies.all(reply => reply.status() == 400)
+      } else {
+        expect replies.map(reply => reply.status()) == [422, 409, 422]
+        expect replies.map(reply => reply.text_at("code"))
+          == [refusal("/{kind}s", body), "already_corrected", "unknown_entry"]
+      }
+    }
+
+    expect test_db.rows("""
+      select (select count(*) from consent_grant), (select count(*) from withdrawal),
+        (select count(*) from correction), (select count(*) from strike)
+      """)
+      == [["2", "2", "2", "2"]]
+  })
+}
+
+test "of two corrections of a grant at once, only one is saved, with its replacement" {
+  with_grants(["kim"], () => {
+    clerks = [hire(:clerk), hire(:clerk)]
+    body = replacing("grant", 1, grant("kim", in_february, in_2036))
+    replies = tasks
+      .map_index(2, index => clerks[index].post("/corrections", body))
+      .sorted_by(reply => reply.status())
+    expect replies.map(reply => reply.status()) == [201, 409]
+    expect replies[1].text_at("code") == "already_corrected"
+    expect admin().get("/grants?customer=kim").int_at("items.size") == 2
+    expect outcome("kim") == "permitted"
+    expect ask("kim").int_at("decision.grant_id") == replies[0].int_at("replacement.id")
   })
 }
 

@@ -11,7 +11,7 @@ import server/verbs { Verbs }
 import ./access { Clerk, Employee, Login }
 import ./consent { Channel }
 import ./inputs { Customer, Evidence, LocalDay, OfCustomer, Purpose, UtcOffset, When }
-import ./ledger
+import ./ledger { Stamp }
 
 pub fn add_routes(edit router: http.Router<Login>) {
   router.change("POST /withdrawals", record_withdrawal)
@@ -20,7 +20,7 @@ pub fn add_routes(edit router: http.Router<Login>) {
 }
 
 // To withdraw every purpose or every channel, leave that field out.
-data NewWithdrawal is Json {
+pub data NewWithdrawal is Json {
   customer: Customer,
   purpose: Purpose? = none,
   channel: Channel? = none,
@@ -30,9 +30,9 @@ data NewWithdrawal is Json {
   evidence: Evidence? = none,
 }
 
-type Made = at(When) | on(LocalDay)
+pub type Made = at(When) | on(LocalDay)
 
-fn NewWithdrawal.made(self) -> Made {
+pub fn NewWithdrawal.made(self) -> Made {
   match (@made_at, @made_on, @utc_offset) {
     (some(when), none, none) => :at(when)
     (none, some(date), some(offset)) => :on(LocalDay { date, offset })
@@ -41,10 +41,20 @@ fn NewWithdrawal.made(self) -> Made {
 }
 
 // `grants_covered` lets a clerk see a miss, as when the customer's id is misspelled.
-data WithdrawalReceipt is Json, Row { id: Int, recorded_at: Moment, grants_covered: Int }
+pub data WithdrawalReceipt is Json, Row { id: Int, recorded_at: Moment, grants_covered: Int }
 
-// The customer needn't have a grant, since that may be entered afterward.
 fn record_withdrawal(clerk: Clerk, edit tx: Tx, new: NewWithdrawal) -> Created<WithdrawalReceipt> {
+  Created(add(clerk, edit tx, new))
+}
+
+// The customer needn't have a grant, since that may be entered afterward. A replacement is given
+// its correction's stamp.
+pub fn add(
+  clerk: Clerk,
+  edit tx: Tx,
+  new: NewWithdrawal,
+  given: Stamp? = none,
+) -> WithdrawalReceipt {
   made = new.made()
 
   // A misspelled purpose would look like a withdrawal, and stop nothing.
@@ -52,7 +62,7 @@ fn record_withdrawal(clerk: Clerk, edit tx: Tx, new: NewWithdrawal) -> Created<W
     fail error.new(422, "No wording names this purpose.", code: "unknown_purpose")
   }
 
-  stamp = ledger.stamp(edit tx, clerk.caller)
+  stamp = given else ledger.stamp(edit tx, clerk.caller)
   made_at = match made {
     :at(when) => stamp.past_moment(when)
     :on(day) => stamp.latest_moment_of(day)
@@ -60,7 +70,7 @@ fn record_withdrawal(clerk: Clerk, edit tx: Tx, new: NewWithdrawal) -> Created<W
 
   // The stamp has waited for every earlier grant and holds back every later one, so the count is of
   // just those that were entered before this.
-  Created(row.required(tx.execute_one<WithdrawalReceipt>("""
+  row.required(tx.execute_one<WithdrawalReceipt>("""
     insert into {access.withdrawals_to_add(clerk)}
       (customer, purpose, channel, made_at, evidence, recorded_at, recorded_by)
     values ({new.customer}, {new.purpose}, {new.channel}, {made_at}, {new.evidence},
@@ -75,7 +85,7 @@ fn record_withdrawal(clerk: Clerk, edit tx: Tx, new: NewWithdrawal) -> Created<W
           select 1 from {access.strikes()}
           where strike.kind = 'grant' and strike.entry_id = consent_grant.id)
       ) as grants_covered
-    """)))
+    """))
 }
 
 fn is_in_any_wording(edit tx: Tx, purpose: Str) -> Bool {
