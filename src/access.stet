@@ -193,6 +193,7 @@ pub type Messages {}
 Messages is tables.Shared { name = "message" }
 
 pub fn messages(_: Auditor) -> sql.Rows<Messages> { Messages.rows().read_only() }
+pub fn messages_to_correct(_: Permit) -> sql.Rows<Messages> { Messages.rows().read_only() }
 pub fn messages_to_add(_: Marketer) -> sql.Writable<Messages, sql.Everyone> { Messages.rows() }
 
 pub type Corrections {}

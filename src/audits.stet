@@ -33,6 +33,9 @@ data Message is Json, Row {
   sent_at: Moment,
   recorded_at: Moment,
   recorded_by: Int,
+
+  // The correction that struck it out, if that was recorded by the audit's `known_at`.
+  correction_id: Int?,
 }
 
 data Finding is Json { message: Message, as_known_when_sent: Decision, in_hindsight: Decision }
@@ -43,6 +46,7 @@ data AuditPage is Json {
   permitted: List<Finding> = [],
   forbidden: List<Finding> = [],
   forbidden_in_hindsight: List<Finding> = [],
+  struck_out: List<Finding> = [],
   next: Question? = none,
 }
 
@@ -67,7 +71,12 @@ fn audit(auditor: Auditor, request: http.Request, question: Question) -> AuditPa
 }
 
 fn find_messages(auditor: Auditor, question: Question, known: Settled) -> db.Page<Message> {
-  var rows = access.messages(auditor).where("recorded_at <= {known.at}")
+  var rows: sql.Rows<Message> = """
+    select message.*, correction_id
+    from {access.messages(auditor)} left join {access.strikes()}
+      on kind = 'message' and entry_id = id and strike.recorded_at <= {known.at}
+    where message.recorded_at <= {known.at}
+    """
   if question.campaign is some(campaign) { rows = rows.where("campaign = {campaign}") }
   if question.customer is some(customer) { rows = rows.where("customer = {customer}") }
   if question.sent_from is some(from) { rows = rows.where("sent_at >= {from.moment()}") }
@@ -100,9 +109,13 @@ fn sort_messages(messages: [Message], loaded: Facts, known_at: Moment) -> AuditP
   claim is_group(result.permitted, :permitted, messages, loaded, known_at)
   claim is_group(result.forbidden, :forbidden, messages, loaded, known_at)
   claim is_group(result.forbidden_in_hindsight, :forbidden_in_hindsight, messages, loaded, known_at)
+  claim is_group(result.struck_out, none, messages, loaded, known_at)
 
   // No message goes missing, or is counted twice.
-  claim result.permitted.size + result.forbidden.size + result.forbidden_in_hindsight.size
+  claim result.permitted.size
+      + result.forbidden.size
+      + result.forbidden_in_hindsight.size
+      + result.struck_out.size
     == messages.size
 
   var page = AuditPage { known_at }
@@ -115,6 +128,7 @@ fn sort_messages(messages: [Message], loaded: Facts, known_at: Moment) -> AuditP
     }
 
     match review.verdict {
+      _ if message.correction_id is not none => page.struck_out.push(finding)
       :permitted => page.permitted.push(finding)
       :forbidden => page.forbidden.push(finding)
       :forbidden_in_hindsight => page.forbidden_in_hindsight.push(finding)
@@ -132,14 +146,23 @@ fn Message.contact(self) -> Contact {
 // right two decisions.
 spec fn is_group(
   findings: [Finding],
-  verdict: Verdict,
+  verdict: Verdict?,
   messages: [Message],
   facts: Facts,
   known_at: Moment,
 ) -> Bool {
   findings.map(finding => finding.message)
-      == messages.filter(message => rules.due_verdict(facts, as_sent(message), known_at) == verdict)
+      == messages.filter(message => due_verdict(message, facts, known_at) == verdict)
     and every finding in findings { has_right_decisions(finding, facts, known_at) }
+}
+
+// A message that's struck out was never sent, so it's due no verdict.
+spec fn due_verdict(message: Message, facts: Facts, known_at: Moment) -> Verdict? {
+  if message.correction_id is none {
+    rules.due_verdict(facts, as_sent(message), known_at)
+  } else {
+    none
+  }
 }
 
 spec fn has_right_decisions(finding: Finding, facts: Facts, known_at: Moment) -> Bool {

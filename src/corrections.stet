@@ -19,7 +19,7 @@ pub fn add_routes(edit router: http.Router<Login>) {
   router.query("GET /corrections/:id", show_correction)
 }
 
-pub type Kind = grant | withdrawal
+pub type Kind = grant | withdrawal | message
 pub Kind is Json
 pub Kind is Row
 
@@ -37,13 +37,16 @@ data OfGrants { ids: Ids, reason: Reason, replacement: NewGrant? = none }
 data OfWithdrawals { ids: Ids, reason: Reason, replacement: NewWithdrawal? = none }
   where replacement is none or ids.size == 1, "a replacement is for a single id"
 
-type NewCorrection = grant(OfGrants) | withdrawal(OfWithdrawals)
+data OfMessages { ids: Ids, reason: Reason }
+
+type NewCorrection = grant(OfGrants) | withdrawal(OfWithdrawals) | message(OfMessages)
 NewCorrection is Json { tag = :member("kind") }
 
 fn NewCorrection.common_fields(self) -> (Kind, List<Int>, Text) {
   match self {
     :grant(of) => (:grant, of.ids, of.reason)
     :withdrawal(of) => (:withdrawal, of.ids, of.reason)
+    :message(of) => (:message, of.ids, of.reason)
   }
 }
 
@@ -95,6 +98,7 @@ fn add_replacement(clerk: Clerk, edit tx: Tx, new: NewCorrection, stamp: Stamp) 
         withdrawals.add(clerk, edit tx, try of.replacement, stamp)
       Replaced { id, recorded_at, grants_covered }
     }
+    :message(_) => none
   }
 }
 
@@ -102,6 +106,8 @@ fn existing_ids(edit tx: Tx, permit: Permit, ids: [Int]) -> List<Int> {
   match permit.kind {
     :grant => tx.all<Int>("select id from {access.grants()} where id = any({ids})")
     :withdrawal => tx.all<Int>("select id from {access.withdrawals()} where id = any({ids})")
+    :message =>
+      tx.all<Int>("select id from {access.messages_to_correct(permit)} where id = any({ids})")
   }
 }
 

@@ -1164,6 +1164,7 @@ test "each role may do its own work, and nobody else's" {
       ("/withdrawals", withdrawal("ann", on: "01-20"), [:admin, :clerk]),
       ("/messages", sent(["ann"], on: "02-01"), [:admin, :marketer]),
       ("/corrections", correction("withdrawal", [1]), [:admin]),
+      ("/corrections", correction("message", [1]), [:admin]),
       ("/audits", `{}`, [:admin, :auditor]),
       ("/decisions", `{"customer":"ann","purpose":"news","channel":"sms"}`, copy Role.all),
       ("/recipient-lists", `{"purpose":"news","channel":"sms","at":"now"}`, copy Role.all),
@@ -1510,6 +1511,62 @@ test "of two corrections of a grant at once, only one is saved, with its replace
     expect admin().get("/grants?customer=kim").int_at("items.size") == 2
     expect outcome("kim") == "permitted"
     expect ask("kim").int_at("decision.grant_id") == replies[0].int_at("replacement.id")
+  })
+}
+
+test "a report that was entered twice is struck out, and its messages stay in the audit" {
+  with_grants(["flo"], () => {
+    for _ in 0..2 { _ = enter("/messages", sent(["flo", "gus"], on: "now")) }
+    earlier = audit()
+    expect groups(earlier) == "flo flo | gus gus | "
+
+    body = correction("message", [3, 4])
+    expect hire(:marketer).post("/corrections", body).status() == 403
+    corrected = enter("/corrections", body)
+    later = audit_as_of(corrected)
+    expect groups(later) == "flo | gus | " and later.int_at("struck_out.size") == 2
+    for index, group in ["permitted", "forbidden"] {
+      expect later.json_at("{group}.0") == earlier.json_at("{group}.0")
+      (struck, was) = ("struck_out.{index}", "{group}.1")
+      expect later.json_at("{struck}.message")
+        == with_field(earlier.json_at("{was}.message"), "correction_id", "1")
+      for part in ["as_known_when_sent", "in_hindsight"] {
+        expect later.json_at("{struck}.{part}") == earlier.json_at("{was}.{part}")
+      }
+    }
+
+    pages = all_pages("/audits", audit(`{"limit":1}`))
+    expect pages.map(groups) == ["flo |  | ", " | gus | ", " |  | ", " |  | "]
+    expect pages.map(page => page.json_at("struck_out"))
+      == ["[]", "[]", "[{later.json_at("struck_out.0")}]", "[{later.json_at("struck_out.1")}]"]
+
+    before = audit_as_of(just_before(corrected))
+    for group in ["permitted", "forbidden"] {
+      expect before.json_at(group) == earlier.json_at(group)
+    }
+
+    expect before.json_at("struck_out") == "[]" and not before.contains("correction_id")
+    expect admin().post("/corrections", correction("message", [1, 4])).status() == 409
+    expect refusal("/corrections", correction("message", [5])) == "unknown_entry"
+  })
+}
+
+test "a correction reaches no entry of another kind that has the same id" {
+  kind = each("grant", "withdrawal", "message")
+  with_grants(["ann"], () => {
+    _ = enter("/withdrawals", withdrawal("ann", on: "01-20"))
+    _ = enter("/messages", sent(["ann"], on: "now"))
+    _ = enter("/corrections", correction(kind, [1]))
+    expect admin().get("/grants/1").contains("correction_id") == (kind == "grant")
+    expect admin().get("/withdrawals/1").contains("correction_id") == (kind == "withdrawal")
+    expect audit().contains("correction_id") == (kind == "message")
+    expect outcome("ann") == match kind {
+      "grant" => "no_grant"
+      "withdrawal" => "permitted"
+      else => "withdrawn"
+    }
+
+    expect covered_by(withdrawal("ann", on: "now")) == if kind == "grant" { 0 } else { 1 }
   })
 }
 
