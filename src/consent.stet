@@ -13,12 +13,15 @@ pub type Channel = email | sms | phone | post | push
 pub Channel is Json
 pub Channel is Row
 
+// A wording that has been corrected is several of these, one for each `is_substantial` that it has
+// had. Each is recorded at the moment that the one before it is corrected.
 pub data Wording is Row {
   id: Int,
   purposes: List<Text>,
   is_substantial: Bool,
   effective_at: Moment,
   recorded_at: Moment,
+  corrected_at: Moment? = none,
 }
 
 pub data Grant is Row {
@@ -360,7 +363,7 @@ fn Withdrawal.bears_on(self, contact: Contact, known_at: Moment) -> Bool {
 }
 
 fn Wording.has_taken_effect(self, at: Moment, known_at: Moment) -> Bool {
-  @recorded_at <= known_at and @effective_at <= at
+  is_believed(@recorded_at, @corrected_at, known_at) and @effective_at <= at
 }
 
 fn Wording.covers(self, grant: Grant) -> Bool {

@@ -12,6 +12,7 @@ import ./access { Clerk, Corrector, Employee, Login, Permit }
 import ./grants { NewGrant }
 import ./ledger { Receipt, Stamp }
 import ./withdrawals { NewWithdrawal, WithdrawalReceipt }
+import ./wordings
 
 pub fn add_routes(edit router: http.Router<Login>) {
   router.change("POST /corrections", correct)
@@ -19,7 +20,7 @@ pub fn add_routes(edit router: http.Router<Login>) {
   router.query("GET /corrections/:id", show_correction)
 }
 
-pub type Kind = grant | withdrawal | message
+pub type Kind = grant | withdrawal | message | wording
 pub Kind is Json
 pub Kind is Row
 
@@ -39,7 +40,15 @@ data OfWithdrawals { ids: Ids, reason: Reason, replacement: NewWithdrawal? = non
 
 data OfMessages { ids: Ids, reason: Reason }
 
-type NewCorrection = grant(OfGrants) | withdrawal(OfWithdrawals) | message(OfMessages)
+data OfWording { ids: Ids, reason: Reason, is_substantial: Bool }
+  where ids.size == 1, "a wording's correction is for a single id"
+
+type NewCorrection =
+  | grant(OfGrants)
+  | withdrawal(OfWithdrawals)
+  | message(OfMessages)
+  | wording(OfWording)
+
 NewCorrection is Json { tag = :member("kind") }
 
 fn NewCorrection.common_fields(self) -> (Kind, List<Int>, Text) {
@@ -47,6 +56,7 @@ fn NewCorrection.common_fields(self) -> (Kind, List<Int>, Text) {
     :grant(of) => (:grant, of.ids, of.reason)
     :withdrawal(of) => (:withdrawal, of.ids, of.reason)
     :message(of) => (:message, of.ids, of.reason)
+    :wording(of) => (:wording, of.ids, of.reason)
   }
 }
 
@@ -68,22 +78,33 @@ fn correct(corrector: Corrector, edit tx: Tx, new: NewCorrection) -> Created<Cor
     fail error.new(422, "There's no such entry.", code: "unknown_entry")
   }
 
-  if is_any_struck_out(edit tx, kind, ids) {
+  is_substantial: Bool? = if new is :wording(of) { of.is_substantial } else { none }
+  is_already_corrected = match is_substantial {
+    some(wanted) => wordings.is_substantial(edit tx, ids[0]) == wanted
+    none => is_any_struck_out(edit tx, kind, ids)
+  }
+
+  if is_already_corrected {
     fail error.conflict("That correction has already been made.", code: "already_corrected")
   }
 
   replacement = add_replacement(corrector.clerk, edit tx, new, stamp)
   id = row.required(tx.execute_one<Int>("""
     insert into {access.corrections_to_add(permit)}
-      (kind, ids, reason, replacement_id, recorded_at, recorded_by)
-    values ({kind}, {ids.sorted()}::bigint[], {reason}, {replacement?.id},
+      (kind, ids, reason, is_substantial, replacement_id, recorded_at, recorded_by)
+    values ({kind}, {ids.sorted()}::bigint[], {reason}, {is_substantial}, {replacement?.id},
       {stamp.recorded_at}, {stamp.recorded_by})
     returning id
     """))
-  tx.execute("""
-    insert into {access.strikes_to_add(permit)} (kind, entry_id, correction_id, recorded_at)
-    select {kind}, unnest({ids}::bigint[]), {id}, {stamp.recorded_at}
-    """)
+
+  // A wording stays, since customers agreed to it.
+  if kind != :wording {
+    tx.execute("""
+      insert into {access.strikes_to_add(permit)} (kind, entry_id, correction_id, recorded_at)
+      select {kind}, unnest({ids}::bigint[]), {id}, {stamp.recorded_at}
+      """)
+  }
+
   Created(Corrected { id, recorded_at: stamp.recorded_at, replacement })
 }
 
@@ -98,7 +119,7 @@ fn add_replacement(clerk: Clerk, edit tx: Tx, new: NewCorrection, stamp: Stamp) 
         withdrawals.add(clerk, edit tx, try of.replacement, stamp)
       Replaced { id, recorded_at, grants_covered }
     }
-    :message(_) => none
+    :message(_) | :wording(_) => none
   }
 }
 
@@ -108,6 +129,7 @@ fn existing_ids(edit tx: Tx, permit: Permit, ids: [Int]) -> List<Int> {
     :withdrawal => tx.all<Int>("select id from {access.withdrawals()} where id = any({ids})")
     :message =>
       tx.all<Int>("select id from {access.messages_to_correct(permit)} where id = any({ids})")
+    :wording => tx.all<Int>("select id from {access.wordings()} where id = any({ids})")
   }
 }
 
@@ -125,6 +147,7 @@ data CorrectionEntry is Json, Row {
   reason: Text,
   recorded_at: Moment,
   recorded_by: Int,
+  is_substantial: Bool?,
   replacement_id: Int?,
 }
 

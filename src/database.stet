@@ -171,9 +171,11 @@ pub Migrations is db.Schema {
           kind text not null,
           ids bigint[] not null,
           reason text not null,
+          is_substantial boolean check ((is_substantial is not null) = (kind = 'wording')),
           replacement_id bigint,
           recorded_at timestamptz not null,
           recorded_by bigint not null references account);
+        create index correction_by_wording on correction ((ids[1]), id) where kind = 'wording';
         create table strike (
           kind text not null,
           entry_id bigint not null,

@@ -94,8 +94,14 @@ fn load_whole(contacts: [Contact], known: Settled, room: Int?) -> Facts? {
   if room is some(most) and grants.size + withdrawals.size > most { return none }
 
   wordings = db.all<Wording>("""
-    select id, purposes, is_substantial, effective_at, recorded_at from {access.wordings()}
-    where recorded_at <= {known.at} order by id
+    select *, lead(recorded_at) over (partition by id order by recorded_at) as corrected_at
+    from (
+      select id, purposes, is_substantial, effective_at, recorded_at from {access.wordings()}
+      union all
+      select wording.id, purposes, correction.is_substantial, effective_at, correction.recorded_at
+      from {access.wordings()} join {access.corrections()} on kind = 'wording' and ids[1] = wording.id
+      ) as version
+    where recorded_at <= {known.at}
     """)
   Facts(wordings, grants, withdrawals)
 }

@@ -9,7 +9,7 @@ import server/owned
 import server/row
 import server/verbs { Verbs }
 import ./access { Clerk, Employee, Login }
-import ./consent { Channel, Wording }
+import ./consent { Channel }
 import ./inputs { Customer, Evidence, OfCustomer, Purpose, When }
 import ./ledger { Receipt, Stamp }
 
@@ -29,6 +29,14 @@ pub data NewGrant is Json {
   evidence: Evidence? = none,
 }
 
+// No correction changes any of this.
+data AgreedWording is Row {
+  id: Int,
+  purposes: List<Text>,
+  effective_at: Moment,
+  recorded_at: Moment,
+}
+
 fn record_grant(clerk: Clerk, edit tx: Tx, new: NewGrant) -> Created<Receipt> {
   Created(add(clerk, edit tx, new))
 }
@@ -36,7 +44,7 @@ fn record_grant(clerk: Clerk, edit tx: Tx, new: NewGrant) -> Created<Receipt> {
 // A grant that's already expired, withdrawn or superseded is still recorded, since it was made. A
 // replacement is given its correction's stamp.
 pub fn add(clerk: Clerk, edit tx: Tx, new: NewGrant, given: Stamp? = none) -> Receipt {
-  wording = tx.find<Wording>(access.wordings(), new.wording_id)
+  wording = tx.find<AgreedWording>(access.wordings(), new.wording_id)
     else fail error.new(422, "There's no such wording.", code: "unknown_wording")
   if not wording.purposes.has(new.purpose) {
     fail error.new(422, "That wording doesn't name this purpose.", code: "not_in_wording")

@@ -1165,6 +1165,7 @@ test "each role may do its own work, and nobody else's" {
       ("/messages", sent(["ann"], on: "02-01"), [:admin, :marketer]),
       ("/corrections", correction("withdrawal", [1]), [:admin]),
       ("/corrections", correction("message", [1]), [:admin]),
+      ("/corrections", reclassifying(1, is_substantial: true), [:admin]),
       ("/audits", `{}`, [:admin, :auditor]),
       ("/decisions", `{"customer":"ann","purpose":"news","channel":"sms"}`, copy Role.all),
       ("/recipient-lists", `{"purpose":"news","channel":"sms","at":"now"}`, copy Role.all),
@@ -1186,13 +1187,20 @@ test "each role may do its own work, and nobody else's" {
 // that isn't listed for it here, including any that's added later.
 fn set_up_office(name: Str) -> access_test.Customer {
   (clerk, marketer, auditor) = (hire(:clerk), hire(:marketer), hire(:auditor))
-  _ = enter("/wordings", wording("now"))
+  published = admin().post("/wordings", wording("now")).int_at("id")
   _ = enter("/grants", grant(name, on: "01-10"))
-  _ = enter("/withdrawals", withdrawal(name, on: "01-20"))
+  misdated = admin().post("/withdrawals", withdrawal(name, on: "01-20")).int_at("id")
   _ = enter("/withdrawals", letter(name, on: "2027-01-20"))
-  _ = enter("/messages", sent([name], on: "02-01"))
+  _ = enter("/messages", sent([name, name], on: "02-01"))
   mistake = admin().post("/grants", grant(name, on: "01-11")).int_at("id")
   _ = enter("/corrections", replacing("grant", mistake, grant(name, on: "01-12")))
+  _ = enter("/corrections", replacing("withdrawal", misdated, letter(name, on: "2027-01-21")))
+  _ = enter("/corrections", reclassifying(published, is_substantial: true))
+  report = audit(json.object().put("customer", name).finish())
+  _ = enter(
+    "/corrections",
+    correction("message", [0, 1].map(n => report.int_at("forbidden.{n}.message.id"))),
+  )
   for path in ["/grants", "/withdrawals"] { _ = admin().get("{path}?customer={name}") }
   _ = (ask(name), list("now"), audit())
 
@@ -1552,11 +1560,13 @@ test "a report that was entered twice is struck out, and its messages stay in th
 }
 
 test "a correction reaches no entry of another kind that has the same id" {
-  kind = each("grant", "withdrawal", "message")
+  kind = each("grant", "withdrawal", "message", "wording")
   with_grants(["ann"], () => {
     _ = enter("/withdrawals", withdrawal("ann", on: "01-20"))
     _ = enter("/messages", sent(["ann"], on: "now"))
-    _ = enter("/corrections", correction(kind, [1]))
+    body = if kind == "wording" { reclassifying(1, true) } else { correction(kind, [1]) }
+    _ = enter("/corrections", body)
+    expect admin().get("/wordings/1").contains("correction_id") == (kind == "wording")
     expect admin().get("/grants/1").contains("correction_id") == (kind == "grant")
     expect admin().get("/withdrawals/1").contains("correction_id") == (kind == "withdrawal")
     expect audit().contains("correction_id") == (kind == "message")
@@ -1567,6 +1577,79 @@ test "a correction reaches no entry of another kind that has the same id" {
     }
 
     expect covered_by(withdrawal("ann", on: "now")) == if kind == "grant" { 0 } else { 1 }
+  })
+}
+
+fn reclassifying(id: Int, is_substantial: Bool) -> Text {
+  with_field(correction("wording", [id]), "is_substantial", "{is_substantial}")
+}
+
+test "a wording's latest correction stands, and each earlier list stays as it was" {
+  with_grants(["di"], () => {
+    _ = enter("/wordings", wording("2026-09-01T00:00:00Z", is_substantial: true))
+    _ = enter("/grants", grant("ed", "2026-10-01T00:00:00Z", in_2036, wording_id: 2))
+    entered = admin().get("/wordings/2").body
+    first = list("now")
+    expect names(first) == "ed"
+    expect admin().post("/corrections", reclassifying(2, true)).status() == 409
+    expect refusal("/corrections", reclassifying(3, true)) == "unknown_entry"
+
+    corrected = enter("/corrections", reclassifying(2, is_substantial: false))
+    expect admin().get("/wordings/2").body
+      == with_field(entered.replace("true", "false"), "correction_id", "1")
+    expect admin().get("/corrections/1").json_at("is_substantial") == "false"
+    second = list("now", known_at: corrected)
+    expect names(second) == "di ed" and names(list("now", just_before(corrected))) == "ed"
+    _ = enter("/messages", sent(["di"], on: "now"))
+    again = admin().post("/corrections", reclassifying(2, is_substantial: false))
+    expect again.status() == 409 and again.text_at("code") == "already_corrected"
+
+    _ = enter("/corrections", reclassifying(2, is_substantial: true))
+    expect admin().get("/wordings").json_at("items.1") == with_field(entered, "correction_id", "2")
+    third = list("now")
+    expect names(third) == "ed"
+    expect ask("di").json_at("decision")
+      == `{"outcome":"wording_changed","grant_id":1,"new_wording_id":2}`
+    expect groups(audit()) == " |  | di"
+    expect [first, second, third].all(is_repeatable)
+
+    // A corrected wording still takes a grant from before its correction.
+    _ = enter("/grants", grant("di", "2026-10-01T00:00:00Z", in_2036, wording_id: 2))
+    expect names(list("now")) == "di ed"
+  })
+}
+
+test "a refused correction saves nothing" {
+  with_grants(["ivy", "jo"], () => {
+    expect refusal("/corrections", correction("grant", [1, 99])) == "unknown_entry"
+    too_short = grant("ivy", in_february, until: "2026-01-15T00:00:00Z")
+    expect refusal("/corrections", replacing("grant", 1, too_short)) == "expires_too_soon"
+
+    good = grant("ivy", in_february, in_2036)
+    malformed = [
+      correction("grant", [1], reason: " \n"),
+      correction("grant", []),
+      correction("grant", [1, 1]),
+      with_field(correction("grant", [1, 2]), "replacement", good),
+      with_field(correction("grant", [1]), "is_substantial", "true"),
+      correction("wording", [1]),
+      with_field(reclassifying(1, is_substantial: true), "replacement", good),
+      with_field(correction("wording", [1, 2]), "is_substantial", "true"),
+      with_field(correction("withdrawal", [1, 2]), "replacement", withdrawal("ivy", on: "now")),
+      with_field(correction("withdrawal", [1]), "is_substantial", "false"),
+      with_field(correction("message", [1]), "is_substantial", "null"),
+      replacing("message", 1, sent(["ivy"], on: "now")),
+      `{"ids":[1],"reason":"no kind"}`,
+      `{"kind":"grant","ids":[1]}`,
+    ]
+
+    for body in malformed { expect admin().post("/corrections", body).status() == 400 }
+    expect admin().get("/corrections").json_at("items") == "[]"
+    expect list("now").json_at("recipients")
+      == `[{"customer":"ivy","grant_id":1},{"customer":"jo","grant_id":2}]`
+
+    // The kind needn't be the first field.
+    _ = enter("/corrections", `{"reason":"typo","ids":[1],"kind":"grant"}`)
   })
 }
 

@@ -89,7 +89,7 @@ spec fn is_superseded(wording: Wording, wordings: [Wording], at: Moment, known_a
 }
 
 pub spec fn has_begun(wording: Wording, at: Moment, known_at: Moment) -> Bool {
-  wording.recorded_at <= known_at and wording.effective_at <= at
+  stands(wording.recorded_at, wording.corrected_at, known_at) and wording.effective_at <= at
 }
 
 // ## What a decision says
@@ -299,6 +299,7 @@ pub proof fn a_substantial_change_needs_a_fresh_agreement(
 
   require facts.wordings.has(change), change.is_substantial
   require change.recorded_at <= known_at, change.effective_at <= contact.at
+  require not (change.corrected_at is some(corrected) and corrected <= known_at)
 
   claim if decision.outcome == :permitted {
     any grant in facts.loaded.grants {

@@ -5,6 +5,7 @@ import sql { Row }
 import server/db { Page, Tx }
 import server/http { Created }
 import server/owned
+import server/row
 import server/verbs { Verbs }
 import ./access { Admin, Employee, Login }
 import ./inputs { Purpose, When }
@@ -50,12 +51,29 @@ data WordingEntry is Json, Row {
   effective_at: Moment,
   recorded_at: Moment,
   recorded_by: Int,
+  correction_id: Int?,
+}
+
+// Each wording as its latest correction left it.
+fn entries() -> sql.Rows<WordingEntry> {
+  """
+    select id, text, purposes, coalesce(corrected_to, is_substantial) as is_substantial,
+      effective_at, recorded_at, recorded_by, correction_id
+    from {access.wordings()} left join lateral (
+      select correction.id as correction_id, correction.is_substantial as corrected_to
+      from {access.corrections()} where kind = 'wording' and ids[1] = wording.id
+      order by correction.id desc limit 1) as latest on true
+    """
+}
+
+pub fn is_substantial(edit tx: Tx, id: Int) -> Bool {
+  row.required(tx.find<WordingEntry>(entries(), id)).is_substantial
 }
 
 fn list_wordings(_: Employee, paging: owned.Wanted<20>) -> Page<WordingEntry> {
-  db.page<WordingEntry>(access.wordings(), "effective_at", paging.page())
+  db.page<WordingEntry>(entries(), "effective_at", paging.page())
 }
 
 fn show_wording(_: Employee, edit tx: Tx, id: Int) -> WordingEntry {
-  error.found(tx.find<WordingEntry>(access.wordings(), id))
+  error.found(tx.find<WordingEntry>(entries(), id))
 }
