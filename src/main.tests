@@ -1688,7 +1688,8 @@ test "no reply to other staff depends on an account's token" {
 
 // ## A plain model
 // It has no times of recording. What was known is just the entries so far, and it replays those a
-// day at a time. There are few of each value, so that entries overlap and tie.
+// day at a time. A correction rewrites those entries, as if they had been right from the start.
+// There are few of each value, so that entries overlap and tie.
 //
 // The scene starts on day 0. Things happen, and messages are sent, as a day begins. Staff make
 // their entries later in the day. A withdrawal that's dated by its day comes after that day's
@@ -1709,7 +1710,18 @@ type News = yes(Yes) | no(No) | form(Form)
 data Letter { news: News, arrives: OfficeDay }
 type Letters = List<Letter> where it.size <= 12
 
-data Entry { news: News, day: Int, id: Int, recorded_at: Text }
+// A fix picks one of the entries or messages so far, counting around. `undo` strikes an entry out,
+// or reverses whether a form is substantial.
+type Pick = Int where 0 <= it <= 39
+type Mend = undo | replace_yes(Yes) | replace_no(No) | unsend
+data Fix { mend: Mend, pick: Pick, arrives: OfficeDay }
+type Fixes = List<Fix> where it.size <= 6
+
+data Entry { news: News, day: Int, id: Int }
+
+// What staff believed at some moment.
+data Belief { known_at: Text, entries: List<Entry>, unsent: List<Int> }
+
 data Mailing { topic: Topic, medium: Medium, on: Int }
 
 fn date(day: Int) -> Text { "03-{(day + 1).zero_pad(2)}" }
@@ -1720,6 +1732,14 @@ fn Letter.day_entered(self) -> Int {
     :yes(yes) => max(@arrives, yes.on)
     :no(no) => max(@arrives, no.on)
     :form(_) => @arrives
+  }
+}
+
+fn Fix.day_entered(self) -> Int {
+  match @mend {
+    :replace_yes(yes) => max(@arrives, yes.on)
+    :replace_no(no) => max(@arrives, no.on)
+    :undo | :unsend => @arrives
   }
 }
 
@@ -1777,17 +1797,18 @@ fn could_have_happened(news: News, earlier: [Entry]) -> Bool {
   }
 }
 
-fn post_news(news: News, earlier: [Entry]) -> Reply {
+// Returns the route that takes the news, and its body.
+fn as_request(news: News, earlier: [Entry]) -> (Text, Text) {
   match news {
     :form(form) => {
       purposes: List<Text> = if form.has_offers { ["news", "offers"] } else { ["news"] }
-      admin().post("/wordings", wording(date(form.on), purposes, form.is_substantial))
+      ("/wordings", wording(date(form.on), purposes, form.is_substantial))
     }
     :yes(yes) => {
       wording_id = if find_form(earlier, yes.form) is some((entry, _)) { entry.id } else { 0 }
       (on, until) = (date(yes.on), date(yes.on + yes.days))
       body = grant(yes.person.name, on, until, yes.topic.name, yes.medium.name, wording_id)
-      admin().post("/grants", body)
+      ("/grants", body)
     }
     :no(no) => {
       body = json.object()
@@ -1800,8 +1821,72 @@ fn post_news(news: News, earlier: [Entry]) -> Reply {
         body.put("made_at", moment(date(no.on)))
       }
 
-      admin().post("/withdrawals", dated.finish())
+      ("/withdrawals", dated.finish())
     }
+  }
+}
+
+fn News.kind(self) -> Str {
+  match self {
+    :yes(_) => "grant"
+    :no(_) => "withdrawal"
+    :form(_) => "wording"
+  }
+}
+
+// Enters the news, by itself or in place of an earlier entry, unless it can't have happened.
+fn Belief.learn(edit self, news: News, day: Int, instead_of: Entry? = none) {
+  (path, body) = as_request(news, @entries)
+  (reply, prefix) = match instead_of {
+    none => (admin().post(path, body), "")
+    some(mistake) =>
+      (admin().post("/corrections", replacing(news.kind(), mistake.id, body)), "replacement.")
+  }
+
+  if not could_have_happened(news, @entries) {
+    expect reply.status() == if news is :form(_) { 409 } else { 422 }
+    return
+  }
+
+  if news is :no(no) {
+    expect reply.int_at("{prefix}grants_covered") == model_covered(@entries, no)
+  }
+
+  @entries.retain(entry => entry != instead_of)
+  @entries.push(Entry { news, day, id: reply.int_at("{prefix}id") })
+  @known_at = reply.text_at("recorded_at")
+}
+
+// Does nothing if there's nothing to pick.
+fn Belief.fix(edit self, fix: Fix, messages_sent: Int) {
+  match fix.mend {
+    :undo => if not @entries.is_empty() { @undo(fix.pick % @entries.size) }
+    :replace_yes(yes) => @replace(fix, :yes(yes))
+    :replace_no(no) => @replace(fix, :no(no))
+    :unsend => if messages_sent > 0 {
+      id = 1 + fix.pick % messages_sent
+      reply = admin().post("/corrections", correction("message", [id]))
+      expect reply.status() == if @unsent.has(id) { 409 } else { 201 }
+      @unsent.push(id)
+    }
+  }
+}
+
+fn Belief.undo(edit self, index: Int) {
+  mistake = copy @entries[index]
+  if mistake.news is :form(form) {
+    @known_at = enter("/corrections", reclassifying(mistake.id, not form.is_substantial))
+    @entries[index].news = :form(Form { ..form, is_substantial: not form.is_substantial })
+  } else {
+    @known_at = enter("/corrections", correction(mistake.news.kind(), [mistake.id]))
+    _ = @entries.remove(index)
+  }
+}
+
+fn Belief.replace(edit self, fix: Fix, news: News) {
+  alike = @entries.filter(entry => entry.news.kind() == news.kind())
+  if not alike.is_empty() {
+    @learn(news, fix.day_entered(), instead_of: alike[fix.pick % alike.size])
   }
 }
 
@@ -1818,9 +1903,9 @@ const opening: List<Letter> = [
   prompt_yes(:bo, :offers, :sms, on: 2),
 ]
 
-test "decisions, lists and audits agree with the model" (letters: Letters) {
+test "decisions, lists and audits agree with the model" (letters: Letters, fixes: Fixes) {
   set_time_limit(20m)
-  _ = compare_with_model(letters)
+  _ = compare_with_model(letters, fixes)
 }
 
 test "the model agrees about every kind of withdrawal, entered promptly or late" {
@@ -1856,6 +1941,33 @@ test "the model agrees about a substantial change that's entered early or late" 
   expect compare_with_model(letters) == in_hindsight
 }
 
+test "the model agrees about every kind of correction, made promptly or late" {
+  set_time_limit(2m)
+  no = No { person: :ann, topic: none, medium: :sms, on: 2 }
+  letters = [
+    Letter { news: :form(Form { on: 4, is_substantial: true, has_offers: true }), arrives: 0 },
+    Letter { news: :no(no), arrives: 2 },
+  ]
+  for_bo = Yes { person: :bo, topic: :news, medium: :email, on: 2, days: 4, form: 1 }
+
+  // By day 2, the entries are two forms, four grants and the withdrawal, in that order. Only a
+  // correction that ends Bo's first grant leaves messages forbidden in hindsight. Staff trusted it
+  // from day 2 until the correction, or until the substantial form of day 4.
+  (mend, pick, if_prompt, if_late) = each(
+    (Mend.undo, 1, 0, 0),
+    (Mend.undo, 2, 1, 2),
+    (Mend.undo, 6, 0, 0),
+    (Mend.replace_yes(for_bo), 0, 1, 2),
+    (Mend.replace_no(No { ..no, person: :bo, medium: :email }), 0, 1, 2),
+    (Mend.unsend, 5, 0, 0),
+  )
+  (arrives, in_hindsight) = each((2, if_prompt), (6, if_late))
+
+  // Ann's SMS of day 2 went out before her withdrawal was entered.
+  by_withdrawal = if mend is :replace_no(_) or pick == 6 { 0 } else { 1 }
+  expect compare_with_model(letters, [Fix { mend, pick, arrives }]) == in_hindsight + by_withdrawal
+}
+
 fn mailings() -> List<Mailing> {
   var all = List<Mailing>()
   for on in 1..=5 {
@@ -1867,12 +1979,13 @@ fn mailings() -> List<Mailing> {
   all
 }
 
-// Sends every mailing to everybody, and enters each letter on its day. Then it asks about each
-// earlier state of knowledge. Returns how many messages end up forbidden in hindsight.
-fn compare_with_model(letters: [Letter]) -> Int {
+// Sends every mailing to everybody, and enters each letter and fix on its day. Then it asks about
+// each earlier state of knowledge. Returns how many messages end up forbidden in hindsight.
+fn compare_with_model(letters: [Letter], fixes: [Fix] = []) -> Int {
   var in_hindsight = 0
   with_server(() => {
-    var entries = List<Entry>(), evenings = List<Text>()
+    var belief = Belief { known_at: ask("ann").text_at("known_at"), entries: [], unsent: [] }
+    var beliefs = List<Belief>(), evenings = List<Belief>()
     for day in 0..=6 {
       for mailing in mailings().filter(mailing => mailing.on == day) {
         report = sent(["ann", "bo"], date(day), "spring", mailing.topic.name, mailing.medium.name)
@@ -1880,33 +1993,26 @@ fn compare_with_model(letters: [Letter]) -> Int {
       }
 
       for letter in (opening + letters).filter(letter => letter.day_entered() == day) {
-        reply = post_news(letter.news, entries)
-        if could_have_happened(letter.news, entries) {
-          if letter.news is :no(no) {
-            expect reply.int_at("grants_covered") == model_covered(entries, no)
-          }
-
-          (id, recorded_at) = (reply.int_at("id"), reply.text_at("recorded_at"))
-          entries.push(Entry { news: letter.news, day, id, recorded_at })
-        } else {
-          expect reply.status() == if letter.news is :form(_) { 409 } else { 422 }
-        }
+        belief.learn(letter.news, day)
+        beliefs.push(belief)
       }
 
-      evenings.push(ask("ann").text_at("known_at"))
+      for fix in fixes.filter(fix => fix.day_entered() == day) {
+        belief.fix(fix, messages_sent: 2 * mailings().count(mailing => mailing.on <= day))
+        beliefs.push(belief)
+      }
+
+      evenings.push(Belief { ..belief, known_at: ask("ann").text_at("known_at") })
       move_clock(24h)
     }
 
     for mailing in mailings() {
-      for index, entry in entries {
-        compare_list(entries[..index + 1], mailing, entry.recorded_at, limit: 2)
-      }
-
-      compare_list(entries, mailing, known_at: "now", limit: 1)
-      compare_decisions(entries, mailing)
+      for past in beliefs { compare_list(past.entries, mailing, past.known_at, limit: 2) }
+      compare_list(belief.entries, mailing, known_at: "now", limit: 1)
+      compare_decisions(belief.entries, mailing)
     }
 
-    for day, known_at in evenings { in_hindsight = compare_audit(entries, day, known_at) }
+    for day in 0..evenings.size { in_hindsight = compare_audit(evenings, day) }
   })
 
   in_hindsight
@@ -1953,13 +2059,17 @@ data Sent is json.Json { customer: Text, purpose: Text, channel: Text, sent_at: 
 data Found is json.Json { message: Sent, as_known_when_sent: Decided, in_hindsight: Decided }
 
 // Audits as known on the evening of `day`, and returns how many are forbidden in hindsight.
-fn compare_audit(entries: [Entry], day: Int, known_at: Str) -> Int {
+fn compare_audit(evenings: [Belief], day: Int) -> Int {
   var expected = List<(Text, Sent, Int?, Int?)>()
   for mailing in mailings().filter(mailing => mailing.on <= day) {
     for person in Person.all {
-      then = model_grant(entries.filter(entry => entry.day < mailing.on), person, mailing)
-      later = model_grant(entries.filter(entry => entry.day <= day), person, mailing)
-      group = if later is not none {
+      then = model_grant(evenings[mailing.on - 1].entries, person, mailing)
+      later = model_grant(evenings[day].entries, person, mailing)
+
+      // The messages were given their ids in this order.
+      group = if evenings[day].unsent.has(expected.size + 1) {
+        "struck_out"
+      } else if later is not none {
         "permitted"
       } else if then is none {
         "forbidden"
@@ -1979,9 +2089,9 @@ fn compare_audit(entries: [Entry], day: Int, known_at: Str) -> Int {
   }
 
   // Pages of seven end in the middle of a report, and mix days, purposes and channels.
-  first = audit(json.object().put("known_at", known_at).put("limit", 7).finish())
+  first = audit(json.object().put("known_at", evenings[day].known_at).put("limit", 7).finish())
   pages = all_pages("/audits", first)
-  for group in ["permitted", "forbidden", "forbidden_in_hindsight"] {
+  for group in ["permitted", "forbidden", "forbidden_in_hindsight", "struck_out"] {
     found = pages
       .flat_map(page => json.decode<List<Found>>(page.json_at(group)))
       .map(
