@@ -251,7 +251,7 @@ pub proof fn no_means_no(facts: Facts, contact: Contact, known_at: Moment, no: W
   spec decision = facts.decide(contact, known_at)
 
   require facts.loaded.withdrawals.has(no), no.recorded_at <= known_at, no.made_at <= contact.at
-  require not (no.corrected_at is some(corrected) and corrected <= known_at)
+  require not is_corrected(no.corrected_at, known_at)
   require no.customer == contact.customer
   require no.purpose is none or no.purpose == contact.purpose
   require no.channel is none or no.channel == contact.channel
@@ -299,7 +299,7 @@ pub proof fn a_substantial_change_needs_a_fresh_agreement(
 
   require facts.wordings.has(change), change.is_substantial
   require change.recorded_at <= known_at, change.effective_at <= contact.at
-  require not (change.corrected_at is some(corrected) and corrected <= known_at)
+  require not is_corrected(change.corrected_at, known_at)
 
   claim if decision.outcome == :permitted {
     any grant in facts.loaded.grants {
@@ -335,8 +335,9 @@ pub proof fn later_news_is_never_blamed_on_staff(
 
 // ## The same question gets the same answer
 
-// The two have the same facts that bear on this contact and were recorded by `known_at`. They may
-// differ in their order, in anything that was recorded later, and in other contacts' facts.
+// The two have the same facts that bear on this contact and stand at `known_at`. They may differ in
+// their order, in when each was recorded or will be corrected, in anything that was recorded later
+// or had been corrected, and in other contacts' facts.
 pub spec fn know_the_same(
   wordings: [Wording],
   history: History,
@@ -345,19 +346,52 @@ pub spec fn know_the_same(
   contact: Contact,
   known_at: Moment,
 ) -> Bool {
-  every fact: Wording {
-    if fact.recorded_at <= known_at { wordings.has(fact) == other_wordings.has(fact) }
+  is_known_to(wordings, history, other_wordings, other_history, contact, known_at)
+    and is_known_to(other_wordings, other_history, wordings, history, contact, known_at)
+}
+
+spec fn is_known_to(
+  wordings: [Wording],
+  history: History,
+  other_wordings: [Wording],
+  other_history: History,
+  contact: Contact,
+  known_at: Moment,
+) -> Bool {
+  every fact in wordings {
+    if has_begun(fact, contact.at, known_at) {
+      any other in other_wordings {
+        has_begun(other, contact.at, known_at) and is_same_wording(fact, other)
+      }
+    }
   }
-    and every fact: Grant {
+    and every fact in history.grants {
       if agrees_to(fact, contact, known_at) {
-        history.grants.has(fact) == other_history.grants.has(fact)
+        any other in other_history.grants {
+          agrees_to(other, contact, known_at) and is_same_grant(fact, other)
+        }
       }
     }
-    and every fact: Withdrawal {
+    and every fact in history.withdrawals {
       if objects_to(fact, contact, known_at) {
-        history.withdrawals.has(fact) == other_history.withdrawals.has(fact)
+        any other in other_history.withdrawals {
+          objects_to(other, contact, known_at) and is_same_withdrawal(fact, other)
+        }
       }
     }
+}
+
+// These three compare what happened, and not when staff believed it.
+spec fn is_same_wording(a: Wording, b: Wording) -> Bool {
+  a == Wording { ..b, recorded_at: a.recorded_at, corrected_at: a.corrected_at }
+}
+
+spec fn is_same_grant(a: Grant, b: Grant) -> Bool {
+  a == Grant { ..b, recorded_at: a.recorded_at, corrected_at: a.corrected_at }
+}
+
+spec fn is_same_withdrawal(a: Withdrawal, b: Withdrawal) -> Bool {
+  a == Withdrawal { ..b, recorded_at: a.recorded_at, corrected_at: a.corrected_at }
 }
 
 pub proof fn only_what_was_known_matters(
@@ -481,4 +515,115 @@ pub spec fn has_unique_ids(grants: [Grant]) -> Bool {
       if a.id == b.id { a == b }
     }
   }
+}
+
+// ## What a correction does
+
+pub spec fn is_corrected(corrected_at: Moment?, known_at: Moment) -> Bool {
+  corrected_at is some(corrected) and corrected <= known_at
+}
+
+// `then` is `now` without the entries and corrections that were recorded after that moment.
+pub spec fn is_rewound(then: Facts, now: Facts, moment: Moment) -> Bool {
+  then.wordings == now.wordings
+      .filter(fact => fact.recorded_at <= moment)
+      .map(fact => Wording { ..fact, corrected_at: if_by(fact.corrected_at, moment) })
+    and then.loaded.grants
+      == now.loaded.grants
+        .filter(fact => fact.recorded_at <= moment)
+        .map(fact => Grant { ..fact, corrected_at: if_by(fact.corrected_at, moment) })
+    and then.loaded.withdrawals
+      == now.loaded.withdrawals
+        .filter(fact => fact.recorded_at <= moment)
+        .map(fact => Withdrawal { ..fact, corrected_at: if_by(fact.corrected_at, moment) })
+}
+
+spec fn if_by(corrected_at: Moment?, moment: Moment) -> Moment? {
+  if is_corrected(corrected_at, moment) { corrected_at } else { none }
+}
+
+// So they give the same decisions and lists, by the two proofs of repeating above.
+pub proof fn a_correction_changes_nothing_before_it(
+  then: Facts,
+  now: Facts,
+  moment: Moment,
+  contact: Contact,
+  known_at: Moment,
+) {
+  require is_rewound(then, now, moment), known_at <= moment
+
+  claim know_the_same(then.wordings, then.loaded, now.wordings, now.loaded, contact, known_at)
+}
+
+// `ideal` has none of the mistakes that were corrected by `known_at`, and has the rest from
+// `start`.
+pub proof fn corrected_facts_are_as_if_right_from_the_start(
+  facts: Facts,
+  ideal: Facts,
+  start: Moment,
+  contact: Contact,
+  known_at: Moment,
+) {
+  require start <= known_at
+  require ideal.wordings
+    == facts.wordings
+      .filter(
+        fact => fact.recorded_at <= known_at and not is_corrected(fact.corrected_at, known_at)
+      )
+      .map(fact => Wording { ..fact, recorded_at: start, corrected_at: none })
+  require ideal.loaded.grants
+    == facts.loaded.grants
+      .filter(
+        fact => fact.recorded_at <= known_at and not is_corrected(fact.corrected_at, known_at)
+      )
+      .map(fact => Grant { ..fact, recorded_at: start, corrected_at: none })
+  require ideal.loaded.withdrawals
+    == facts.loaded.withdrawals
+      .filter(
+        fact => fact.recorded_at <= known_at and not is_corrected(fact.corrected_at, known_at)
+      )
+      .map(fact => Withdrawal { ..fact, recorded_at: start, corrected_at: none })
+
+  claim know_the_same(facts.wordings, facts.loaded, ideal.wordings, ideal.loaded, contact, known_at)
+}
+
+pub proof fn no_decision_rests_on_a_known_mistake(
+  facts: Facts,
+  contact: Contact,
+  known_at: Moment,
+) {
+  spec decision = facts.decide(contact, known_at)
+
+  claim if decision.grant_id is some(id) {
+    any grant in facts.loaded.grants {
+      grant.id == id and not is_corrected(grant.corrected_at, known_at)
+    }
+  }
+
+  claim if decision.withdrawal_id is some(id) {
+    any no in facts.loaded.withdrawals {
+      no.id == id and not is_corrected(no.corrected_at, known_at)
+    }
+  }
+
+  claim if decision.new_wording_id is some(id) {
+    any change in facts.wordings {
+      change.id == id and change.is_substantial and not is_corrected(change.corrected_at, known_at)
+    }
+  }
+}
+
+pub proof fn staff_are_never_blamed_for_trusting_a_mistake(
+  then: Facts,
+  now: Facts,
+  sent: Contact,
+  known_at: Moment,
+) {
+  require is_rewound(then, now, sent.at)
+  require then.decide(sent, known_at: sent.at).outcome == :permitted
+
+  claim now.review(sent, known_at).verdict != :forbidden
+
+  a_correction_changes_nothing_before_it(then, now, sent.at, sent, known_at: sent.at)
+  later_news_is_never_blamed_on_staff(then, now, sent, known_at)
 }
