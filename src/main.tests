@@ -1653,6 +1653,51 @@ test "a refused correction saves nothing" {
   })
 }
 
+fn send_replacement() -> Reply {
+  admin()
+    .with_header("idempotency-key", "fix")
+    .post("/corrections", replacing("grant", 1, grant("anne", in_february, in_2036)))
+}
+
+test "whatever fails or races, a correction counts all at once, and a retry saves it once" {
+  set_time_limit(10m)
+  with_grants(["ann"], () => {
+    (first, listed) = simulate(() => tasks.all(() => send_replacement(), () => list("04-01")))
+    expect names(list("04-01")) is "ann" | "anne"
+
+    retry = send_replacement()
+    expect retry.status() == 201
+    if first.end is :status(201) { expect retry.body == first.body }
+    if listed.end is :status(200) {
+      is_known = parsed(retry.text_at("recorded_at")) <= parsed(listed.text_at("known_at"))
+      expect names(listed) == if is_known { "anne" } else { "ann" }
+      expect is_repeatable(listed)
+    }
+
+    expect names(list("04-01")) == "anne"
+    expect admin().get("/grants?customer=anne").int_at("items.size") == 1
+    expect admin().get("/corrections").int_at("items.size") == 1
+  })
+}
+
+test "a database from before corrections keeps its facts, and they can be corrected" {
+  old_facts: Sql = """
+    with clock as (update ledger_clock set settled_at = '2027-02-01Z' returning settled_at),
+      first as (
+        insert into wording (text, purposes, is_substantial, effective_at, recorded_at, recorded_by)
+        select 'News?', array['news'], false, '2027-01-01Z', settled_at, 1 from clock returning *)
+    insert into consent_grant
+      (customer, purpose, channel, wording_id, made_at, expires_at, recorded_at, recorded_by)
+    select 'ann', 'news', 'email', id, '2027-01-10Z', '2027-12-01Z', recorded_at, 1 from first
+    """
+  third_release = database.Migrations.steps[..28]
+  test_db.run(main, third_release, inserts: [old_facts], () => {
+    expect outcome("ann") == "permitted"
+    _ = enter("/corrections", correction("grant", [1]))
+    expect outcome("ann") == "no_grant" and outcome("ann", known_at: "02-01") == "permitted"
+  })
+}
+
 // ## What stays hidden
 
 test "nobody without a working token can tell that a customer has withdrawn" {

@@ -72,7 +72,13 @@ def fill_the_ledger():
         insert into message (campaign, customer, purpose, channel, sent_at, recorded_at, recorded_by)
         select 'k' || n / 1000, 'c' || n, 'news', 'email',
           '2020-04-01Z'::timestamptz + n * interval '1 second', {everyone};
-        analyze consent_grant, withdrawal, message
+        insert into correction (kind, ids, reason, recorded_at, recorded_by)
+        select kind, array[n], 'typo', settled_at, 1
+        from ledger_clock, generate_series(1, {CUSTOMERS}, 10) as n,
+          unnest(array['grant', 'withdrawal', 'message']) as kind;
+        insert into strike (kind, entry_id, correction_id, recorded_at)
+        select kind, ids[1], id, recorded_at from correction;
+        analyze consent_grant, withdrawal, message, correction, strike
         """)
 
 
@@ -82,7 +88,7 @@ def rows_read_so_far():
         select count(*) from pg_stat_activity where datname = current_database()
           and backend_type = 'client backend' and pid <> pg_backend_pid()
         """) == "0")
-    facts = "relid in ('consent_grant'::regclass, 'withdrawal'::regclass, 'message'::regclass)"
+    facts = """relid = any('{consent_grant, withdrawal, message, correction, strike}'::regclass[])"""
     return int(sql(f"""
         select (select sum(seq_tup_read) from pg_stat_user_tables where {facts})
           + (select sum(idx_tup_read) from pg_stat_user_indexes where {facts})
@@ -112,6 +118,8 @@ REQUESTS = [
     ("/grants/25000", None),
     ("/withdrawals?customer=c25000", None),
     ("/withdrawals/25000", None),
+    ("/corrections?limit=10", None),
+    ("/corrections/2500", None),
     ("/withdrawals", {"customer": "c30000", "made_at": "now"}),
     ("/withdrawals", {**NEWS, "customer": "c30000", "made_at": "now"}),
 ]

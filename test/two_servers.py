@@ -84,6 +84,36 @@ def a_withdrawal_counts_just_the_grants_entered_before_it(pool):
     assert grants == 200
 
 
+def one_of_many_corrections_wins_and_counts_all_at_once(pool):
+    topic = {"purpose": "news", "channel": "push"}
+
+    def grant(customer):
+        return {**topic, **TERM, "customer": customer, "wording_id": 1}
+
+    def list_now(server):
+        return call("/recipient-lists", {**topic, "at": "now"}, server)
+
+    mistake = call("/grants", grant("first"))["id"]
+    for _ in range(20):
+        correction = {"kind": "grant", "ids": [mistake], "reason": "wrong customer"}
+        writers, readers = [], []
+        for number in range(6):
+            body = {**correction, "replacement": grant(f"heir{number}")}
+            writers.append(pool.submit(refusal, "/corrections", body, number))
+            readers.append(pool.submit(list_now, number + 1))
+        codes = [writer.result() for writer in writers]
+        assert codes.count(None) == 1 and codes.count(409) == 5, codes
+
+        [heir] = list_now(0)["recipients"]
+        assert heir["customer"] == f"heir{codes.index(None)}"
+        for listed in [reader.result() for reader in readers]:
+            [only] = listed["recipients"]
+            assert only["grant_id"] in (mistake, heir["grant_id"])
+            question = {**topic, "at": listed["at"], "known_at": listed["known_at"]}
+            assert call("/recipient-lists", question) == listed
+        mistake = heir["grant_id"]
+
+
 def nothing_is_written_with_a_token_once_it_has_ended(pool):
     clerk = call("/accounts", {"name": "busy", "role": "clerk"})["id"]
     token = call(f"/accounts/{clerk}/token", {})["token"]
@@ -128,6 +158,17 @@ def largest_requests_work(pool):
     [late] = audit["forbidden_in_hindsight"]
     assert late["message"]["customer"] == customers[7]
 
+    reason = "\U0001F4DD" * 2000
+    grant_ids = [each["grant_id"] for each in first["recipients"]]
+    struck = call("/corrections", {"kind": "grant", "ids": grant_ids, "reason": reason})
+    assert call(f"/corrections/{struck['id']}")["ids"] == sorted(grant_ids)
+    assert call("/recipient-lists", {**topic, "at": "now"})["recipients"] == []
+
+    message_ids = [each["message"]["id"] for each in [late, *audit["permitted"]]]
+    call("/corrections", {"kind": "message", "ids": message_ids, "reason": reason})
+    assert len(call("/audits", {"campaign": report["campaign"]})["struck_out"]) == 1000
+    assert call("/audits", {"campaign": report["campaign"], "known_at": audit["known_at"]}) == audit
+
 
 servers = [
     subprocess.Popen([os.environ["PROGRAM"]],
@@ -140,6 +181,7 @@ try:
     with ThreadPoolExecutor(12) as threads:
         lists_made_during_writes_can_be_repeated(threads)
         a_withdrawal_counts_just_the_grants_entered_before_it(threads)
+        one_of_many_corrections_wins_and_counts_all_at_once(threads)
         nothing_is_written_with_a_token_once_it_has_ended(threads)
         largest_requests_work(threads)
 finally:
