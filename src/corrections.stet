@@ -74,7 +74,8 @@ fn correct(corrector: Corrector, edit tx: Tx, new: NewCorrection) -> Created<Cor
 
   // The stamp comes first, so that of two corrections of an entry, the second sees the first.
   stamp = ledger.stamp(edit tx, corrector.clerk.caller)
-  if existing_ids(edit tx, permit, ids).size < ids.size {
+  entries = find_entries(edit tx, permit, ids)
+  if entries.size < ids.size {
     fail error.new(422, "There's no such entry.", code: "unknown_entry")
   }
 
@@ -100,8 +101,10 @@ fn correct(corrector: Corrector, edit tx: Tx, new: NewCorrection) -> Created<Cor
   // A wording stays, since customers agreed to it.
   if kind != :wording {
     tx.execute("""
-      insert into {access.strikes_to_add(permit)} (kind, entry_id, correction_id, recorded_at)
-      select {kind}, unnest({ids}::bigint[]), {id}, {stamp.recorded_at}
+      insert into {access.strikes_to_add(permit)}
+        (kind, entry_id, customer, correction_id, recorded_at)
+      select {kind}, unnest({entries.map(entry => entry.id)}::bigint[]),
+        unnest({entries.filter_map(entry => entry.customer)}::text[]), {id}, {stamp.recorded_at}
       """)
   }
 
@@ -123,14 +126,18 @@ fn add_replacement(clerk: Clerk, edit tx: Tx, new: NewCorrection, stamp: Stamp) 
   }
 }
 
-fn existing_ids(edit tx: Tx, permit: Permit, ids: [Int]) -> List<Int> {
-  match permit.kind {
-    :grant => tx.all<Int>("select id from {access.grants()} where id = any({ids})")
-    :withdrawal => tx.all<Int>("select id from {access.withdrawals()} where id = any({ids})")
-    :message =>
-      tx.all<Int>("select id from {access.messages_to_correct(permit)} where id = any({ids})")
-    :wording => tx.all<Int>("select id from {access.wordings()} where id = any({ids})")
+// A wording has no customer.
+data Entry is Row { id: Int, customer: Text? }
+
+fn find_entries(edit tx: Tx, permit: Permit, ids: [Int]) -> List<Entry> {
+  entries: sql.Rows<Entry> = match permit.kind {
+    :grant => "select id, customer from {access.grants()}"
+    :withdrawal => "select id, customer from {access.withdrawals()}"
+    :message => "select id, customer from {access.messages_to_correct(permit)}"
+    :wording => "select id, null::text as customer from {access.wordings()}"
   }
+
+  tx.all<Entry>("select * from {entries} where id = any({ids})")
 }
 
 fn is_any_struck_out(edit tx: Tx, kind: Kind, ids: [Int]) -> Bool {

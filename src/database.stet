@@ -179,9 +179,11 @@ pub Migrations is db.Schema {
         create table strike (
           kind text not null,
           entry_id bigint not null,
+          customer text collate "C" not null,
           correction_id bigint not null references correction,
           recorded_at timestamptz not null,
           primary key (kind, entry_id));
+        create index strike_by_customer on strike (customer, kind);
         create trigger moves_the_clock after insert on correction
           execute function require_clock_move();
         create trigger moves_the_clock after insert on strike execute function require_clock_move()

@@ -1,8 +1,10 @@
 // Loads the facts that decisions need.
 
+import sql
 import server/db
 import ./access
 import ./consent { Contact, Facts, Grant, Withdrawal, Wording }
+import ./corrections { Kind }
 import ./ledger { Settled }
 
 // This many grants and withdrawals fit in a request's memory, even with the longest ids.
@@ -63,16 +65,19 @@ fn load_whole(contacts: [Contact], known: Settled, room: Int?) -> Facts? {
 
   // A limit of null is no limit. Each stands outside a materialized query, since Postgres would
   // otherwise choose a plan for getting a few rows, which doubles an ordinary page's time.
+  //
+  // For a left join, it may go through all the strikes again for each fact. It never does for a
+  // full join, which `id is not null` would let it turn back into a left one.
   grants = db.all<Grant>("""
     with found as materialized (
       select id, customer, purpose, channel, wording_id, made_at, expires_at, recorded_at
       from {access.grants()}
       where recorded_at <= {known.at} and (customer, purpose, channel) in (
         select * from unnest({customers}::text[], {purposes}::text[], {channels}::text[])))
-    select page.*, strike.recorded_at as corrected_at
+    select page.*, corrected_at
     from (select * from found limit {room.map(most => most + 1)}) as page
-      left join {access.strikes()}
-        on kind = 'grant' and entry_id = id and strike.recorded_at <= {known.at}
+      full join {strikes(:grant, customers, known)} on entry_id = id
+    where num_nulls(id) = 0
     """)
   if room is some(most) and grants.size > most { return none }
 
@@ -86,10 +91,10 @@ fn load_whole(contacts: [Contact], known: Settled, room: Int?) -> Facts? {
         where withdrawal.customer = contact.customer
           and (withdrawal.purpose is null or withdrawal.purpose = contact.purpose)
           and (withdrawal.channel is null or withdrawal.channel = contact.channel)))
-    select page.*, strike.recorded_at as corrected_at
+    select page.*, corrected_at
     from (select * from found limit {room.map(most => most - grants.size + 1)}) as page
-      left join {access.strikes()}
-        on kind = 'withdrawal' and entry_id = id and strike.recorded_at <= {known.at}
+      full join {strikes(:withdrawal, customers, known)} on entry_id = id
+    where num_nulls(id) = 0
     """)
   if room is some(most) and grants.size + withdrawals.size > most { return none }
 
@@ -104,4 +109,13 @@ fn load_whole(contacts: [Contact], known: Settled, room: Int?) -> Facts? {
     where recorded_at <= {known.at}
     """)
   Facts(wordings, grants, withdrawals)
+}
+
+data Strike is sql.Row { entry_id: Int, corrected_at: Moment }
+
+fn strikes(kind: Kind, customers: [Text], known: Settled) -> sql.Rows<Strike> {
+  """
+    select entry_id, recorded_at as corrected_at from {access.strikes()}
+    where kind = {kind} and customer = any({customers}::text[]) and recorded_at <= {known.at}
+    """
 }

@@ -952,8 +952,8 @@ fn inserts(offset: Duration) -> List<(Text, Sql)> {
     (
       "strike",
       """
-        insert into strike (kind, entry_id, recorded_at, correction_id)
-        values ('grant', 1, {stamp})
+        insert into strike (kind, entry_id, customer, recorded_at, correction_id)
+        values ('grant', 1, 'ann', {stamp})
         """,
     ),
   ]

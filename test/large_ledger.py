@@ -72,13 +72,34 @@ def fill_the_ledger():
         insert into message (campaign, customer, purpose, channel, sent_at, recorded_at, recorded_by)
         select 'k' || n / 1000, 'c' || n, 'news', 'email',
           '2020-04-01Z'::timestamptz + n * interval '1 second', {everyone};
-        insert into correction (kind, ids, reason, recorded_at, recorded_by)
-        select kind, array[n], 'typo', settled_at, 1
-        from ledger_clock, generate_series(1, {CUSTOMERS}, 10) as n,
-          unnest(array['grant', 'withdrawal', 'message']) as kind;
-        insert into strike (kind, entry_id, correction_id, recorded_at)
-        select kind, ids[1], id, recorded_at from correction;
-        analyze consent_grant, withdrawal, message, correction, strike
+        insert into consent_grant
+          (customer, purpose, channel, wording_id, made_at, expires_at, recorded_at, recorded_by)
+        select 'renewer', 'news', 'email', 1, '2020-02-01Z', '9999-01-01Z', {everyone} limit 30;
+        insert into withdrawal (customer, made_at, recorded_at, recorded_by)
+        select 'renewer', '2020-03-01Z', {everyone} limit 30;
+        analyze consent_grant, withdrawal, message
+        """)
+
+
+def make_the_first_corrections():
+    """They're too few for Postgres to analyze their table, so it plans without knowing of them."""
+    with server():
+        for kind in ["grant", "withdrawal"]:
+            call("/corrections", {"kind": kind, "ids": [*range(2, 200, 10)], "reason": "typo"})
+
+
+def strike_out_every_tenth_entry():
+    sql(f"""
+        update ledger_clock set settled_at = settled_at + interval '1 microsecond';
+        with added as (
+          insert into correction (kind, ids, reason, recorded_at, recorded_by)
+          select kind, array[n], 'typo', settled_at, 1
+          from ledger_clock, generate_series(1, {CUSTOMERS}, 10) as n,
+            unnest(array['grant', 'withdrawal', 'message']) as kind
+          returning *)
+        insert into strike (kind, entry_id, customer, correction_id, recorded_at)
+        select kind, ids[1], 'c' || ids[1], id, recorded_at from added;
+        analyze correction, strike
         """)
 
 
@@ -124,7 +145,19 @@ REQUESTS = [
     ("/withdrawals", {**NEWS, "customer": "c30000", "made_at": "now"}),
 ]
 
+
+def check(requests):
+    costs = [(rows_read_by(path, body), path, body) for path, body in requests]
+    too_costly = [cost for cost in costs if cost[0] > MOST_ROWS]
+    assert not too_costly, too_costly
+
+
 fill_the_ledger()
-costs = [(rows_read_by(path, body), path, body) for path, body in REQUESTS]
-too_costly = [cost for cost in costs if cost[0] > MOST_ROWS]
-assert not too_costly, too_costly
+make_the_first_corrections()
+check([
+    ("/decisions", {**NEWS, "customer": "renewer"}),
+    ("/recipient-lists", {**NEWS, "at": "now", "limit": 10}),
+])
+
+strike_out_every_tenth_entry()
+check(REQUESTS)
