@@ -5,7 +5,12 @@ keeps what was true then apart from what staff knew.
 
 Every fact has the time that it happened and the time that it was recorded, and is never changed.
 Every question has two times as well: `at`, the moment of the contact, and `known_at`, the moment
-whose knowledge to use. NOTES.md has the rules and the open questions.
+whose knowledge to use. A mistake is put right by a correction, which is one more fact, so the record
+still shows what staff believed before. NOTES.md has the rules and the open questions.
+
+**Nothing is ever erased,** not even an entry that's struck out. So keep personal details out of
+customer ids, evidence and reasons. Use an account number or a form's number, and keep names and
+addresses in a system that can erase them.
 
 ## Running it
 
@@ -16,6 +21,7 @@ Postgres 14 or later has to be installed.
 
 `stet release` builds out/main, which also needs DATABASE_URL. HOST and PORT say where it listens,
 and HOSTS lists the names that it answers to. Any number of copies can share a database.
+A copy from before corrections would ignore them, so stop all of those before making the first one.
 
 Two mistakes don't mend themselves:
 
@@ -47,6 +53,11 @@ post /messages '{"campaign": "winter", "purpose": "news", "channel": "email",
 post /withdrawals '{"customer": "ann", "made_on": "2026-12-01", "utc_offset": "+01:00",
   "evidence": "letter 17"}'
 post /audits '{"campaign": "winter"}'
+
+# The letter was really from Anne. Once that's corrected, the message is permitted.
+post /corrections '{"kind": "withdrawal", "ids": [1], "reason": "letter 17 was misread",
+  "replacement": {"customer": "anne", "made_on": "2026-12-01", "utc_offset": "+01:00"}}'
+post /audits '{"campaign": "winter"}'
 ```
 
 ## Routes
@@ -59,11 +70,12 @@ Send a bearer token and JSON. A `?` marks an optional field. An admin may use ev
 | `POST /grants` | clerk | `customer`, `purpose`, `channel`, `wording_id`, `made_at`, `expires_at`, `evidence?` |
 | `POST /withdrawals` | clerk | `customer`, `purpose?`, `channel?`, `evidence?`, and either `made_at` or `made_on` with `utc_offset`. With no purpose or no channel, it's for all of them |
 | `POST /messages` | marketer | `campaign`, `purpose`, `channel`, `sent_at`, `customers` (up to 1,000) |
+| `POST /corrections` | clerk for grants, otherwise admin | `kind`, `ids` (up to 1,000), `reason` (up to 2,000 characters), `replacement?`, and for a wording `is_substantial` |
 | `POST /decisions` | any | `customer`, `purpose`, `channel`, `at?`, `known_at?` |
 | `POST /recipient-lists` | any | `purpose`, `channel`, `at`, `known_at?`, `limit?` |
 | `POST /audits` | auditor | `campaign?`, `customer?`, `sent_from?`, `sent_before?`, `known_at?`, `limit?` |
-| `GET /wordings`, `/grants?customer=`, `/withdrawals?customer=` | any | `limit?`, and `after?`, which is the last page's `next` |
-| `GET /wordings/:id`, `/grants/:id`, `/withdrawals/:id` | any | |
+| `GET /wordings`, `/grants?customer=`, `/withdrawals?customer=`, `/corrections` | any | `limit?`, and `after?`, which is the last page's `next` |
+| `GET /wordings/:id`, `/grants/:id`, `/withdrawals/:id`, `/corrections/:id` | any | |
 | `POST /accounts`, `GET /accounts` | admin | To add one: `name`, `role` |
 | `POST /accounts/:id/token`, `DELETE /accounts/:id/token` | admin | Replaces or revokes the account's token |
 | `GET /healthz` | no token | |
@@ -79,31 +91,51 @@ Send a bearer token and JSON. A `?` marks an optional field. An admin may use ev
   begun gets 422. No other route takes a day.
 - **A withdrawal's reply** has `grants_covered`, and 0 may mean a misspelled customer. It counts the
   grants already entered for exactly that customer, within its purpose and channel, and made at or
-  before its `made_at`. Those that had expired or been withdrawn count too.
+  before its `made_at`. Those that had expired or been withdrawn count too, but not those that are
+  struck out.
 - **A decision's** `outcome` is `permitted`, `no_grant`, `withdrawn`, `expired`, `wording_changed` or
   `not_in_wording` (the agreed wording hasn't taken effect). Its `grant_id`, and its `withdrawal_id`
   or `new_wording_id`, lead to the evidence.
-- **An audit** puts each message under `permitted`, `forbidden` or `forbidden_in_hindsight`, with two
-  decisions: `as_known_when_sent` and `in_hindsight`.
+- **An audit** puts each message under `permitted`, `forbidden`, `forbidden_in_hindsight` or
+  `struck_out`, with two decisions: `as_known_when_sent` and `in_hindsight`.
 - **To get an answer again,** send the `at` and `known_at` that came with it.
 - **Lists and audits come in pages.** While a reply has a `next`, post that to the same route. A
   list's page considers up to 1,000 customers, so it can be short or empty and still have a `next`.
 - **Long histories make shorter pages.** A page stops before its `limit` only if it would need over
   150,000 grants and withdrawals, or if an audit would go through over 2 million, counting a
   customer's history once for each of their messages.
-- **One customer's history** for a purpose and channel can have 200,000 grants and withdrawals. More
-  are still accepted, but from about 250,000 that customer's decision can get 500 for lack of memory,
-  as can the page that starts with them. To get past them in a list, send their id as `after`.
+- **One customer's history** for a purpose and channel can have 200,000 grants and withdrawals,
+  counting those that are struck out. More are still accepted, but from about 250,000 that customer's
+  decision can get 500 for lack of memory, as can the page that starts with them. To get past them in
+  a list, send their id as `after`.
 - **To retry a write safely,** send the same `Idempotency-Key` header, within a day.
 - **Errors** are `{"error": …}`. Malformed input gets 400, and an impossible fact or question gets 422
   with a `code`.
+
+## Corrections
+
+A correction counts for every `known_at` from its `recorded_at` on, whatever `at` is asked about. Its
+`kind` says what its `ids` are.
+
+| `kind` | What it does |
+|-|-|
+| `grant`, `withdrawal` | Strikes them out, as never having happened. They still read back, with a `correction_id` |
+| `message` | Strikes them out, as never sent. An audit gives their ids, and then has them under `struck_out`, with a `correction_id` in each `message` |
+| `wording` | Sets one wording's `is_substantial`, as if it had always been so. It reads back with that value, and its latest `correction_id` |
+
+- **Striking out can't be undone,** but the fact can be entered again. A wording can be corrected again.
+- **A `replacement`** may come with a single grant or withdrawal, and is a body for that kind's own
+  route. It's recorded at the same moment as the correction. The reply's `replacement` is what that
+  route would answer, and the correction reads back with a `replacement_id`.
+- **A refused correction saves nothing.** A malformed one gets 400. After that come 422
+  `unknown_entry`, then 409 `already_corrected`, and then the replacement's own refusal.
 
 ## What's proved, and what isn't
 
 ### Proved
 
 These hold for any wordings, grants and withdrawals that the database returns, counting only what was
-recorded by `known_at`. src/rules.stet defines the terms.
+recorded by `known_at` and hadn't been corrected by then. src/rules.stet defines the terms.
 
 - **Loading.** No row that the queries return is lost or invented on its way to a decision. If
   there are more than a page has room for, none of them is used, and the facts are loaded again for
@@ -122,10 +154,15 @@ recorded by `known_at`. src/rules.stet defines the terms.
 - **Asking again.** Neither the order of the facts, nor anything recorded later, nor other customers'
   facts can change a decision, its reason or its ids. That takes grants to have unique ids, as the
   primary key ensures. Nor can they change a list of the same customers, or its `grant_id`s.
-- **Audits.** Each message that's found for a page is in exactly one group. That's `permitted` if
-  it's permitted in hindsight, or else `forbidden_in_hindsight` if it was permitted by what staff knew
-  when they sent it, or else `forbidden`. Both of its decisions are right in all the ways above.
-  Later news never moves a message that staff knew as permitted into `forbidden`.
+- **Audits.** Each message that's found for a page is in exactly one group. That's `struck_out` if it
+  was found with a correction, or else `permitted` if it's permitted in hindsight, or else
+  `forbidden_in_hindsight` if it was permitted by what staff knew when they sent it, or else
+  `forbidden`. Both of its decisions are right in all the ways above. Neither later news nor a later
+  correction moves a message that staff knew as permitted into `forbidden`.
+- **Corrections.** For a `known_at` before it, a correction changes no decision, and no list of the
+  same customers. From then on, both are as if the entries had been right from the start, and no
+  decision names a struck-out grant or withdrawal. Finding when each entry was corrected, and which
+  values a wording has had, is only tested.
 
 Some of the handling of time is proved too (src/ledger.stet). The check on an entry's date refuses
 just the dates after its time of recording, and just the days that haven't begun by then. The moment
@@ -141,7 +178,8 @@ handler is given. They're about calls that finish, and a request can still run o
 
 ### Checked by the database on every write
 
-- No fact is updated or deleted.
+- No fact is updated or deleted. Here and below, a correction is a fact too.
+- No entry is struck out twice.
 - The clock for times of recording never goes back, and can't be deleted.
 - A new fact's time of recording is one that its own transaction moved the clock on to. So it's later
   than every `known_at` that has been answered.
@@ -151,7 +189,9 @@ That goes for any route or program, but whoever owns the database can turn the c
 
 ### Only tested
 
-- The SQL that finds the right customers, facts and messages, and that saves what was sent.
+- The SQL that finds the right customers, facts, messages and corrections, and that saves what was sent.
+- That a correction and its replacement are saved together or not at all, and its refusals.
+- That a struck-out message is still found for an audit, and isn't struck out for an earlier `known_at`.
 - That pages add up to the same answer however they're cut, and that long histories fit in a
   request's memory and time. slow/daily_renewals.py tries a million grants, outside the gate.
 - The count in `grants_covered`, including while grants are being entered.
@@ -164,5 +204,6 @@ That goes for any route or program, but whoever owns the database can turn the c
 - That no reply shows consent to someone without a token, or a token to other staff.
 
 The tests compare decisions, lists and audits with a plain model, over a week in which news comes
-late. They also have crashes, lost replies, a clock that's set back, and two real servers that race.
+late and mistakes are corrected. They also have crashes, lost replies, a clock that's set back, and
+two real servers that race.
 The gate's simulation tries about half of its 589 single faults.
