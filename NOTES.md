@@ -1,17 +1,24 @@
 # Notes
 
 ## Open questions
-- **Where does a struck-out message's `correction_id` go?** The ticket gives it to "a message in an
-  audit", so it's in the finding's `message`, and not beside the two decisions.
+- **Should a `known_at` from before the upgrade follow the new rule for substantial wordings?** The
+  ticket applies that rule to the wordings already entered, but a list that was given under the old one
+  would then change, against rule 5. So the upgrade counts as a correction does, for every `known_at`
+  from its own moment on, whatever `at` is asked about. An earlier `known_at` keeps the old rule.
+  That goes for decisions and audits too, so that they still explain those lists, and an audit's pages
+  still add up (rule 11). So a message sent before the upgrade can be `permitted`, with
+  `wording_changed` as what staff knew when they sent it.
 
 ## Rules that must always hold
-In rules 1 to 4, 9 and 10, an entry counts as corrected by then: one that's struck out never happened.
+In rules 1 to 4, 9, 10 and 16, an entry counts as corrected by then: one that's struck out never
+happened.
 
 1. Nobody may be contacted without an unexpired grant of their own for that purpose and channel, and
    everybody who has one may be, unless a rule below stops it.
 2. A withdrawal beats every grant made before it, whatever order they were entered in.
 3. Agreeing to old wording never covers a purpose added later.
-4. After a substantial change to the wording, nobody may be contacted until they agree afresh.
+4. After a substantial change to the wording for a purpose, nobody may be contacted for that purpose
+   until they agree afresh.
 5. Asking what was known at a past moment always returns the same recipient list, with the same
    grant as the evidence for each recipient.
 6. Staff are never blamed for news that came after they sent a message, and a message that the
@@ -29,6 +36,7 @@ In rules 1 to 4, 9 and 10, an entry counts as corrected by then: one that's stru
 14. No correction makes a message vanish from an audit, or blames staff for trusting an entry that
     hadn't been corrected when they sent it.
 15. A refused correction saves nothing, no entry is struck out twice, and nothing is ever erased.
+16. A later wording that leaves a purpose out never brings back a grant that was ended for it.
 
 ## Other rules
 The owner has settled these:
@@ -36,8 +44,10 @@ The owner has settled these:
 - A planned date is a moment, and a withdrawal beats a grant that was made at the same moment.
 - A withdrawal is refused until a wording names its purpose.
 - Neither a shorter renewal nor a wording that drops a purpose ends a grant.
-- Staff set each grant's expiry, and say which wording is substantial. There is one series of
-  wordings, so a substantial change applies to every purpose.
+- Staff set each grant's expiry, and say which wording is substantial.
+- A substantial wording ends the grants on older wording only for the purposes that it names. A grant
+  for another purpose counts, even if it's made on the older wording after the change.
+- `new_wording_id` is the latest substantial wording in effect that names the purpose.
 - Tokens outlast the admin who issued them, and a clock that was set far ahead isn't undone.
 - A withdrawal that covers no grant is accepted, since the grant may be entered later.
 - Only a withdrawal may be dated by a day. It counts as made in that day's last microsecond, or when
@@ -47,6 +57,7 @@ The owner has settled these:
 - Striking out can't be undone, but the fact can be entered again.
 - A wording is never struck out. Only its `is_substantial` is corrected, and the latest correction
   known stands.
+- A struck-out message's `correction_id` is inside the finding's `message`.
 
 The rest are the program's own:
 - The service is for one organization. All of its staff may read every customer's consent.
@@ -63,7 +74,7 @@ The rest are the program's own:
 - Wordings are ordered by when they take effect, which may be past or future. A second wording for
   the same moment gets 409.
 - A wording that isn't substantial ends no grant, and a new grant on the older wording still counts.
-- A grant on superseded wording is recorded, but permits nothing.
+- A grant on wording that's superseded for its purpose is recorded, but permits nothing.
 - A customer may agree to wording once it's entered or in effect. The grant counts once it's in effect.
 - A grant is refused if its wording doesn't name its purpose.
 - Staff are taken to know all that was entered by the time a message was sent, even after its list
