@@ -22,6 +22,10 @@ pub data Wording is Row {
   effective_at: Moment,
   recorded_at: Moment,
   corrected_at: Moment? = none,
+
+  // A substantial wording used to end the grants for every purpose. One that was entered in those
+  // days still does for a `known_at` before this, so that the lists of that time can be repeated.
+  ends_all_until: Moment? = none,
 }
 
 pub data Grant is Row {
@@ -78,7 +82,7 @@ pub fn decide(
     .filter(grant => grant.bears_on(contact, known_at))
     .sorted_by(grant => (grant.made_at, grant.id))
   withdrawal = last_withdrawal(history.withdrawals, contact, known_at)
-  change = last_substantial_change(wordings, contact.at, known_at)
+  change = last_substantial_change(wordings, contact, known_at)
 
   var decision = Decision { outcome: :no_grant }
   for index, grant in grants {
@@ -285,24 +289,23 @@ fn last_withdrawal(withdrawals: [Withdrawal], contact: Contact, known_at: Moment
   last
 }
 
-fn last_substantial_change(wordings: [Wording], at: Moment, known_at: Moment) -> Event? {
+fn last_substantial_change(wordings: [Wording], contact: Contact, known_at: Moment) -> Event? {
   claim every wording in wordings {
-    if wording.is_substantial and rules.has_begun(wording, at, known_at) {
+    if rules.is_change_for(wording, contact, known_at) {
       result is some(found) and (wording.effective_at, wording.id) <= (found.at, found.id)
     }
   }
 
   claim if result is some(found) {
     any wording in wordings {
-      wording.is_substantial
-        and rules.has_begun(wording, at, known_at)
+      rules.is_change_for(wording, contact, known_at)
         and found == Event { id: wording.id, at: wording.effective_at }
     }
   }
 
   var last: Event? = none
   for wording in wordings {
-    if wording.is_substantial and wording.has_taken_effect(at, known_at) {
+    if wording.has_taken_effect(contact.at, known_at) and wording.ends(contact.purpose, known_at) {
       last = later(last, Event { id: wording.id, at: wording.effective_at })
     }
   }
@@ -364,6 +367,12 @@ fn Withdrawal.bears_on(self, contact: Contact, known_at: Moment) -> Bool {
 
 fn Wording.has_taken_effect(self, at: Moment, known_at: Moment) -> Bool {
   is_believed(@recorded_at, @corrected_at, known_at) and @effective_at <= at
+}
+
+// Whether it ends this purpose's grants on older wording, once it has taken effect.
+fn Wording.ends(self, purpose: Text, known_at: Moment) -> Bool {
+  @is_substantial
+    and (@purposes.has(purpose) or (@ends_all_until is some(until) and known_at < until))
 }
 
 fn Wording.covers(self, grant: Grant) -> Bool {

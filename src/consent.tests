@@ -133,6 +133,22 @@ test "only a substantial change needs a fresh agreement, and an old form isn't o
   expect decide(wordings, history, news(70), much_later).outcome == :permitted
 }
 
+test "a change from before the upgrade ends other purposes' grants only for a known_at before it" {
+  change = Wording {
+    ..wording(2, on: 20, is_substantial: true),
+    purposes: ["offers"],
+    ends_all_until: day(50),
+  }
+
+  wordings = [wording(1, on: 0), change]
+  history = History { grants: [grant(1, on: 10)] }
+  contact = news(each(30, 60))
+  expect decide(wordings, history, contact, known_at: day(50) - 1us)
+    == Decision { outcome: :wording_changed, grant_id: 1, new_wording_id: 2 }
+  expect decide(wordings, history, contact, known_at: day(50))
+    == Decision { outcome: :permitted, grant_id: 1 }
+}
+
 test "a purpose is covered only by wording that names it, once that takes effect" {
   wordings = [wording(1, on: 0), Wording { ..wording(2, on: 20), purposes: ["news", "offers"] }]
   on_old = History { grants: [Grant { ..grant(1, on: 10), purpose: "offers" }] }

@@ -195,5 +195,23 @@ pub Migrations is db.Schema {
     db_rules.on_insert("strike_is_not_backdated", "strike", is_stamped),
     db_rules.on_update("strike_is_final", "strike", "false"),
     db_rules.on_delete("strike_is_kept", "strike", "false"),
+    // From here on, a substantial wording ends only the grants for its own purposes. The wordings
+    // so far get this moment, which is stamped as a fact is, so it's later than every `known_at`
+    // that has been answered. They get it as a default, since no wording can be updated. An older
+    // build would give other lists for a later `known_at`.
+    db.step(
+      "narrow_substantial_wordings",
+      """
+        do $$
+        declare upgraded_at timestamptz;
+        begin
+          update ledger_clock set settled_at = greatest(now(), settled_at + interval '1 microsecond')
+          where exists (select from wording) returning settled_at into upgraded_at;
+          execute format(
+            'alter table wording add column ends_all_until timestamptz default %L', upgraded_at);
+        end $$;
+        alter table wording alter column ends_all_until drop default
+        """,
+    ).block_rollback(),
   ]
 }

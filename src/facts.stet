@@ -101,9 +101,11 @@ fn load_whole(contacts: [Contact], known: Settled, room: Int?) -> Facts? {
   wordings = db.all<Wording>("""
     select *, lead(recorded_at) over (partition by id order by recorded_at) as corrected_at
     from (
-      select id, purposes, is_substantial, effective_at, recorded_at from {access.wordings()}
+      select id, purposes, is_substantial, effective_at, recorded_at, ends_all_until
+      from {access.wordings()}
       union all
-      select wording.id, purposes, correction.is_substantial, effective_at, correction.recorded_at
+      select wording.id, purposes, correction.is_substantial, effective_at, correction.recorded_at,
+        ends_all_until
       from {access.wordings()} join {access.corrections()} on kind = 'wording' and ids[1] = wording.id
       ) as version
     where recorded_at <= {known.at}

@@ -1698,6 +1698,191 @@ test "a database from before corrections keeps its facts, and they can be correc
   })
 }
 
+// ## Which grants a substantial change ends
+
+const in_september: Str = "2026-09-01T00:00:00Z"
+const in_october: Str = "2026-10-01T00:00:00Z"
+const in_november: Str = "2026-11-01T00:00:00Z"
+
+fn enter_both_grants(customer: Str, on: Str = in_february) {
+  for purpose in ["news", "offers"] { _ = enter("/grants", grant(customer, on, in_2036, purpose)) }
+}
+
+fn enter_change(from: Str, purposes: [Text]) {
+  _ = enter("/wordings", wording(from, purposes, is_substantial: true))
+}
+
+// Returns the decisions as "news | offers". Each is its outcome, and then any new wording's id.
+fn both_outcomes(customer: Str, at: Str = "now", known_at: Str = "now") -> Text {
+  ["news", "offers"]
+    .map(purpose => {
+      reply = ask(customer, at, known_at, purpose)
+      outcome = reply.text_at("decision.outcome")
+      if reply.contains("new_wording_id") {
+        "{outcome} {reply.int_at("decision.new_wording_id")}"
+      } else {
+        outcome
+      }
+    })
+    .join(" | ")
+}
+
+// Returns the recipients as "news | offers".
+fn both_lists() -> Text {
+  "{names(list("now"))} | {names(list("now", purpose: "offers"))}"
+}
+
+test "a substantial change ends the grants for its own purpose, and no others" {
+  with_wording_of_2026(() => {
+    enter_both_grants("ann")
+    enter_change(in_september, ["offers"])
+    expect list("now").json_at("recipients") == `[{"customer":"ann","grant_id":1}]`
+    expect both_lists() == "ann | "
+    expect both_outcomes("ann") == "permitted | wording_changed 2"
+    expect both_outcomes("ann", at: "2026-08-31T23:59:59Z") == "permitted | permitted"
+
+    _ = enter("/grants", grant("ann", in_october, in_2036, "offers", wording_id: 2))
+    expect list("now", purpose: "offers").json_at("recipients")
+      == `[{"customer":"ann","grant_id":3}]`
+  })
+}
+
+test "each purpose has its own latest change, and another's brings no grant back" {
+  with_wording_of_2026(() => {
+    enter_both_grants("bo")
+    enter_change(in_september, ["offers"])
+    enter_change(in_november, ["news"])
+    expect both_outcomes("bo") == "wording_changed 3 | wording_changed 2"
+    expect both_outcomes("bo", at: in_october) == "permitted | wording_changed 2"
+  })
+}
+
+test "a grant on the older wording counts for another purpose, even if it's made after the change" {
+  with_wording_of_2026(() => {
+    enter_change(in_september, ["offers"])
+    enter_both_grants("cy", on: in_october)
+    expect both_outcomes("cy") == "permitted | wording_changed 2"
+  })
+}
+
+test "an audit forbids only the messages for a purpose whose wording changed" {
+  with_wording_of_2026(() => {
+    enter_both_grants("di")
+    enter_change(in_september, ["offers"])
+    for purpose in ["news", "offers"] {
+      _ = enter("/messages", sent(["di"], on: "now", purpose: purpose))
+    }
+
+    found = audit()
+    expect groups(found) == "di | di | "
+    expect found.text_at("permitted.0.message.purpose") == "news"
+    expect found.text_at("forbidden.0.message.purpose") == "offers"
+    for decision in ["as_known_when_sent", "in_hindsight"] {
+      expect found.text_at("permitted.0.{decision}.outcome") == "permitted"
+      expect found.text_at("forbidden.0.{decision}.outcome") == "wording_changed"
+    }
+  })
+}
+
+test "a wording that's substantial by a correction ends only its own purposes' grants" {
+  with_wording_of_2026(() => {
+    enter_both_grants("ed")
+    _ = enter("/wordings", wording(in_september, ["offers"]))
+    expect both_lists() == "ed | ed"
+    _ = enter("/corrections", reclassifying(2, is_substantial: true))
+    expect both_lists() == "ed | "
+    _ = enter("/corrections", reclassifying(2, is_substantial: false))
+    expect both_lists() == "ed | ed"
+  })
+}
+
+test "a change for a new purpose ends no grant, and one that names every purpose ends them all" {
+  with_wording_of_2026(() => {
+    enter_both_grants("flo")
+    enter_change(in_september, ["survey"])
+    expect both_outcomes("flo") == "permitted | permitted"
+    enter_change(in_november, ["news", "offers", "survey"])
+    expect both_outcomes("flo") == "wording_changed 3 | wording_changed 3"
+  })
+}
+
+// Starts on a database from when a substantial change ended every grant. Gus has both grants, and
+// wording 2 is a substantial change for offers. The old build has answered for `known_at`s up to
+// `last_answered`.
+fn with_old_database(last_answered: Str, more: [Sql] = [], scene: fn()) {
+  old_facts: Sql = """
+    with clock as (update ledger_clock set settled_at = '2027-02-01Z' returning settled_at),
+      added as (
+        insert into wording (text, purposes, is_substantial, effective_at, recorded_at, recorded_by)
+        select 'May we?', purposes, is_substantial, effective_at::timestamptz, settled_at, 1
+        from clock, (values
+          (array['news', 'offers'], false, '2026-01-01Z'), (array['offers'], true, '2026-09-01Z')
+          ) as given (purposes, is_substantial, effective_at)
+        returning *)
+    insert into consent_grant
+      (customer, purpose, channel, wording_id, made_at, expires_at, recorded_at, recorded_by)
+    select 'gus', unnest(purposes), 'email', id, '2026-02-01T10:00Z', '2036-01-01Z', recorded_at, 1
+    from added where id = 1
+    """
+  answered: Sql = "update ledger_clock set settled_at = {parsed(moment(last_answered))}"
+  fourth_release = database.Migrations.steps[..35]
+  test_db.run(main, fourth_release, inserts: [old_facts] + more + [answered], scene)
+}
+
+test "an upgrade brings back the customers whom a change for another purpose had cut off" {
+  with_old_database(last_answered: "02-01", () => {
+    expect list("now").json_at("recipients") == `[{"customer":"gus","grant_id":1}]`
+    expect both_lists() == "gus | "
+    expect both_outcomes("gus", at: in_october) == "permitted | wording_changed 2"
+  })
+}
+
+test "an upgrade changes no earlier answer, even if the clock has been set back" {
+  last_answered: Str = each("02-20", "03-20")
+  with_old_database(last_answered, () => {
+    first = list("now")
+    expect names(first) == "gus"
+    expect names(list("now", known_at: last_answered)) == ""
+    expect both_outcomes("gus", known_at: last_answered) == "wording_changed 2 | wording_changed 2"
+
+    // Nor does a restart, or a correction of the old wording, move the upgrade.
+    kill()
+    start([])
+    _ = enter("/corrections", reclassifying(2, is_substantial: false))
+    _ = enter("/corrections", reclassifying(2, is_substantial: true))
+    expect both_lists() == "gus | " and is_repeatable(first)
+    expect names(list("now", known_at: last_answered)) == ""
+  })
+}
+
+test "an upgrade keeps what staff knew of a wording that had been corrected" {
+  corrected: Sql = """
+    with clock as (update ledger_clock set settled_at = settled_at + {24h} returning settled_at)
+    insert into correction (kind, ids, reason, is_substantial, recorded_at, recorded_by)
+    select 'wording', array[2], 'a mistake',
+      (select count(*) = 1 from correction), settled_at, 1 from clock
+    """
+  with_old_database(last_answered: "02-20", more: [corrected, corrected], () => {
+    expect both_outcomes("gus", known_at: "02-02") == "permitted | permitted"
+    expect both_outcomes("gus", known_at: "02-03") == "wording_changed 2 | wording_changed 2"
+    expect both_outcomes("gus") == "permitted | wording_changed 2"
+  })
+}
+
+test "a message from before an upgrade is judged by the new rule, beside what staff were told" {
+  message: Sql = """
+    with clock as (update ledger_clock set settled_at = '2027-02-10Z' returning settled_at)
+    insert into message (campaign, customer, purpose, channel, sent_at, recorded_at, recorded_by)
+    select 'spring', 'gus', 'news', 'email', settled_at, settled_at, 1 from clock
+    """
+  with_old_database(last_answered: "02-20", more: [message], () => {
+    expect groups(audit_as_of(moment("02-20"))) == " | gus | "
+    found = audit()
+    expect groups(found) == "gus |  | "
+    expect found.text_at("permitted.0.as_known_when_sent.outcome") == "wording_changed"
+  })
+}
+
 // ## What stays hidden
 
 test "nobody without a working token can tell that a customer has withdrawn" {
@@ -1795,7 +1980,7 @@ fn model_grant(entries: [Entry], person: Person, mailing: Mailing) -> Int? {
     for entry in entries {
       if entry.news is :yes(yes) and yes.on == today { held.push((entry.id, yes)) }
       if entry.news is :form(form) and form.on == today and form.is_substantial {
-        oldest_good_form = today
+        if form.has_offers or mailing.topic == :news { oldest_good_form = today }
       }
     }
 

@@ -30,7 +30,7 @@ pub spec fn allows(
   agrees_to(grant, contact, known_at)
     and contact.at < grant.expires_at
     and not is_withdrawn(grant, withdrawals, contact, known_at)
-    and has_good_wording(grant, wordings, contact.at, known_at)
+    and has_good_wording(grant, wordings, contact, known_at)
 }
 
 // A fact counts from when it's recorded until a correction of it is.
@@ -68,9 +68,15 @@ pub spec fn objects_to(withdrawal: Withdrawal, contact: Contact, known_at: Momen
     and (if withdrawal.channel is some(channel) { channel == contact.channel } else { true })
 }
 
-spec fn has_good_wording(grant: Grant, wordings: [Wording], at: Moment, known_at: Moment) -> Bool {
+spec fn has_good_wording(
+  grant: Grant,
+  wordings: [Wording],
+  contact: Contact,
+  known_at: Moment,
+) -> Bool {
   any wording in wordings {
-    backs(wording, grant, at, known_at) and not is_superseded(wording, wordings, at, known_at)
+    backs(wording, grant, contact.at, known_at)
+      and not is_superseded(wording, wordings, contact, known_at)
   }
 }
 
@@ -80,12 +86,27 @@ pub spec fn backs(wording: Wording, grant: Grant, at: Moment, known_at: Moment) 
     and has_begun(wording, at, known_at)
 }
 
-spec fn is_superseded(wording: Wording, wordings: [Wording], at: Moment, known_at: Moment) -> Bool {
+spec fn is_superseded(
+  wording: Wording,
+  wordings: [Wording],
+  contact: Contact,
+  known_at: Moment,
+) -> Bool {
   any newer in wordings {
-    newer.is_substantial
-      and has_begun(newer, at, known_at)
-      and wording.effective_at < newer.effective_at
+    is_change_for(newer, contact, known_at) and wording.effective_at < newer.effective_at
   }
+}
+
+// It's a substantial change that's in effect, for the contact's purpose.
+pub spec fn is_change_for(wording: Wording, contact: Contact, known_at: Moment) -> Bool {
+  wording.is_substantial
+    and has_begun(wording, contact.at, known_at)
+    and (wording.purposes.has(contact.purpose) or is_under_the_old_rule(wording, known_at))
+}
+
+// The knowledge is from when a substantial change applied to every purpose.
+spec fn is_under_the_old_rule(wording: Wording, known_at: Moment) -> Bool {
+  wording.ends_all_until is some(upgraded_at) and known_at < upgraded_at
 }
 
 pub spec fn has_begun(wording: Wording, at: Moment, known_at: Moment) -> Bool {
@@ -162,7 +183,7 @@ pub spec fn is_true_of(
       }
       :wording_changed => any newer in wordings {
         decision.new_wording_id == newer.id
-          and is_last_change(newer, wordings, contact.at, known_at)
+          and is_last_change(newer, wordings, contact, known_at)
           and any agreed in wordings {
             backs(agreed, grant, contact.at, known_at) and agreed.effective_at < newer.effective_at
           }
@@ -186,11 +207,11 @@ pub spec fn is_last_objection(
 pub spec fn is_last_change(
   wording: Wording,
   wordings: [Wording],
-  at: Moment,
+  contact: Contact,
   known_at: Moment,
 ) -> Bool {
-  wording.is_substantial and has_begun(wording, at, known_at) and every other in wordings {
-    if other.is_substantial and has_begun(other, at, known_at) {
+  is_change_for(wording, contact, known_at) and every other in wordings {
+    if is_change_for(other, contact, known_at) {
       (other.effective_at, other.id) <= (wording.effective_at, wording.id)
     }
   }
@@ -289,6 +310,7 @@ pub proof fn old_wording_never_covers_a_new_purpose(
   }
 }
 
+// Nothing here says what the other wordings are, so no later one brings an ended grant back.
 pub proof fn a_substantial_change_needs_a_fresh_agreement(
   facts: Facts,
   contact: Contact,
@@ -298,6 +320,7 @@ pub proof fn a_substantial_change_needs_a_fresh_agreement(
   spec decision = facts.decide(contact, known_at)
 
   require facts.wordings.has(change), change.is_substantial
+  require change.purposes.has(contact.purpose) or is_under_the_old_rule(change, known_at)
   require change.recorded_at <= known_at, change.effective_at <= contact.at
   require not is_corrected(change.corrected_at, known_at)
 
