@@ -1931,10 +1931,10 @@ type Person = ann | bo
 type Topic = news | offers
 type Medium = email | sms
 
-// A form goes by the day that it takes effect.
+// A form goes by the day that it takes effect. With no topic, it names both.
 data Yes { person: Person, topic: Topic, medium: Medium, on: Day, days: Day, form: Day }
 data No { person: Person, topic: Topic?, medium: Medium?, on: Day, is_by_day: Bool = false }
-data Form { on: Day, is_substantial: Bool, has_offers: Bool }
+data Form { on: Day, is_substantial: Bool, topic: Topic? }
 type News = yes(Yes) | no(No) | form(Form)
 
 data Letter { news: News, arrives: OfficeDay }
@@ -1980,7 +1980,7 @@ fn model_grant(entries: [Entry], person: Person, mailing: Mailing) -> Int? {
     for entry in entries {
       if entry.news is :yes(yes) and yes.on == today { held.push((entry.id, yes)) }
       if entry.news is :form(form) and form.on == today and form.is_substantial {
-        if form.has_offers or mailing.topic == :news { oldest_good_form = today }
+        if form.names(mailing.topic) { oldest_good_form = today }
       }
     }
 
@@ -2009,6 +2009,8 @@ fn No.is_about(self, yes: Yes) -> Bool {
   (yes.person, yes.topic, yes.medium) == (@person, @topic else yes.topic, @medium else yes.medium)
 }
 
+fn Form.names(self, topic: Topic) -> Bool { topic == (@topic else topic) }
+
 fn find_form(entries: [Entry], on: Int) -> (Entry, Form)? {
   for entry in entries {
     if entry.news is :form(form) and form.on == on { return (entry, form) }
@@ -2023,7 +2025,7 @@ fn could_have_happened(news: News, earlier: [Entry]) -> Bool {
     :no(_) => true
     :yes(yes) => find_form(earlier, yes.form) is some((entry, form))
       and (form.on <= yes.on or entry.day < yes.on)
-      and (form.has_offers or yes.topic == :news)
+      and form.names(yes.topic)
   }
 }
 
@@ -2031,7 +2033,12 @@ fn could_have_happened(news: News, earlier: [Entry]) -> Bool {
 fn as_request(news: News, earlier: [Entry]) -> (Text, Text) {
   match news {
     :form(form) => {
-      purposes: List<Text> = if form.has_offers { ["news", "offers"] } else { ["news"] }
+      purposes: List<Text> = if form.topic is some(topic) {
+        [topic.name]
+      } else {
+        ["news", "offers"]
+      }
+
       ("/wordings", wording(date(form.on), purposes, form.is_substantial))
     }
     :yes(yes) => {
@@ -2126,7 +2133,7 @@ fn prompt_yes(person: Person, topic: Topic, medium: Medium, on: Day) -> Letter {
 
 // These give the generated letters something to end, and a list a second page.
 const opening: List<Letter> = [
-  Letter { news: :form(Form { on: 1, is_substantial: false, has_offers: true }), arrives: 0 },
+  Letter { news: :form(Form { on: 1, is_substantial: false, topic: none }), arrives: 0 },
   prompt_yes(:ann, :news, :email, on: 2),
   prompt_yes(:bo, :offers, :email, on: 1),
   prompt_yes(:ann, :offers, :sms, on: 1),
@@ -2165,9 +2172,24 @@ test "the model agrees about every kind of withdrawal, entered promptly or late"
 test "the model agrees about a substantial change that's entered early or late" {
   // All four of the opening grants would have been good on day 4, and two of them on day 5.
   (arrives, in_hindsight) = each((0, 0), (6, 4 + 2))
-  change = Form { on: 4, is_substantial: true, has_offers: true }
+  change = Form { on: 4, is_substantial: true, topic: none }
   fresh = Yes { person: :ann, topic: :news, medium: :email, on: 3, days: 5, form: 4 }
   letters = [Letter { news: :form(change), arrives }, Letter { news: :yes(fresh), arrives }]
+  expect compare_with_model(letters) == in_hindsight
+}
+
+test "the model agrees about a change for one purpose, and a later one for the other" {
+  set_time_limit(2m)
+
+  // Ann's grant for news would have been good on days 3 to 5. Of the three for offers, all would
+  // have been good on days 3 and 4, and one on day 5.
+  (first, second, if_late) =
+    each((Topic.news, Topic.offers, 3 + 1), (Topic.offers, Topic.news, 1 + 7))
+  (arrives, in_hindsight) = each((0, 0), (6, if_late))
+  letters = [
+    Letter { news: :form(Form { on: 3, is_substantial: true, topic: first }), arrives },
+    Letter { news: :form(Form { on: 5, is_substantial: true, topic: second }), arrives },
+  ]
   expect compare_with_model(letters) == in_hindsight
 }
 
@@ -2175,7 +2197,7 @@ test "the model agrees about every kind of correction, made promptly or late" {
   set_time_limit(2m)
   no = No { person: :ann, topic: none, medium: :sms, on: 2 }
   letters = [
-    Letter { news: :form(Form { on: 4, is_substantial: true, has_offers: true }), arrives: 0 },
+    Letter { news: :form(Form { on: 4, is_substantial: true, topic: none }), arrives: 0 },
     Letter { news: :no(no), arrives: 2 },
   ]
   for_bo = Yes { person: :bo, topic: :news, medium: :email, on: 2, days: 4, form: 1 }
