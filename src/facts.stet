@@ -35,8 +35,9 @@ pub fn load(contacts: [Contact], known: Settled) -> (Facts, Size) {
   }
 }
 
-// Returns what was known at a settled moment: every wording, and the grants and withdrawals for
-// each contact's customer, purpose and channel. So the result can only decide those contacts.
+// Returns what was known at a settled moment: every wording, with just the contacts' purposes, and
+// the grants and withdrawals for each contact's customer, purpose and channel. So the result can
+// only decide those contacts.
 // Returns none if there are more grants and withdrawals than `room`, and reads just enough to tell.
 fn load_whole(contacts: [Contact], known: Settled, room: Int?) -> Facts? {
   // Every row that the database returns is used. That they're the right rows is only tested.
@@ -98,8 +99,14 @@ fn load_whole(contacts: [Contact], known: Settled, room: Int?) -> Facts? {
     """)
   if room is some(most) and grants.size + withdrawals.size > most { return none }
 
+  // Each decision searches every substantial wording's purposes, so the others are left out.
+  asked_about = Set.of(purposes).keys()
   wordings = db.all<Wording>("""
-    select *, lead(recorded_at) over (partition by id order by recorded_at) as corrected_at
+    select id, is_substantial, effective_at, recorded_at, ends_all_until,
+      array(
+        select named from unnest(version.purposes) as named where named = any({asked_about}::text[])
+        ) as purposes,
+      lead(recorded_at) over (partition by id order by recorded_at) as corrected_at
     from (
       select id, purposes, is_substantial, effective_at, recorded_at, ends_all_until
       from {access.wordings()}

@@ -1806,6 +1806,20 @@ test "a change for a new purpose ends no grant, and one that names every purpose
   })
 }
 
+test "each message on an audit's page finds its own purpose, in wordings that name the most" {
+  with_server(() => {
+    purposes = List.filled_by(200, number => "p{number}")
+    _ = enter("/wordings", wording("01-01", purposes))
+    enter_change("02-01", purposes[100..])
+    for purpose in ["p0", "p99", "p100", "p199"] {
+      _ = enter("/grants", grant(purpose, on: "01-10", purpose: purpose))
+      _ = enter("/messages", sent([copy purpose], on: "now", purpose: purpose))
+    }
+
+    expect groups(audit()) == "p0 p99 | p100 p199 | "
+  })
+}
+
 // Starts on a database from when a substantial change ended every grant. Gus has both grants, and
 // wording 2 is a substantial change for offers. The old build has answered for `known_at`s up to
 // `last_answered`.
