@@ -333,6 +333,41 @@ pub proof fn a_substantial_change_needs_a_fresh_agreement(
   }
 }
 
+// The wordings that leave a purpose out might as well not be there. They end no grant for it, bring
+// none back, and are never given as the reason.
+pub proof fn a_wording_affects_only_its_own_purposes(
+  facts: Facts,
+  without: Facts,
+  contact: Contact,
+  known_at: Moment,
+) {
+  require without.wordings
+    == facts.wordings.filter(wording => wording.purposes.has(contact.purpose))
+  require without.loaded.grants == facts.loaded.grants
+  require without.loaded.withdrawals == facts.loaded.withdrawals
+  require has_unique_ids(facts.loaded.grants)
+  require every wording in facts.wordings {
+    if wording.ends_all_until is some(upgraded_at) { upgraded_at <= known_at }
+  }
+
+  claim facts.decide(contact, known_at) == without.decide(contact, known_at)
+
+  prove every wording: Wording {
+    (facts.wordings.has(wording) and is_change_for(wording, contact, known_at))
+      == (without.wordings.has(wording) and is_change_for(wording, contact, known_at))
+  }
+
+  prove every grant in facts.loaded.grants {
+    if agrees_to(grant, contact, known_at) {
+      has_good_wording(grant, facts.wordings, contact, known_at)
+        == has_good_wording(grant, without.wordings, contact, known_at)
+    }
+  }
+
+  again = without.decide(contact, known_at)
+  prove is_right(again, facts.wordings, facts.loaded, contact, known_at)
+}
+
 // Whatever is entered afterward, a message that was permitted by all that staff knew when they sent
 // it is never held against them.
 pub proof fn later_news_is_never_blamed_on_staff(
