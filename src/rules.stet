@@ -352,20 +352,12 @@ pub proof fn a_wording_affects_only_its_own_purposes(
 
   claim facts.decide(contact, known_at) == without.decide(contact, known_at)
 
-  prove every wording: Wording {
-    (facts.wordings.has(wording) and is_change_for(wording, contact, known_at))
-      == (without.wordings.has(wording) and is_change_for(wording, contact, known_at))
-  }
-
   prove every grant in facts.loaded.grants {
     if agrees_to(grant, contact, known_at) {
       has_good_wording(grant, facts.wordings, contact, known_at)
         == has_good_wording(grant, without.wordings, contact, known_at)
     }
   }
-
-  again = without.decide(contact, known_at)
-  prove is_right(again, facts.wordings, facts.loaded, contact, known_at)
 }
 
 // Whatever is entered afterward, a message that was permitted by all that staff knew when they sent
