@@ -21,7 +21,8 @@ Postgres 14 or later has to be installed.
 
 `stet release` builds out/main, which also needs DATABASE_URL. HOST and PORT say where it listens,
 and HOSTS lists the names that it answers to. Any number of copies can share a database.
-A copy from before corrections would ignore them, so stop all of those before making the first one.
+But **stop every copy of an older build before you start this one.** It would still end the grants for
+every purpose, and give lists that can't be repeated. It can't be started again afterward.
 
 Two mistakes don't mend themselves:
 
@@ -112,6 +113,18 @@ Send a bearer token and JSON. A `?` marks an optional field. An admin may use ev
 - **Errors** are `{"error": …}`. Malformed input gets 400, and an impossible fact or question gets 422
   with a `code`.
 
+## Substantial changes
+
+A substantial wording ends the grants on older wording only for the purposes that it names. A grant
+for another purpose goes on counting. **To end every grant, name every purpose in the wording,**
+including any that only earlier wordings name. A refusal's `new_wording_id` is the latest substantial
+wording in effect that names the purpose.
+
+Older builds ended the grants for every purpose. The upgrade is the moment that this build first
+starts on their database, and it counts as a correction does. From then on, the wordings already
+entered follow the rule above, whatever `at` is asked about. A `known_at` before it gets the answer
+that it always did, and so does `as_known_when_sent` for a message that was sent before it.
+
 ## Corrections
 
 A correction counts for every `known_at` from its `recorded_at` on, whatever `at` is asked about. Its
@@ -142,10 +155,13 @@ recorded by `known_at` and hadn't been corrected by then. src/rules.stet defines
   fewer contacts, but never for none.
 - **Permission.** A contact is permitted exactly when the customer had an unexpired, unwithdrawn
   grant for that purpose and channel, on wording that names the purpose, had taken effect, and hadn't
-  been substantially changed. A decision that permits it names the latest such grant.
+  been substantially changed for that purpose. A decision that permits it names the latest such grant.
 - **Harm.** A withdrawal beats every grant made before it or at the same moment. An expired grant
   permits nothing. Old wording never covers a purpose that it doesn't name. A substantial change ends
-  the grants on all older wording.
+  the grants on all older wording for the purposes that it names, whatever wordings follow it.
+- **Other purposes.** For a `known_at` from the upgrade on, the wordings that leave a purpose out make
+  no difference to a decision about it, if grants have unique ids. For an earlier one, a substantial
+  change counts for every purpose. Noting the upgrade's moment on the wordings is only tested.
 - **Refusals.** `no_grant` means that no grant had been made for that customer, purpose and channel.
   Any other reason is true of the latest one, which the refusal names. A `withdrawal_id` or a
   `new_wording_id` is the latest withdrawal or substantial wording that ended it.
@@ -189,7 +205,9 @@ That goes for any route or program, but whoever owns the database can turn the c
 
 ### Only tested
 
-- The SQL that finds the right customers, facts, messages and corrections, and that saves what was sent.
+- The SQL that finds the right customers, facts, purposes, messages and corrections, and that saves
+  what was sent.
+- That the upgrade changes no answer for an earlier `known_at`.
 - That a correction and its replacement are saved together or not at all, and its refusals.
 - That a struck-out message is still found for an audit, and isn't struck out for an earlier `known_at`.
 - That pages add up to the same answer however they're cut, and that long histories fit in a
