@@ -147,50 +147,57 @@ A correction counts for every `known_at` from its `recorded_at` on, whatever `at
 
 ### Proved
 
-These hold for any wordings, grants and withdrawals that the database returns, counting only what was
-recorded by `known_at` and hadn't been corrected by then. src/rules.stet defines the terms.
+The proofs begin at the rows that the database returns, and end at the decision, list or audit page
+that's worked out from them. **Saving the entries, finding the right rows, and sending the answer are
+only tested.** A request can also still run out of time or memory.
 
-- **Loading.** No row that the queries return is lost or invented on its way to a decision. If
-  there are more than a page has room for, none of them is used, and the facts are loaded again for
-  fewer contacts, but never for none.
+Each rule counts only what was recorded by `known_at`, and hadn't been corrected by then.
+src/rules.stet defines the terms.
+
 - **Permission.** A contact is permitted exactly when the customer had an unexpired, unwithdrawn
   grant for that purpose and channel, on wording that names the purpose, had taken effect, and hadn't
   been substantially changed for that purpose. A decision that permits it names the latest such grant.
 - **Harm.** A withdrawal beats every grant made before it or at the same moment. An expired grant
-  permits nothing. Old wording never covers a purpose that it doesn't name. A substantial change ends
-  the grants on all older wording for the purposes that it names, whatever wordings follow it.
-- **Other purposes.** For a `known_at` from the upgrade on, the wordings that leave a purpose out make
-  no difference to a decision about it, if grants have unique ids. For an earlier one, a substantial
-  change counts for every purpose. Noting the upgrade's moment on the wordings is only tested.
+  permits nothing. Old wording never covers a purpose that it doesn't name.
+- **Substantial changes.** A change ends the grants on all older wording for the purposes that it
+  names, whatever wordings follow it. "Older" goes by when a wording takes effect, and not by when the
+  customer agreed. So a grant made before the change still counts if its wording takes effect after it.
+- **Other purposes.** A wording that leaves a purpose out makes no difference to a decision about it.
+  The exception is a `known_at` before the upgrade, when a substantial change counts for every purpose.
 - **Refusals.** `no_grant` means that no grant had been made for that customer, purpose and channel.
-  Any other reason is true of the latest one, which the refusal names. A `withdrawal_id` or a
+  Any other reason is true of their latest grant, which the refusal names. A `withdrawal_id` or a
   `new_wording_id` is the latest withdrawal or substantial wording that ended it.
-- **Lists.** Of the customers who are considered, a list has exactly those who may be contacted, each
-  with the latest grant that allows it.
-- **Asking again.** Neither the order of the facts, nor anything recorded later, nor other customers'
-  facts can change a decision, its reason or its ids. That takes grants to have unique ids, as the
-  primary key ensures. Nor can they change a list of the same customers, or its `grant_id`s.
-- **Audits.** Each message that's found for a page is in exactly one group. That's `struck_out` if it
-  was found with a correction, or else `permitted` if it's permitted in hindsight, or else
-  `forbidden_in_hindsight` if it was permitted by what staff knew when they sent it, or else
-  `forbidden`. Both of its decisions are right in all the ways above. Neither later news nor a later
-  correction moves a message that staff knew as permitted into `forbidden`.
+- **Lists.** Of the customers who are found for a page, the list has exactly those who may be
+  contacted, each with the latest grant that allows it.
+- **Asking again.** For the same `at` and `known_at`, a decision or a list of the same customers is
+  always the same, with the same reasons and ids. The order of the facts, other customers' facts and
+  anything recorded later make no difference. That no entry can turn up with an earlier time of
+  recording is checked by the database, as below.
+- **Audits.** Each message that's found for a page goes in just one group, the first of these that fits:
+  1. `struck_out`, if a correction struck it out.
+  2. `permitted`, if it's permitted in hindsight.
+  3. `forbidden_in_hindsight`, if it was permitted by what staff knew when they sent it.
+  4. `forbidden`.
+
+  Both of its decisions follow the rules above. Neither later news nor a later correction moves a
+  message that staff knew as permitted into `forbidden`.
 - **Corrections.** For a `known_at` before it, a correction changes no decision, and no list of the
-  same customers. From then on, both are as if the entries had been right from the start, and no
-  decision names a struck-out grant or withdrawal. Finding when each entry was corrected, and which
-  values a wording has had, is only tested.
-
-Some of the handling of time is proved too (src/ledger.stet). The check on an entry's date refuses
-just the dates after its time of recording, and just the days that haven't begun by then. The moment
-that's worked out for a day is the latest one of that day, at its offset, that isn't after the time of
-recording. Reading the day and the offset, and saving that moment, are only tested.
-
-A question uses the moments that it gave, its "now" is a fresh reading of the clock, and its `known_at`
-is one that the clock was seen to reach. That part assumes that two of the database library's calls
-always give the same answers, as `stet prove` reports.
-
-The proofs begin at the rows that a query returns, and end at the decision, list or audit page that a
-handler is given. They're about calls that finish, and a request can still run out of time or memory.
+  same customers. From then on, both should be as if the entries had been right from the start. What's
+  proved is that a struck-out entry counts for nothing and is never named, and that a replacement or a
+  corrected wording counts as if it had always been there, with the dates that were saved for it.
+  That those are the right dates isn't proved, and **for one kind of letter they aren't.** If a
+  withdrawal was entered on its own `made_on` day, replacing it with the same day moves it later. That
+  can make a forbidden message `permitted`, and end a later grant (REVIEWS.md). To avoid it, give the
+  replacement the old entry's `made_at`.
+- **Loading.** Every row that's fetched for an answer is used, and none is invented. If there are too
+  many for one page, they're fetched again for fewer customers or messages, but at least one. That the
+  SQL never cuts a history short is only tested.
+- **An entry's date.** The check on a grant's, a withdrawal's or a message's date refuses it exactly
+  when it's in the future, or is a day that hasn't begun. A day counts as its last moment at its
+  offset, or as the moment of entry if that's sooner.
+- **A question's times.** `at` and `known_at` are kept as given, "now" is a fresh reading of the
+  service's clock, and a `known_at` that the clock hasn't reached is refused. This proof trusts two
+  calls inside the database library, which `stet prove` names.
 
 ### Checked by the database on every write
 
@@ -207,7 +214,9 @@ That goes for any route or program, but whoever owns the database can turn the c
 
 - The SQL that finds the right customers, facts, purposes, messages and corrections, and that saves
   what was sent.
-- That the upgrade changes no answer for an earlier `known_at`.
+- Reading a request's times, days and offsets.
+- That the upgrade notes its moment on the wordings, and changes no answer for an earlier `known_at`.
+- Finding when each entry was corrected, and which values a wording has had.
 - That a correction and its replacement are saved together or not at all, and its refusals.
 - That a struck-out message is still found for an audit, and isn't struck out for an earlier `known_at`.
 - That pages add up to the same answer however they're cut, and that long histories fit in a
