@@ -76,3 +76,69 @@ Each of these follows README.md or NOTES.md, and was seen.
 - An upgrade from the real previous build. Its list and audit repeated, and it couldn't start again.
 - 1.5 million grants, 2 million messages and 200,000 strikes. A list of 500,000 customers took 18 s,
   and an audit of as many messages 24 s. Also 100 callers at once, and 2,000 wordings.
+
+## 2027-01-07, a second review, at 622b1e1
+
+One more bug, seen on the built server with Postgres 15 and autovacuum on. The code hasn't changed
+since the review above, so its two bugs are still open. I didn't try them again.
+
+### Bug 3: after some messages are struck out, another campaign's audit takes minutes or gets 500
+
+**Input.** Start with wording 1, as above. All the entries go in through the API.
+
+1. Enter a grant for each of `c0` to `c24999`. Strike them all out as a bad import, in 25 corrections.
+2. Report 6,000 campaigns of 500 messages each. Let autovacuum catch up, and run `analyze message`.
+   Run no `analyze` after this.
+3. Report the campaign `winter`, to `c0` to `c249999`, in 250 reports with `sent_at` "now".
+4. `POST /audits {"campaign": "winter"}`, and follow `next`. Its 250 pages take 6 s.
+5. Strike out messages 1 to 2,000 as reported twice, in two corrections. None of them is in `winter`.
+6. Do step 4 again.
+
+**Right answer.** The same findings in about the same 6 s, since nothing about `winter` has changed.
+Nobody has more than one grant, so README.md's limits on long histories don't apply.
+
+**What it did.** The first page got 500 after 30 s, with "it may have been done, so check before you
+try again". Over a minute later, that page took 29.9 s, and the whole audit 132 s. With only the first
+1,000 messages struck out, the first page took 13.5 s.
+
+On a larger ledger, the first page got 500 again after a restart. That had 6 million earlier messages
+(loaded by SQL), 200,000 struck-out grants, 15,000 struck-out messages, and 500,000 in `winter`, whose
+audit had taken 20 s before the messages were struck out. Audits by date slowed too, from 0.04 s a
+page to 0.9 s.
+
+It doesn't pass while the tables stay as they are. To get by, run `analyze strike`, which brought the
+first ledger's audit back to 5 s. With `"limit": 100`, the first page was quick too.
+
+### For the owner to decide
+
+Each of these was seen.
+
+- **A withdrawal that has to wait counts as known before anyone can see it.** With writes held up for
+  3 s by a lock in SQL, its `recorded_at` was 2.5 s before its reply. A message sent in between was
+  `forbidden`, and not `forbidden_in_hindsight`, though `GET /withdrawals` still showed none after it
+  was sent. The request had reached the service by then. Does that count as known, under rule 6?
+- **One frozen copy holds up the others.** While a copy with six writes under way was paused, a
+  withdrawal on another copy took 9 to 18 s, and its `/healthz` then gave 200.
+- **An audit of a misspelled campaign looks clean.** `x` had a forbidden message. An audit of `X` got
+  200 and four empty groups. A withdrawal's misspelled purpose is refused. Should this be too?
+- **Imported messages are held against staff.** As NOTES.md says, one from before the service had any
+  records is never `forbidden_in_hindsight`. So an old message that followed a withdrawal is
+  `forbidden`, with `no_grant` as what staff knew, however late the letter really reached them.
+
+### Tried, with no bug found
+
+- A separate model in Python, against the real server, on 12 random ledgers of 220 requests each, with
+  three purposes, ties, letters and every kind of correction. All 2,160 decisions, 720 lists and 180
+  audits agreed, for a `known_at` at an entry or a microsecond before it. So did each `grants_covered`.
+- Other spellings of times and days, nanoseconds, odd JSON numbers, misspelled fields in a replacement,
+  `+` and `&` in ids, another route's cursor, and paging through the years 0, 1582 and 1969.
+- One idempotency key sent 12 times at once to two servers, 80 times over. Each was saved once.
+- Cutting the database's connections 20 times during writes. All 2,262 withdrawals were saved once, and
+  387 lists repeated exactly, also after `pg_dump` and `pg_restore`.
+- An upgrade straight from the build before corrections, with two copies starting at once. The database
+  defaulted to Indian time, day-first dates and serializable transactions.
+- A snapshot held open for two minutes, as by a backup. Decisions fell from 960 a second to about 250,
+  and none failed.
+- Lists just after 180,000 grants for a new purpose, and after 4,000 withdrawals were struck out.
+- 32 lists at once, of 149,000 grants each. They took 6 s and under 1 GB. Also 500 substantial wordings
+  with long histories.
