@@ -1698,6 +1698,135 @@ test "a database from before corrections keeps its facts, and they can be correc
   })
 }
 
+// ## Correcting a letter
+
+const first_day: Str = "2027-03-01"
+
+// Replaces a withdrawal, and returns the replacement as it reads back.
+fn replace_withdrawal(id: Int, body: Str, grants_covered: Int) -> Reply {
+  reply = admin().post("/corrections", replacing("withdrawal", id, body))
+  expect reply.int_at("replacement.grants_covered") == grants_covered
+  shown = admin().get("/withdrawals/{reply.int_at("replacement.id")}")
+  expect shown.text_at("recorded_at") == reply.text_at("recorded_at")
+  shown
+}
+
+fn send_and_agree_again(customer: Text) {
+  _ = enter("/messages", sent([customer], on: "now"))
+  _ = enter("/grants", grant(customer, on: "now", until: in_2036))
+}
+
+test "a letter that's corrected on its day, and again later, keeps its moment" {
+  with_grants(["ann"], () => {
+    entered = enter("/withdrawals", with_field(letter("ann", first_day), "channel", `"email"`))
+    send_and_agree_again("ann")
+
+    bodies = [letter("ann", first_day), with_field(letter("ann", first_day), "evidence", `"no. 7"`)]
+    for index, body in bodies {
+      shown = replace_withdrawal(index + 1, body, grants_covered: 1)
+      expect shown.text_at("made_at") == entered
+
+      found = audit()
+      expect groups(found) == " | ann | "
+      for (part, id) in [("as_known_when_sent", 1), ("in_hindsight", shown.int_at("id"))] {
+        expect found.text_at("forbidden.0.{part}.outcome") == "withdrawn"
+        expect found.int_at("forbidden.0.{part}.withdrawal_id") == id
+      }
+
+      expect ask("ann").json_at("decision") == `{"outcome":"permitted","grant_id":2}`
+      expect names(list("now")) == "ann"
+      move_clock(24h)
+    }
+  })
+}
+
+test "a letter that was entered for the wrong customer counts from when it was first entered" {
+  with_grants(["bob"], () => {
+    entered = enter("/withdrawals", letter("bo", first_day))
+    send_and_agree_again("bob")
+    expect replace_withdrawal(1, letter("bob", first_day), grants_covered: 1).text_at("made_at")
+      == entered
+    expect groups(audit()) == " |  | bob"
+    expect ask("bob").json_at("decision") == `{"outcome":"permitted","grant_id":2}`
+  })
+}
+
+test "a letter that's moved to another day goes by its entries within that day" {
+  with_grants([], () => {
+    for name in ["cy", "di"] { _ = enter("/withdrawals", letter(name, first_day)) }
+    expect replace_withdrawal(1, letter("cy", "2026-12-01"), grants_covered: 0).text_at("made_at")
+      == "2026-12-01T23:59:59.999999Z"
+
+    next_day = letter("di", "2027-03-02")
+    expect refusal("/corrections", replacing("withdrawal", 2, next_day)) == "in_future"
+    move_clock(24h)
+    moved = replace_withdrawal(2, next_day, grants_covered: 0)
+    expect moved.text_at("made_at") == moved.text_at("recorded_at")
+
+    move_clock(24h)
+    expect replace_withdrawal(moved.int_at("id"), next_day, grants_covered: 0).text_at("made_at")
+      == moved.text_at("recorded_at")
+  })
+}
+
+fn clock_moved_to(at: Moment) -> Sql {
+  "clock as (update ledger_clock set settled_at = {at} returning settled_at)"
+}
+
+test "a letter that an older build moved keeps its date, until it's replaced once more" {
+  at = List.filled_by(5, hour => parsed("2027-02-10T00:00:00Z") + 1h * (10 + hour))
+  clock = at.map(clock_moved_to)
+  old_facts: List<Sql> = [
+    """
+      with {clock[0]}, first as (
+        insert into wording (text, purposes, is_substantial, effective_at, recorded_at, recorded_by)
+        select 'News?', array['news'], false, '2026-01-01Z', settled_at, 1 from clock returning *)
+      insert into consent_grant
+        (customer, purpose, channel, wording_id, made_at, expires_at, recorded_at, recorded_by)
+      select 'ann', 'news', 'email', id, '2026-02-01T10:00Z', '2036-01-01Z', recorded_at, 1 from first
+      """,
+    """
+      with {clock[1]}
+      insert into withdrawal (customer, channel, made_at, recorded_at, recorded_by)
+      select 'ann', 'email', settled_at, settled_at, 1 from clock
+      """,
+    """
+      with {clock[2]}
+      insert into message (campaign, customer, purpose, channel, sent_at, recorded_at, recorded_by)
+      select 'spring', 'ann', 'news', 'email', settled_at, settled_at, 1 from clock
+      """,
+    """
+      with {clock[3]}
+      insert into consent_grant
+        (customer, purpose, channel, wording_id, made_at, expires_at, recorded_at, recorded_by)
+      select 'ann', 'news', 'email', 1, settled_at, '2036-01-01Z', settled_at, 1 from clock
+      """,
+    """
+      with {clock[4]},
+        added as (
+          insert into withdrawal (customer, made_at, recorded_at, recorded_by)
+          select 'ann', settled_at, settled_at, 1 from clock returning *),
+        corrected as (
+          insert into correction (kind, ids, reason, replacement_id, recorded_at, recorded_by)
+          select 'withdrawal', array[1], 'all channels', id, recorded_at, 1 from added returning *)
+      insert into strike (kind, entry_id, customer, correction_id, recorded_at)
+      select 'withdrawal', 1, 'ann', id, recorded_at from corrected
+      """,
+  ]
+
+  fifth_release = database.Migrations.steps[..36]
+  test_db.run(main, fifth_release, inserts: old_facts, () => {
+    expect parsed(admin().get("/withdrawals/2").text_at("made_at")) == at[4]
+    earlier = list("now")
+    expect names(earlier) == "" and groups(audit()) == "ann |  | "
+
+    shown = replace_withdrawal(2, letter("ann", "2027-02-10"), grants_covered: 1)
+    expect parsed(shown.text_at("made_at")) == at[1]
+    expect names(list("now")) == "ann" and groups(audit()) == " | ann | "
+    expect is_repeatable(earlier)
+  })
+}
+
 // ## Which grants a substantial change ends
 
 const in_september: Str = "2026-09-01T00:00:00Z"
