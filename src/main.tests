@@ -1769,6 +1769,68 @@ test "a letter that's moved to another day goes by its entries within that day" 
   })
 }
 
+type Slip = customer | purpose | channel | evidence | day
+type Hours = Int where 1 <= it <= 24
+type Sequel = agree | send | pass(Hours) | miscorrect(Slip)
+type Sequels = List<Sequel> where it.size <= 8
+type Zone = Int where -12 <= it <= 14
+
+fn with_slip(slip: Slip, on: Str, offset: Str) -> Text {
+  match slip {
+    :customer => letter("somebody", on, offset)
+    :purpose => with_field(letter("mended", on, offset), "purpose", `"offers"`)
+    :channel => with_field(letter("mended", on, offset), "channel", `"sms"`)
+    :evidence => with_field(letter("mended", on, offset), "evidence", `"another's"`)
+    :day => letter("mended", "2026-12-01", offset)
+  }
+}
+
+// Two customers send the same letter, and all that follows happens to both. Only one's letter is
+// entered right the first time.
+test "a corrected letter gives the same answers as one that was right from the start" (
+  slip: Slip,
+  sequels: Sequels,
+  zone: Zone,
+  is_late: Bool,
+) {
+  set_time_limit(5m)
+  with_wording_of_2026(() => {
+    twins: List<Text> = ["mended", "right"]
+    for name in twins { _ = enter("/grants", grant(name, in_february, in_2036)) }
+
+    offset = "{if zone < 0 { "-" } else { "+" }}{zone.abs().zero_pad(2)}:00"
+    local_time = parsed(ask("right").text_at("at")) + 1h * zone - if is_late { 24h } else { 0s }
+    on = copy time.format(local_time)[..10]
+    _ = enter("/withdrawals", letter("right", on, offset))
+    var id = admin().post("/withdrawals", with_slip(slip, on, offset)).int_at("id")
+
+    var moments = List<Text>()
+    for sequel in sequels {
+      match sequel {
+        :agree => for name in twins { _ = enter("/grants", grant(name, "now", in_2036)) }
+        :send => _ = enter("/messages", sent(twins, on: "now"))
+        :pass(hours) => move_clock(1h * hours)
+        :miscorrect(next) => {
+          body = replacing("withdrawal", id, with_slip(next, on, offset))
+          id = admin().post("/corrections", body).int_at("replacement.id")
+        }
+      }
+
+      moments.push(ask("right").text_at("at"))
+    }
+
+    _ = enter("/corrections", replacing("withdrawal", id, letter("mended", on, offset)))
+    for at in moments + ["now"] {
+      expect outcome("mended", at) == outcome("right", at)
+      expect names(list(at))
+        == if outcome("right", at) == "permitted" { "mended right" } else { "" }
+    }
+
+    expect audit(`{"customer":"mended"}`).int_at("permitted.size")
+      == audit(`{"customer":"right"}`).int_at("permitted.size")
+  })
+}
+
 fn clock_moved_to(at: Moment) -> Sql {
   "clock as (update ledger_clock set settled_at = {at} returning settled_at)"
 }
