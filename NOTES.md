@@ -27,7 +27,7 @@ happened.
 8. Once a token's revocation or replacement has been answered, nothing more is saved with it, and no
    request starts to read with it, even one that had begun to arrive.
 9. A withdrawal entered by its day beats every grant made on or before that day, except one made after
-   the withdrawal was entered.
+   the withdrawal, or one that it replaces, was entered within that day.
 10. `grants_covered` is 0 only if the withdrawal beats no grant entered before it.
 11. A list's or an audit's pages add up to the same answer, however they're cut.
 12. A correction changes no decision, list or audit finding for a `known_at` before it was recorded.
@@ -37,6 +37,8 @@ happened.
     hadn't been corrected when they sent it.
 15. A refused correction saves nothing, no entry is struck out twice, and nothing is ever erased.
 16. A later wording that leaves a purpose out never brings back a grant that was ended for it.
+17. Correcting a letter's customer, purpose, channel or evidence gives the same decisions and lists as
+    if it had been entered right the first time.
 
 ## Other rules
 The owner has settled these:
@@ -50,8 +52,10 @@ The owner has settled these:
 - `new_wording_id` is the latest substantial wording in effect that names the purpose.
 - Tokens outlast the admin who issued them, and a clock that was set far ahead isn't undone.
 - A withdrawal that covers no grant is accepted, since the grant may be entered later.
-- Only a withdrawal may be dated by a day. It counts as made in that day's last microsecond, or when
-  it's entered if that's sooner.
+- Only a withdrawal may be dated by a day. It counts as made at the earliest `recorded_at` within
+  that day: its own, or that of any withdrawal that it replaces, directly or in turn. If there's none,
+  it counts as made in the day's last microsecond.
+- A replacement that an older build saved keeps its date.
 - No grant or withdrawal is refused because a history is long.
 - A clerk may correct grants, and only an admin may correct withdrawals, messages and wordings.
 - Striking out can't be undone, but the fact can be entered again.

@@ -140,6 +140,10 @@ A correction counts for every `known_at` from its `recorded_at` on, whatever `at
 - **A `replacement`** may come with a single grant or withdrawal, and is a body for that kind's own
   route. It's recorded at the same moment as the correction. The reply's `replacement` is what that
   route would answer, and the correction reads back with a `replacement_id`.
+- **A corrected letter keeps its moment.** A replacement with `made_on` has as its `made_at` the
+  earliest `recorded_at` within that day, at its offset: its own, that of the withdrawal that it
+  replaces, or that of any replaced before that one in turn. If there's none, it has the day's last
+  microsecond. One that an older build saved keeps its date, so replace it again to put that right.
 - **A refused correction saves nothing.** A malformed one gets 400. After that come 422
   `unknown_entry`, then 409 `already_corrected`, and then the replacement's own refusal.
 
@@ -185,16 +189,14 @@ src/rules.stet defines the terms.
   same customers. From then on, both should be as if the entries had been right from the start. What's
   proved is that a struck-out entry counts for nothing and is never named, and that a replacement or a
   corrected wording counts as if it had always been there, with the dates that were saved for it.
-  That those are the right dates isn't proved, and **for one kind of letter they aren't.** If a
-  withdrawal was entered on its own `made_on` day, replacing it with the same day moves it later. That
-  can make a forbidden message `permitted`, and end a later grant (REVIEWS.md). To avoid it, give the
-  replacement the old entry's `made_at`.
 - **Loading.** Every row that's fetched for an answer is used, and none is invented. If there are too
   many for one page, they're fetched again for fewer customers or messages, but at least one. That the
   SQL never cuts a history short is only tested.
 - **An entry's date.** The check on a grant's, a withdrawal's or a message's date refuses it exactly
-  when it's in the future, or is a day that hasn't begun. A day counts as its last moment at its
-  offset, or as the moment of entry if that's sooner.
+  when it's in the future, or is a day that hasn't begun. A day counts as the earliest moment within
+  it, at its offset, that the letter or one that it replaces was entered, or else as its last moment.
+  So a correction that keeps a letter's day and offset doesn't move it, unless an older build had.
+  Finding the entries that it replaces is only tested.
 - **A question's times.** `at` and `known_at` are kept as given, "now" is a fresh reading of the
   service's clock, and a `known_at` that the clock hasn't reached is refused. This proof trusts two
   calls inside the database library, which `stet prove` names.

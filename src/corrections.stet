@@ -119,7 +119,7 @@ fn add_replacement(clerk: Clerk, edit tx: Tx, new: NewCorrection, stamp: Stamp) 
     }
     :withdrawal(of) => {
       WithdrawalReceipt { id, recorded_at, grants_covered } =
-        withdrawals.add(clerk, edit tx, try of.replacement, stamp)
+        withdrawals.add(clerk, edit tx, try of.replacement, stamp, replaces: of.ids[0])
       Replaced { id, recorded_at, grants_covered }
     }
     :message(_) | :wording(_) => none

@@ -213,5 +213,12 @@ pub Migrations is db.Schema {
         alter table wording alter column ends_all_until drop default
         """,
     ).block_rollback(),
+    db.step(
+      "index_correction_by_replacement",
+      """
+        create index concurrently if not exists correction_by_replacement
+          on correction (replacement_id) where kind = 'withdrawal'
+        """,
+    ),
   ]
 }

@@ -42,15 +42,21 @@ pub fn Stamp.past_moment(self, when: When) -> Moment {
   moment
 }
 
-// Returns the last moment of the day that has come so far, and refuses a day that hasn't begun.
-pub fn Stamp.latest_moment_of(self, day: LocalDay) -> Moment {
+// Returns when a letter of that day counts as made: when it was first entered within the day, or
+// else as the day ended. `replaced` has the times of recording of the entries that this one stands
+// in for. Refuses a day that hasn't begun.
+pub fn Stamp.moment_of(self, day: LocalDay, replaced: [Moment]) -> Moment {
   claim fails == (days_after(day, @recorded_at) < 0)
-  claim if succeeds { days_after(day, result) == 0 and result <= @recorded_at }
+  claim if succeeds {
+    days_after(day, result) == 0 and is_by_first_entry(result, day, @recorded_at, replaced)
+  }
 
-  // Nothing that was done by the end of that day, and before this entry, counts as later.
+  // Nothing that was done by the end of that day, and before those entries, counts as later.
   claim if succeeds {
     every moment: Moment {
-      if days_after(day, moment) <= 0 and moment <= @recorded_at { moment <= result }
+      if days_after(day, moment) <= 0 and is_by_first_entry(moment, day, @recorded_at, replaced) {
+        moment <= result
+      }
     }
   }
 
@@ -59,7 +65,41 @@ pub fn Stamp.latest_moment_of(self, day: LocalDay) -> Moment {
     fail error.new(422, "That day hasn't begun at that offset.", code: "in_future")
   }
 
-  min(start + 24h - 1us, @recorded_at)
+  var made_at = min(start + 24h - 1us, @recorded_at)
+  for entered in replaced {
+    if entered >= start { made_at = min(made_at, entered) }
+  }
+
+  made_at
+}
+
+// The moment is no later than this entry, or than any that it replaces from within the day.
+spec fn is_by_first_entry(
+  moment: Moment,
+  day: LocalDay,
+  recorded_at: Moment,
+  replaced: [Moment],
+) -> Bool {
+  moment <= recorded_at and every entered in replaced {
+    if days_after(day, entered) == 0 { moment <= entered }
+  }
+}
+
+// However late it comes, and whatever was replaced before, a correction that keeps a letter's day
+// doesn't move the letter.
+pub proof fn a_corrected_letter_stays_put(
+  entry: Stamp,
+  correction: Stamp,
+  day: LocalDay,
+  replaced: [Moment],
+  with_entry: [Moment],
+) {
+  require days_after(day, entry.recorded_at) >= 0, entry.recorded_at <= correction.recorded_at
+  require every moment: Moment {
+    with_entry.has(moment) == (moment == entry.recorded_at or replaced.has(moment))
+  }
+
+  claim correction.moment_of(day, with_entry) == entry.moment_of(day, replaced)
 }
 
 // How many days past `day` its place's calendar is at that moment.

@@ -1831,6 +1831,29 @@ test "a corrected letter gives the same answers as one that was right from the s
   })
 }
 
+test "a replacement goes by its own offset, and by no other kind's corrections" {
+  with_grants(["ann"], () => {
+    _ = enter("/withdrawals", letter("bo", first_day))
+    entered = enter("/withdrawals", withdrawal("ann", on: "01-20"))
+
+    // Grant 2 replaces grant 1, but withdrawal 2 replaces nothing.
+    _ = enter("/corrections", replacing("grant", 1, grant("ann", in_february, in_2036)))
+    move_clock(24h)
+
+    // It was entered just after 09:00 UTC, when these places' days had just begun or ended.
+    (on, offset, made_at) = each(
+      ("2027-03-01", "-09:00", entered),
+      ("2027-03-01", "+14:59", entered),
+      ("2027-03-02", "+15:00", entered),
+      ("2027-03-01", "+15:00", "2027-03-01T08:59:59.999999Z"),
+      ("2027-03-01", "-09:01", "now"),
+    )
+    shown = replace_withdrawal(2, letter("ann", on, offset), grants_covered: 1)
+    expect shown.text_at("made_at")
+      == if made_at == "now" { shown.text_at("recorded_at") } else { made_at }
+  })
+}
+
 fn clock_moved_to(at: Moment) -> Sql {
   "clock as (update ledger_clock set settled_at = {at} returning settled_at)"
 }

@@ -48,12 +48,13 @@ fn record_withdrawal(clerk: Clerk, edit tx: Tx, new: NewWithdrawal) -> Created<W
 }
 
 // The customer needn't have a grant, since that may be entered afterward. A replacement is given
-// its correction's stamp.
+// its correction's stamp, and the id of the withdrawal that it replaces.
 pub fn add(
   clerk: Clerk,
   edit tx: Tx,
   new: NewWithdrawal,
   given: Stamp? = none,
+  replaces: Int? = none,
 ) -> WithdrawalReceipt {
   made = new.made()
 
@@ -65,7 +66,8 @@ pub fn add(
   stamp = given else ledger.stamp(edit tx, clerk.caller)
   made_at = match made {
     :at(when) => stamp.past_moment(when)
-    :on(day) => stamp.latest_moment_of(day)
+    :on(day) =>
+      stamp.moment_of(day, if replaces is some(id) { times_entered(edit tx, id) } else { [] })
   }
 
   // The stamp has waited for every earlier grant and holds back every later one, so the count is of
@@ -86,6 +88,20 @@ pub fn add(
           where strike.kind = 'grant' and strike.entry_id = consent_grant.id)
       ) as grants_covered
     """))
+}
+
+// Returns when this withdrawal was recorded, and when each was that it replaced in turn.
+fn times_entered(edit tx: Tx, id: Int) -> List<Moment> {
+  tx.all<Moment>("""
+    with recursive chain (id) as (
+      select {id}::bigint
+      union all
+      select (
+        select ids[1] from {access.corrections()}
+        where kind = 'withdrawal' and replacement_id = chain.id)
+      from chain where chain.id is not null)
+    select recorded_at from {access.withdrawals()} where id = any(array(select id from chain))
+    """)
 }
 
 fn is_in_any_wording(edit tx: Tx, purpose: Str) -> Bool {
