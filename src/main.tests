@@ -1118,6 +1118,30 @@ test "a message is known from the moment that it's recorded" {
   })
 }
 
+test "an audit of a campaign that nobody had reported is refused, after any other refusal" {
+  with_wording(() => {
+    recorded = enter("/messages", sent(["ed"], on: "now", campaign: "x"))
+    (known, misspelled) = (`{"campaign":"x"}`, `{"campaign":"X"}`)
+    expect groups(audit(known)) == " | ed | "
+    expect refusal("/audits", misspelled) == "unknown_campaign"
+    expect refusal("/audits", with_field(known, "known_at", json.quote(just_before(recorded))))
+      == "unknown_campaign"
+
+    expect hire(:marketer).post("/audits", misspelled).status() == 403
+    expect audit(with_field(misspelled, "after", `"nonsense"`)).status() == 400
+    expect refusal("/audits", with_field(misspelled, "known_at", json.quote(in_2036)))
+      == "in_future"
+
+    for question in [`{"campaign":"x","customer":"flo"}`, `{"customer":"flo"}`] {
+      found = audit(question)
+      expect groups(found) == " |  | " and found.json_at("struck_out") == "[]"
+    }
+
+    _ = enter("/corrections", correction("message", [1]))
+    expect audit(known).text_at("struck_out.0.message.customer") == "ed"
+  })
+}
+
 // Each table has 1,500 rows that decide nothing on either side of the one that does, so a query
 // that's cut short at either end gives another answer.
 test "a long history is read to both of its ends" {
