@@ -1142,6 +1142,56 @@ test "an audit of a campaign that nobody had reported is refused, after any othe
   })
 }
 
+// A campaign's name can be misspelled by case, a space, a cut, a wildcard or how an accent is
+// written.
+const spellings: List<Text> = ["été", "Été", "été ", "ét", "ét_", "e\u{301}te\u{301}"]
+type Spelling = Int where 0 <= it <= 5
+data Dispatch { spelling: Spelling, is_struck_out: Bool }
+type Dispatches = List<Dispatch> where it.size <= 3
+type Narrowing = whole | by_customer | by_start | by_end
+
+test "an audit is answered exactly if its campaign had been reported, whatever else it asks" (
+  dispatches: Dispatches,
+  narrowing: Narrowing,
+) {
+  set_time_limit(5m)
+  with_wording(() => {
+    // Each moment comes with how many reports had been recorded by then.
+    var moments: List<(Text, Int)> = [("now", dispatches.size)]
+    for index, dispatch in dispatches {
+      recorded =
+        enter("/messages", sent(["ed"], on: "02-01", campaign: spellings[dispatch.spelling]))
+      moments += [(just_before(recorded), index), (recorded, index + 1)]
+      if dispatch.is_struck_out {
+        _ = enter("/corrections", correction("message", [index + 1]))
+      }
+    }
+
+    for (known_at, count) in moments {
+      for spelling, campaign in spellings {
+        whole = json.object().put("campaign", campaign).put("known_at", known_at).finish()
+
+        // None of these filters matches a message.
+        question = match narrowing {
+          :whole => whole
+          :by_customer => with_field(whole, "customer", `"flo"`)
+          :by_start => with_field(whole, "sent_from", json.quote(moment("02-02")))
+          :by_end => with_field(whole, "sent_before", json.quote(moment("02-01")))
+        }
+
+        reports = dispatches[..count].count(dispatch => dispatch.spelling == spelling)
+        if reports == 0 {
+          expect refusal("/audits", question) == "unknown_campaign"
+        } else {
+          found = audit(question)
+          expect found.int_at("forbidden.size") + found.int_at("struck_out.size")
+            == if narrowing == :whole { reports } else { 0 }
+        }
+      }
+    }
+  })
+}
+
 // Each table has 1,500 rows that decide nothing on either side of the one that does, so a query
 // that's cut short at either end gives another answer.
 test "a long history is read to both of its ends" {
