@@ -39,6 +39,7 @@ happened.
 16. A later wording that leaves a purpose out never brings back a grant that was ended for it.
 17. Correcting a letter's customer, purpose, channel or evidence gives the same decisions and lists as
     if it had been entered right the first time.
+18. An audit never comes back clean for a campaign that nobody had reported.
 
 ## Other rules
 The owner has settled these:

@@ -99,6 +99,9 @@ Send a bearer token and JSON. A `?` marks an optional field. An admin may use ev
   or `new_wording_id`, lead to the evidence.
 - **An audit** puts each message under `permitted`, `forbidden`, `forbidden_in_hindsight` or
   `struck_out`, with two decisions: `as_known_when_sent` and `in_hindsight`.
+- **A misspelled campaign** gets 422 `unknown_campaign`, after any other refusal. That's an audit
+  whose exact `campaign` no message had by its `known_at`, counting those that are struck out. If the
+  campaign is known and the other filters match nothing, the groups are just empty.
 - **To get an answer again,** send the `at` and `known_at` that came with it.
 - **Lists and audits come in pages.** While a reply has a `next`, post that to the same route. A
   list's page considers up to 1,000 customers, so it can be short or empty and still have a `next`.
@@ -221,6 +224,7 @@ That goes for any route or program, but whoever owns the database can turn the c
 - Finding when each entry was corrected, and which values a wording has had.
 - That a correction and its replacement are saved together or not at all, and its refusals.
 - That a struck-out message is still found for an audit, and isn't struck out for an earlier `known_at`.
+- That an audit of an unknown campaign is refused.
 - That pages add up to the same answer however they're cut, and that long histories fit in a
   request's memory and time. slow/daily_renewals.py tries a million grants, outside the gate.
 - The count in `grants_covered`, including while grants are being entered.

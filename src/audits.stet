@@ -1,4 +1,5 @@
 // Auditors sort past messages by whether they were permitted, and whether staff could have known.
+import error
 import json { Json }
 import sql { Row }
 import time { Timestamp }
@@ -53,6 +54,18 @@ data AuditPage is Json {
 fn audit(auditor: Auditor, request: http.Request, question: Question) -> AuditPage {
   known = ledger.settle(question.known_at)
   var messages = find_messages(auditor, question, known)
+
+  // A misspelled campaign would look clean.
+  if messages.items.is_empty() and question.campaign is some(campaign) {
+    if not is_reported(auditor, campaign, known) {
+      fail error.new(
+        422,
+        "No message had been reported for that campaign.",
+        code: "unknown_campaign",
+      )
+    }
+  }
+
   (loaded, loaded_count) = facts.load(messages.items.map(message => message.contact()), known)
 
   // Only the database library can make a shorter page's cursor. It finds the same messages again,
@@ -85,6 +98,17 @@ fn find_messages(auditor: Auditor, question: Question, known: Settled) -> db.Pag
     after: question.after,
     limit: question.limit,
   })
+}
+
+// The range and the order keep Postgres on the campaigns' index. With `=`, it would expect to come
+// on a large campaign soon, and read the table from its start.
+fn is_reported(auditor: Auditor, campaign: Str, known: Settled) -> Bool {
+  db.one<Int>("""
+    select id from {access.messages(auditor)}
+    where campaign between {campaign} and {campaign} and recorded_at <= {known.at}
+    order by campaign limit 1
+    """)
+    is not none
 }
 
 // A customer's history is loaded once, but gone through for each of their messages. This many facts

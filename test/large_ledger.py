@@ -70,7 +70,7 @@ def fill_the_ledger():
         insert into withdrawal (customer, made_at, recorded_at, recorded_by)
         select 'c' || n, '2020-03-01Z', {everyone};
         insert into message (campaign, customer, purpose, channel, sent_at, recorded_at, recorded_by)
-        select 'k' || n / 1000, 'c' || n, 'news', 'email',
+        select 'k' || least(n / 1000, 30), 'c' || n, 'news', 'email',
           '2020-04-01Z'::timestamptz + n * interval '1 second', {everyone};
         insert into consent_grant
           (customer, purpose, channel, wording_id, made_at, expires_at, recorded_at, recorded_by)
@@ -134,6 +134,7 @@ REQUESTS = [
     ("/audits", {"limit": 10}),
     ("/audits", {"limit": 10, "campaign": "k25"}),
     ("/audits", {"limit": 10, "customer": "c25000"}),
+    ("/audits", {"limit": 10, "customer": "c25000", "campaign": "k30"}),  # the last and largest
     ("/audits", {"limit": 10, "sent_from": "2020-04-01T06:00:00Z"}),
     ("/grants?customer=c25000", None),
     ("/grants/25000", None),
