@@ -8,6 +8,7 @@ import json
 import os
 import subprocess
 import time
+import urllib.error
 import urllib.request
 
 TOKEN = "the-admin-token-for-this-script"
@@ -16,6 +17,10 @@ OPENER = urllib.request.build_opener(urllib.request.ProxyHandler({}))
 CUSTOMERS = 50_000
 REPEATS = 40  # Postgres may change a statement's plan once it has been run a few times.
 MOST_ROWS = 200
+KINDS = ["grant", "withdrawal", "message"]
+
+# Only its last id is struck out, so it's refused after a search for all of them.
+REPEATED_CORRECTION = {"kind": "message", "ids": [*range(49_982, 49_992)], "reason": "typo"}
 
 
 def call(path, body=None):
@@ -24,8 +29,11 @@ def call(path, body=None):
         data=None if body is None else json.dumps(body).encode(),
         headers={"authorization": f"Bearer {TOKEN}", "content-type": "application/json"},
     )
-    with OPENER.open(request, timeout=60) as reply:
-        return json.load(reply)
+    try:
+        with OPENER.open(request, timeout=60) as reply:
+            return json.load(reply)
+    except urllib.error.HTTPError as error:
+        assert body is REPEATED_CORRECTION and error.code == 409, (path, body, error.code)
 
 
 def sql(statements):
@@ -88,19 +96,30 @@ def make_the_first_corrections():
             call("/corrections", {"kind": kind, "ids": [*range(2, 200, 10)], "reason": "typo"})
 
 
-def strike_out_every_tenth_entry():
+def strike_out_every_tenth_entry(kinds):
     sql(f"""
         update ledger_clock set settled_at = settled_at + interval '1 microsecond';
         with added as (
           insert into correction (kind, ids, reason, recorded_at, recorded_by)
           select kind, array[n], 'typo', settled_at, 1
           from ledger_clock, generate_series(1, {CUSTOMERS}, 10) as n,
-            unnest(array['grant', 'withdrawal', 'message']) as kind
+            unnest(array{kinds}) as kind
           returning *)
         insert into strike (kind, entry_id, customer, correction_id, recorded_at)
-        select kind, ids[1], 'c' || ids[1], id, recorded_at from added;
-        analyze correction, strike
+        select kind, ids[1], 'c' || ids[1], id, recorded_at from added
         """)
+
+
+def strike_out_afresh(counted):
+    """Postgres's statistics are left with only the kinds of strike that it has `counted`."""
+    sql("""
+        alter table strike disable trigger user, set (autovacuum_enabled = false);
+        truncate strike
+        """)
+    strike_out_every_tenth_entry(counted)
+    sql("analyze correction, strike")
+    if counted != KINDS:
+        strike_out_every_tenth_entry([kind for kind in KINDS if kind not in counted])
 
 
 def rows_read_so_far():
@@ -142,6 +161,7 @@ REQUESTS = [
     ("/withdrawals/25000", None),
     ("/corrections?limit=10", None),
     ("/corrections/2500", None),
+    ("/corrections", REPEATED_CORRECTION),
     ("/withdrawals", {"customer": "c30000", "made_at": "now"}),
     ("/withdrawals", {**NEWS, "customer": "c30000", "made_at": "now"}),
 ]
@@ -160,5 +180,6 @@ check([
     ("/recipient-lists", {**NEWS, "at": "now", "limit": 10}),
 ])
 
-strike_out_every_tenth_entry()
-check(REQUESTS)
+for counted in [KINDS, ["grant"], ["message"]]:
+    strike_out_afresh(counted)
+    check(REQUESTS)
