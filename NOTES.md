@@ -40,6 +40,7 @@ happened.
 17. Correcting a letter's customer, purpose, channel or evidence gives the same decisions and lists as
     if it had been entered right the first time.
 18. An audit never comes back clean for a campaign that nobody had reported.
+19. An audit takes about as long, whatever has been struck out in other campaigns.
 
 ## Other rules
 The owner has settled these:

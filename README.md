@@ -233,7 +233,9 @@ That goes for any route or program, but whoever owns the database can turn the c
 - That reading the clock gives the present, and waits for writes under way. A repeated list relies on
   that.
 - The other checks on input, retries, roles and tokens, including a token that ends during a request.
-- That a request about a few customers reads only a few rows of a large database.
+- That a request about a few customers reads only a few rows of a large database, whatever else has
+  been struck out since Postgres last counted. slow/struck_out_elsewhere.py times an audit among 3
+  million messages, outside the gate.
 - That no reply shows consent to someone without a token, or a token to other staff.
 
 The tests compare decisions, lists and audits with a plain model, over a week in which news comes

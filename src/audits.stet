@@ -85,19 +85,33 @@ fn audit(auditor: Auditor, request: http.Request, question: Question) -> AuditPa
 
 fn find_messages(auditor: Auditor, question: Question, known: Settled) -> db.Page<Message> {
   var rows: sql.Rows<Message> = """
-    select message.*, correction_id
-    from {access.messages(auditor)} left join {access.strikes()}
-      on kind = 'message' and entry_id = id and strike.recorded_at <= {known.at}
-    where message.recorded_at <= {known.at}
+    select *, null::bigint as correction_id from {access.messages(auditor)}
+    where recorded_at <= {known.at}
     """
   if question.campaign is some(campaign) { rows = rows.where("campaign = {campaign}") }
   if question.customer is some(customer) { rows = rows.where("customer = {customer}") }
   if question.sent_from is some(from) { rows = rows.where("sent_at >= {from.moment()}") }
   if question.sent_before is some(before) { rows = rows.where("sent_at < {before.moment()}") }
-  db.page<Message>(rows, "sent_at, id", db.PageRequest {
+  var page = db.page<Message>(rows, "sent_at, id", db.PageRequest {
     after: question.after,
     limit: question.limit,
   })
+
+  // In a join, Postgres may go through every campaign's strikes again for each message.
+  corrections = find_corrections(page.items.map(message => message.id), known)
+  for edit message in page.items { message.correction_id = corrections.get(message.id) }
+  page
+}
+
+data StruckMessage is Row { entry_id: Int, correction_id: Int }
+
+// Returns the correction's id for each of these messages that had been struck out.
+fn find_corrections(ids: [Int], known: Settled) -> Map<Int, Int> {
+  strikes = db.all<StruckMessage>("""
+    select entry_id, correction_id from {access.strikes()}
+    where entry_id = any({ids}) and kind = 'message' and recorded_at <= {known.at}
+    """)
+  Map.of(strikes, strike => (strike.entry_id, strike.correction_id))
 }
 
 // The range and the order keep Postgres on the campaigns' index. With `=`, it would expect to come

@@ -220,5 +220,18 @@ pub Migrations is db.Schema {
           on correction (replacement_id) where kind = 'withdrawal'
         """,
     ),
+    // No index on strikes should begin with `kind`. Postgres takes a kind that its statistics
+    // haven't seen to have no rows, and would read all of them to find one entry's.
+    db.step(
+      "index_strike_by_entry",
+      "create unique index concurrently if not exists strike_by_entry on strike (entry_id, kind)",
+    ),
+    db.step(
+      "key_strike_by_entry",
+      """
+        alter table strike drop constraint strike_pkey,
+          add constraint strike_pkey primary key using index strike_by_entry
+        """,
+    ).ignorable(),
   ]
 }

@@ -86,8 +86,10 @@ data GrantEntry is Json, Row {
 
 fn entries() -> sql.Rows<GrantEntry> {
   """
-    select consent_grant.*, correction_id
-    from {access.grants()} left join {access.strikes()} on kind = 'grant' and entry_id = id
+    select *, (
+      select correction_id from {access.strikes()}
+      where entry_id = consent_grant.id and kind = 'grant')
+    from {access.grants()}
     """
 }
 

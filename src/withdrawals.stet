@@ -71,21 +71,23 @@ pub fn add(
   }
 
   // The stamp has waited for every earlier grant and holds back every later one, so the count is of
-  // just those that were entered before this.
+  // just those that were entered before this. With `not exists`, Postgres may go through all the
+  // strikes again for each grant.
   row.required(tx.execute_one<WithdrawalReceipt>("""
     insert into {access.withdrawals_to_add(clerk)}
       (customer, purpose, channel, made_at, evidence, recorded_at, recorded_by)
     values ({new.customer}, {new.purpose}, {new.channel}, {made_at}, {new.evidence},
       {stamp.recorded_at}, {stamp.recorded_by})
     returning id, recorded_at, (
-      select count(*) from {access.grants()}
-      where consent_grant.customer = withdrawal.customer
-        and (withdrawal.purpose is null or consent_grant.purpose = withdrawal.purpose)
-        and (withdrawal.channel is null or consent_grant.channel = withdrawal.channel)
-        and consent_grant.made_at <= withdrawal.made_at
-        and not exists (
-          select 1 from {access.strikes()}
-          where strike.kind = 'grant' and strike.entry_id = consent_grant.id)
+      select count(*) from (
+        select consent_grant.id from {access.grants()}
+        where consent_grant.customer = withdrawal.customer
+          and (withdrawal.purpose is null or consent_grant.purpose = withdrawal.purpose)
+          and (withdrawal.channel is null or consent_grant.channel = withdrawal.channel)
+          and consent_grant.made_at <= withdrawal.made_at
+        except
+        select entry_id from {access.strikes()}
+        where strike.customer = withdrawal.customer and strike.kind = 'grant') as covered
       ) as grants_covered
     """))
 }
@@ -123,8 +125,10 @@ data WithdrawalEntry is Json, Row {
 
 fn entries() -> sql.Rows<WithdrawalEntry> {
   """
-    select withdrawal.*, correction_id
-    from {access.withdrawals()} left join {access.strikes()} on kind = 'withdrawal' and entry_id = id
+    select *, (
+      select correction_id from {access.strikes()}
+      where entry_id = withdrawal.id and kind = 'withdrawal')
+    from {access.withdrawals()}
     """
 }
 
