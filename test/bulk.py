@@ -27,7 +27,8 @@ def call(path, body=None):
 
 def sql(statements):
     command = ["psql", os.environ["DATABASE_URL"], "-XAtq", "-v", "ON_ERROR_STOP=1", "-1", "-f", "-"]
-    subprocess.run(command, input=statements, check=True, text=True)
+    done = subprocess.run(command, input=statements, check=True, stdout=subprocess.PIPE, text=True)
+    return done.stdout
 
 
 def drop_the_checks_on_each_row():
