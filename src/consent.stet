@@ -68,6 +68,9 @@ pub data Decision is Json {
   new_wording_id: Int? = none,
 }
 
+// A grant that permits the contact outranks one that doesn't, and then the later one does.
+type Rank = (Bool, Moment, Int)
+
 // Decides whether the contact is permitted, going by the facts that were recorded by `known_at`.
 pub fn decide(
   wordings: [Wording],
@@ -78,40 +81,38 @@ pub fn decide(
   claim (result.outcome == :permitted) == rules.is_permitted(wordings, history, contact, known_at)
   claim rules.is_right(result, wordings, history, contact, known_at)
 
-  grants = history.grants
-    .filter(grant => grant.bears_on(contact, known_at))
-    .sorted_by(grant => (grant.made_at, grant.id))
   withdrawal = last_withdrawal(history.withdrawals, contact, known_at)
   change = last_substantial_change(wordings, contact, known_at)
 
+  // An audit comes here twice for each message, so the grants aren't copied or sorted.
   var decision = Decision { outcome: :no_grant }
-  for index, grant in grants {
-    invariant if index == 0 {
-      decision == Decision { outcome: :no_grant }
-    } else {
-      any named in history.grants {
-        rules.agrees_to(named, contact, known_at)
+  var best: Rank? = none
+  for index, grant in history.grants {
+    invariant match best {
+      none => decision == Decision { outcome: :no_grant }
+      some(rank) => any named in history.grants {
+        rank == (decision.outcome == :permitted, named.made_at, named.id)
+          and rules.agrees_to(named, contact, known_at)
           and rules.is_true_of(decision, named, wordings, history.withdrawals, contact, known_at)
-          and grants[..index].has(named)
-          and every other in grants[..index] {
-            if (other.made_at, other.id) > (named.made_at, named.id) {
-              decision.outcome == :permitted
-                and not rules.allows(other, wordings, history.withdrawals, contact, known_at)
-            }
-          }
       }
     }
 
-    invariant if decision.outcome != :permitted {
-      every earlier in grants[..index] {
-        not rules.allows(earlier, wordings, history.withdrawals, contact, known_at)
+    invariant every earlier in history.grants[..index] {
+      if rules.agrees_to(earlier, contact, known_at) {
+        allows = rules.allows(earlier, wordings, history.withdrawals, contact, known_at)
+        best is some(rank) and (allows, earlier.made_at, earlier.id) <= rank
       }
     }
+
+    if not grant.bears_on(contact, known_at) { continue }
 
     agreed = agreed_wording(wordings, grant, contact.at, known_at)
     next = judge(grant, contact.at, agreed, withdrawal, change)
-    prove history.grants.has(grant) and grant.bears_on(contact, known_at)
-    if next.outcome is :permitted or decision.outcome is not :permitted { decision = next }
+    rank = (next.outcome == :permitted, grant.made_at, grant.id)
+    if best is some(highest) and rank < highest { continue }
+
+    decision = next
+    best = rank
   }
 
   decision
