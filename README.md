@@ -105,13 +105,15 @@ Send a bearer token and JSON. A `?` marks an optional field. An admin may use ev
 - **To get an answer again,** send the `at` and `known_at` that came with it.
 - **Lists and audits come in pages.** While a reply has a `next`, post that to the same route. A
   list's page considers up to 1,000 customers, so it can be short or empty and still have a `next`.
-- **Long histories make shorter pages.** A page stops before its `limit` only if it would need over
-  150,000 grants and withdrawals, or if an audit would go through over 2 million, counting a
-  customer's history once for each of their messages.
+- **Long histories make shorter pages.** A list's page stops before its `limit` only if it would need
+  over 150,000 grants and withdrawals. An audit's stops only if it would need over a million, or would
+  go through over 2 million, counting a customer's history once for each of their messages, or comes
+  to a history beyond the limit below.
 - **One customer's history** for a purpose and channel can have 200,000 grants and withdrawals,
   counting those that are struck out. More are still accepted, but from about 250,000 that customer's
   decision can get 500 for lack of memory, as can the page that starts with them. To get past them in
-  a list, send their id as `after`.
+  a list, send their id as `after`. Where such a history stops an audit, the other customers can be
+  audited one by one, by `customer`.
 - **To retry a write safely,** send the same `Idempotency-Key` header, within a day.
 - **Errors** are `{"error": …}`. Malformed input gets 400, and an impossible fact or question gets 422
   with a `code`.
@@ -187,14 +189,16 @@ src/rules.stet defines the terms.
   4. `forbidden`.
 
   Both of its decisions follow the rules above. Neither later news nor a later correction moves a
-  message that staff knew as permitted into `forbidden`.
+  message that staff knew as permitted into `forbidden`. A page with long histories is worked out in
+  batches. Splitting off a batch loses no message, and joining two batches' findings loses or regroups
+  none. That the page goes through every batch, and is in order, is only tested.
 - **Corrections.** For a `known_at` before it, a correction changes no decision, and no list of the
   same customers. From then on, both should be as if the entries had been right from the start. What's
   proved is that a struck-out entry counts for nothing and is never named, and that a replacement or a
   corrected wording counts as if it had always been there, with the dates that were saved for it.
 - **Loading.** Every row that's fetched for an answer is used, and none is invented. If there are too
-  many for one page, they're fetched again for fewer customers or messages, but at least one. That the
-  SQL never cuts a history short is only tested.
+  many to hold at once, they're fetched again for fewer customers or messages, but at least one. That
+  the SQL never cuts a history short is only tested.
 - **An entry's date.** The check on a grant's, a withdrawal's or a message's date refuses it exactly
   when it's in the future, or is a day that hasn't begun. A day counts as the earliest moment within
   it, at its offset, that the letter or one that it replaces was entered, or else as its last moment.
@@ -226,7 +230,9 @@ That goes for any route or program, but whoever owns the database can turn the c
 - That a struck-out message is still found for an audit, and isn't struck out for an earlier `known_at`.
 - That an audit of an unknown campaign is refused.
 - That pages add up to the same answer however they're cut, and that long histories fit in a
-  request's memory and time. slow/daily_renewals.py tries a million grants, outside the gate.
+  request's memory and time. Outside the gate, slow/daily_renewals.py tries a million grants, and
+  slow/one_more_grant.py times an audit as a history grows to 200,000.
+- That an audit's pages are full, whoever has the long histories.
 - The count in `grants_covered`, including while grants are being entered.
 - That handlers pass the right question to the proved functions, and send their answers. That
   includes pages and JSON, and that a valid question is answered at all.

@@ -8,7 +8,7 @@ import server/http
 import server/verbs { Verbs }
 import ./access { Auditor, Login }
 import ./consent { Channel, Contact, Decision, Facts, Verdict }
-import ./facts
+import ./facts { Sizes }
 import ./inputs { Campaign, Customer, PageSize, When }
 import ./ledger { Settled }
 import ./rules
@@ -66,16 +66,18 @@ fn audit(auditor: Auditor, request: http.Request, question: Question) -> AuditPa
     }
   }
 
-  (loaded, loaded_count) = facts.load(messages.items.map(message => message.contact()), known)
+  var page = review_at_once(request, messages.items, known) else {
+    (sizes, count) = measure_page(messages.items, known)
 
-  // Only the database library can make a shorter page's cursor. It finds the same messages again,
-  // since `known` is settled.
-  count = count_to_review(messages.items[..loaded_count], loaded)
-  if count < messages.items.size {
-    messages = find_messages(auditor, Question { ..question, limit: count }, known)
+    // Only the database library can make a shorter page's cursor. It finds the same messages again,
+    // since `known` is settled.
+    if count < messages.items.size {
+      messages = find_messages(auditor, Question { ..question, limit: count }, known)
+    }
+
+    review_in_batches(request, messages.items, sizes, known)
   }
 
-  var page = request.compute(() => sort_messages(messages.items, loaded, known.at))
   if messages.next is some(after) {
     page.next = Question { ..question, known_at: :at(known.at), after }
   }
@@ -126,20 +128,139 @@ fn is_reported(auditor: Auditor, campaign: Str, known: Settled) -> Bool {
 }
 
 // A customer's history is loaded once, but gone through for each of their messages. This many facts
-// take about a second.
+// take under a second.
 const max_reviewed_facts = 2_000_000
 
-// Returns how many of the messages, from the first, a page has time for.
-fn count_to_review(messages: [Message], loaded: Facts) -> Size {
+// A page has time to load this many, a batch at a time.
+const max_loaded_facts = 1_000_000
+
+// Returns none unless the histories are short enough that the page is sure to have the memory and
+// the time. Measuring them first would slow down every ordinary page.
+fn review_at_once(request: http.Request, messages: [Message], known: Settled) -> AuditPage? {
+  repeats = messages.group_by(message => message.customer).values().map(own => own.size).max()
+  room = min(facts.max_facts, max_reviewed_facts / (repeats else 1))
+  loaded = try facts.load_whole(contacts_of(messages), known, room)
+  request.compute(() => sort_messages(messages, loaded, known.at))
+}
+
+// Returns the sizes of the histories, and how many of the messages, from the first, a page has time
+// for. That's never none, so pages always advance.
+fn measure_page(messages: [Message], known: Settled) -> (Sizes, Size) {
+  claim if succeeds { min(messages.size, 1) <= result.1 <= messages.size }
+
+  var count: Size = messages.size
+  loop {
+    room: Int? = if count > 1 { max_loaded_facts } else { none }
+    if take facts.measure(contacts_of(messages[..count]), known, room) is some(sizes) {
+      count = count_to_review(messages[..count], sizes)
+      return (sizes, count)
+    }
+
+    count = count.ceil_div(4)
+  }
+}
+
+fn count_to_review(messages: [Message], sizes: Sizes) -> Size {
   claim min(messages.size, 1) <= result <= messages.size
 
   var reviewed = 0
   for index, message in messages {
-    reviewed += loaded.history_size(message.customer)
-    if reviewed > max_reviewed_facts { return max(index, 1) }
+    reviewed += sizes.of_customer(message.customer)
+
+    // A history that may not fit in memory shouldn't take the earlier messages down with it.
+    part = part_for(message, sizes)
+    is_at_risk = part.size > facts.max_history and part != part_for(messages[0], sizes)
+    if reviewed > max_reviewed_facts or is_at_risk { return max(index, 1) }
   }
 
   messages.size
+}
+
+// Facts that are loaded together: all that a page needs of one customer's, or if those are too
+// many, just those for one purpose and channel.
+data Part { customer: Text, only: (Text, Channel)?, size: Int }
+
+fn part_for(message: Message, sizes: Sizes) -> Part {
+  customer = message.customer
+  size = sizes.of_customer(customer)
+  if size <= facts.max_history { return Part { customer, only: none, size } }
+  Part {
+    customer,
+    only: (message.purpose, message.channel),
+    size: sizes.of_history(message.contact()),
+  }
+}
+
+// Each part is loaded once, however many messages need it, and whatever comes between them.
+fn review_in_batches(
+  request: http.Request,
+  messages: [Message],
+  sizes: Sizes,
+  known: Settled,
+) -> AuditPage {
+  var page = AuditPage { known_at: known.at }
+  var rest = messages.list()
+  while not rest.is_empty() {
+    (batch, later) = next_batch(rest, sizes)
+    loaded = facts.load_whole(contacts_of(batch), known, room: none)
+      else panic("only a limit on room gives none")
+    page = merge(page, request.compute(() => sort_messages(batch, loaded, known.at)))
+    rest = later
+  }
+
+  page
+}
+
+// Returns the messages for as many parts as fit in memory together, and then the others.
+fn next_batch(messages: [Message], sizes: Sizes) -> (List<Message>, List<Message>) {
+  claim result.0.size >= min(messages.size, 1)
+  claim result.0.size + result.1.size == messages.size
+  claim every message: Message {
+    messages.has(message) == (result.0.has(message) or result.1.has(message))
+  }
+
+  var batch = List<Message>()
+  var later = List<Message>()
+  var parts = Set<Part>()
+  var size = 0
+  for message in messages {
+    part = part_for(message, sizes)
+    if parts.has(part) {
+      batch.push(message)
+    } else if batch.is_empty() or size + part.size <= facts.max_facts {
+      batch.push(message)
+      parts.add(part)
+      size += part.size
+    } else {
+      later.push(message)
+    }
+  }
+
+  (batch, later)
+}
+
+fn merge(first: AuditPage, second: AuditPage) -> AuditPage {
+  claim result.known_at == first.known_at and result.next is none
+  claim is_merged(result.permitted, first.permitted, second.permitted)
+  claim is_merged(result.forbidden, first.forbidden, second.forbidden)
+  claim is_merged(
+    result.forbidden_in_hindsight, first.forbidden_in_hindsight, second.forbidden_in_hindsight,
+  )
+  claim is_merged(result.struck_out, first.struck_out, second.struck_out)
+
+  AuditPage {
+    known_at: first.known_at,
+    permitted: in_order(first.permitted, second.permitted),
+    forbidden: in_order(first.forbidden, second.forbidden),
+    forbidden_in_hindsight: in_order(first.forbidden_in_hindsight, second.forbidden_in_hindsight),
+    struck_out: in_order(first.struck_out, second.struck_out),
+  }
+}
+
+fn in_order(first: [Finding], second: [Finding]) -> List<Finding> {
+  claim is_merged(result, first, second)
+
+  (first + second).sorted_by(finding => (finding.message.sent_at, finding.message.id))
 }
 
 fn sort_messages(messages: [Message], loaded: Facts, known_at: Moment) -> AuditPage {
@@ -175,6 +296,8 @@ fn sort_messages(messages: [Message], loaded: Facts, known_at: Moment) -> AuditP
 
   page
 }
+
+fn contacts_of(messages: [Message]) -> List<Contact> { messages.map(message => message.contact()) }
 
 fn Message.contact(self) -> Contact {
   Contact { customer: @customer, purpose: @purpose, channel: @channel, at: @sent_at }
@@ -216,5 +339,11 @@ spec fn as_sent(message: Message) -> Contact {
     purpose: message.purpose,
     channel: message.channel,
     at: message.sent_at,
+  }
+}
+
+spec fn is_merged(merged: [Finding], first: [Finding], second: [Finding]) -> Bool {
+  merged.size == first.size + second.size and every finding: Finding {
+    merged.has(finding) == (first.has(finding) or second.has(finding))
   }
 }

@@ -170,12 +170,6 @@ pub fn Facts.new(
   Facts { wordings, loaded: proof_only(loaded), histories }
 }
 
-// How many grants and withdrawals a decision about this customer goes through.
-pub fn Facts.history_size(self, customer: Str) -> Int {
-  history = @histories.get(customer) else return 0
-  history.grants.size + history.withdrawals.size
-}
-
 pub fn Facts.decide(self, contact: Contact, known_at: Moment) -> Decision {
   claim rules.is_right(result, @wordings, @loaded, contact, known_at)
 

@@ -3,12 +3,15 @@
 import sql
 import server/db
 import ./access
-import ./consent { Contact, Facts, Grant, Withdrawal, Wording }
+import ./consent { Channel, Contact, Facts, Grant, Withdrawal, Wording }
 import ./corrections { Kind }
 import ./ledger { Settled }
 
 // This many grants and withdrawals fit in a request's memory, even with the longest ids.
-const max_facts = 150_000
+pub const max_facts = 150_000
+
+// So does one history of this many, with no others beside it.
+pub const max_history = 200_000
 
 // Returns the facts for the first of the contacts, and how many contacts that is. It's all of them
 // unless their histories are too long to hold at once, and it's never none, so pages always
@@ -39,7 +42,9 @@ pub fn load(contacts: [Contact], known: Settled) -> (Facts, Size) {
 // the grants and withdrawals for each contact's customer, purpose and channel. So the result can
 // only decide those contacts.
 // Returns none if there are more grants and withdrawals than `room`, and reads just enough to tell.
-fn load_whole(contacts: [Contact], known: Settled, room: Int?) -> Facts? {
+pub fn load_whole(contacts: [Contact], known: Settled, room: Int?) -> Facts? {
+  claim if succeeds and room is none { result is not none }
+
   // Every row that the database returns is used. That they're the right rows is only tested.
   claim if succeeds and result is some(whole) {
     db.all<Wording>(_) returned _
@@ -61,8 +66,6 @@ fn load_whole(contacts: [Contact], known: Settled, room: Int?) -> Facts? {
   }
 
   customers = contacts.map(contact => contact.customer)
-  purposes = contacts.map(contact => contact.purpose)
-  channels = contacts.map(contact => contact.channel)
 
   // A limit of null is no limit. Each stands outside a materialized query, since Postgres would
   // otherwise choose a plan for getting a few rows, which doubles an ordinary page's time.
@@ -72,9 +75,7 @@ fn load_whole(contacts: [Contact], known: Settled, room: Int?) -> Facts? {
   grants = db.all<Grant>("""
     with found as materialized (
       select id, customer, purpose, channel, wording_id, made_at, expires_at, recorded_at
-      from {access.grants()}
-      where recorded_at <= {known.at} and (customer, purpose, channel) in (
-        select * from unnest({customers}::text[], {purposes}::text[], {channels}::text[])))
+      from {grants_for(contacts, known)})
     select page.*, corrected_at
     from (select * from found limit {room.map(most => most + 1)}) as page
       full join {strikes(:grant, customers, known)} on entry_id = id
@@ -82,16 +83,10 @@ fn load_whole(contacts: [Contact], known: Settled, room: Int?) -> Facts? {
     """)
   if room is some(most) and grants.size > most { return none }
 
-  // Postgres can't use the customers' index for the `exists` alone, and would read the whole table.
   withdrawals = db.all<Withdrawal>("""
     with found as materialized (
-      select id, customer, purpose, channel, made_at, recorded_at from {access.withdrawals()}
-      where recorded_at <= {known.at} and customer = any({customers}::text[]) and exists (
-        select 1 from unnest({customers}::text[], {purposes}::text[], {channels}::text[])
-          as contact (customer, purpose, channel)
-        where withdrawal.customer = contact.customer
-          and (withdrawal.purpose is null or withdrawal.purpose = contact.purpose)
-          and (withdrawal.channel is null or withdrawal.channel = contact.channel)))
+      select id, customer, purpose, channel, made_at, recorded_at
+      from {withdrawals_for(contacts, known)})
     select page.*, corrected_at
     from (select * from found limit {room.map(most => most - grants.size + 1)}) as page
       full join {strikes(:withdrawal, customers, known)} on entry_id = id
@@ -100,7 +95,7 @@ fn load_whole(contacts: [Contact], known: Settled, room: Int?) -> Facts? {
   if room is some(most) and grants.size + withdrawals.size > most { return none }
 
   // Each decision searches every substantial wording's purposes, so the others are left out.
-  asked_about = Set.of(purposes).keys()
+  asked_about = Set.of(contacts.map(contact => contact.purpose)).keys()
   wordings = db.all<Wording>("""
     select id, is_substantial, effective_at, recorded_at, ends_all_until,
       array(
@@ -118,6 +113,77 @@ fn load_whole(contacts: [Contact], known: Settled, room: Int?) -> Facts? {
     where recorded_at <= {known.at}
     """)
   Facts(wordings, grants, withdrawals)
+}
+
+// How many grants and withdrawals some contacts need, in all for each customer, and by what they
+// name. A withdrawal may name no purpose or no channel.
+pub type Sizes { by_customer: Map<Text, Int>, by_scope: Map<(Text, Text?, Channel?), Int> }
+
+pub fn Sizes.of_customer(self, customer: Text) -> Int { @by_customer.get(customer) else 0 }
+
+// Counts just those for the contact's own purpose and channel.
+pub fn Sizes.of_history(self, contact: Contact) -> Int {
+  var size = 0
+  for purpose in [some(contact.purpose), none] {
+    for channel in [some(contact.channel), none] {
+      size += @by_scope.get((contact.customer, purpose, channel)) else 0
+    }
+  }
+
+  size
+}
+
+data Tally is sql.Row { customer: Text, purpose: Text?, channel: Channel?, count: Int }
+
+// Counts what `load_whole` would load, which is many times quicker. Returns none if there's more
+// than `room`, and reads just enough to tell.
+pub fn measure(contacts: [Contact], known: Settled, room: Int?) -> Sizes? {
+  tallies = db.all<Tally>("""
+    select customer, purpose, channel, count(*) from (
+      select customer, purpose, channel from {grants_for(contacts, known)}
+      union all
+      select customer, purpose, channel from {withdrawals_for(contacts, known)}
+      limit {room.map(most => most + 1)}) as found
+    group by customer, purpose, channel
+    """)
+  if room is some(most) and tallies.map(tally => tally.count).sum() > most { return none }
+
+  var sizes = Sizes { by_customer: Map(), by_scope: Map() }
+  for Tally { customer, purpose, channel, count } in tallies {
+    sizes.by_customer[customer] = sizes.of_customer(customer) + count
+    sizes.by_scope[(customer, purpose, channel)] = count
+  }
+
+  sizes
+}
+
+fn grants_for(contacts: [Contact], known: Settled) -> sql.Rows<access.Grants> {
+  (customers, purposes, channels) = columns(contacts)
+  access.grants().where("""
+    recorded_at <= {known.at} and (customer, purpose, channel) in (
+      select * from unnest({customers}::text[], {purposes}::text[], {channels}::text[]))
+    """)
+}
+
+// Postgres can't use the customers' index for the `exists` alone, and would read the whole table.
+fn withdrawals_for(contacts: [Contact], known: Settled) -> sql.Rows<access.Withdrawals> {
+  (customers, purposes, channels) = columns(contacts)
+  access.withdrawals().where("""
+    recorded_at <= {known.at} and customer = any({customers}::text[]) and exists (
+      select 1 from unnest({customers}::text[], {purposes}::text[], {channels}::text[])
+        as contact (customer, purpose, channel)
+      where withdrawal.customer = contact.customer
+        and (withdrawal.purpose is null or withdrawal.purpose = contact.purpose)
+        and (withdrawal.channel is null or withdrawal.channel = contact.channel))
+    """)
+}
+
+fn columns(contacts: [Contact]) -> (List<Text>, List<Text>, List<Channel>) {
+  (
+    contacts.map(contact => contact.customer),
+    contacts.map(contact => contact.purpose),
+    contacts.map(contact => contact.channel),
+  )
 }
 
 data Strike is sql.Row { entry_id: Int, corrected_at: Moment }

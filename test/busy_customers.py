@@ -109,5 +109,22 @@ def campaigns_of_every_shape():
         pages_are_full(campaign, addressees, latest_grants, draw)
 
 
+def a_history_beyond_the_limit_starts_a_page():
+    """So if it doesn't fit in memory, the messages before it can still be audited."""
+    sql(f"""
+        insert into withdrawal (customer, made_at, recorded_at, recorded_by)
+        select '{longest_id("ann")}', '2020-02-01Z', settled_at, 1 from ledger_clock
+        """)
+    call("/messages", {"campaign": "beyond", "purpose": LONGEST_PURPOSE, "channel": "email",
+                       "sent_at": "now", "customers": [*map(longest_id, ["ed", "ann", "ed", "ann"])]})
+
+    def page_sizes(**filters):
+        return [len(page["permitted"]) for page in pages("/audits", {"campaign": "beyond", **filters})]
+
+    assert page_sizes() == [1, 3]
+    assert page_sizes(customer=longest_id("ed")) == [2]
+
+
 with server():
     campaigns_of_every_shape()
+    a_history_beyond_the_limit_starts_a_page()
