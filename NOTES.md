@@ -1,13 +1,7 @@
 # Notes
 
 ## Open questions
-- **Should a `known_at` from before the upgrade follow the new rule for substantial wordings?** The
-  ticket applies that rule to the wordings already entered, but a list that was given under the old one
-  would then change, against rule 5. So the upgrade counts as a correction does, for every `known_at`
-  from its own moment on, whatever `at` is asked about. An earlier `known_at` keeps the old rule.
-  That goes for decisions and audits too, so that they still explain those lists, and an audit's pages
-  still add up (rule 11). So a message sent before the upgrade can be `permitted`, with
-  `wording_changed` as what staff knew when they sent it.
+None.
 
 ## Rules that must always hold
 In rules 1 to 4, 9, 10 and 16, an entry counts as corrected by then: one that's struck out never
@@ -64,6 +58,15 @@ The owner has settled these:
 - A wording is never struck out. Only its `is_substantial` is corrected, and the latest correction
   known stands.
 - A struck-out message's `correction_id` is inside the finding's `message`.
+- A `known_at` from before the upgrade keeps the old rule for substantial wordings, in decisions, lists
+  and audits. So a message sent against that day's answer can be `forbidden`.
+- A grant on wording that takes effect after a substantial change counts as agreeing afresh, even if it
+  was made earlier.
+- A clerk may redate a grant past a withdrawal, just as they may enter one late. The audit still shows
+  what staff knew.
+- An entry is known from its `recorded_at`, even if its reply had to wait.
+- Operators must stop older builds before an upgrade, and a frozen copy can hold up the others' writes.
+- A message from before the service had records is never `forbidden_in_hindsight`.
 
 The rest are the program's own:
 - The service is for one organization. All of its staff may read every customer's consent.
@@ -84,7 +87,7 @@ The rest are the program's own:
 - A customer may agree to wording once it's entered or in effect. The grant counts once it's in effect.
 - A grant is refused if its wording doesn't name its purpose.
 - Staff are taken to know all that was entered by the time a message was sent, even after its list
-  was built. So a message from before the service had any records is never `forbidden_in_hindsight`.
+  was built.
 - A customer who's named twice in a report of messages was sent two.
 - A clerk's malformed correction gets 400, even if it's of a kind that would get 403.
 - A correction's field that doesn't belong with its kind gets 400 even if it's null.

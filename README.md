@@ -99,6 +99,9 @@ Send a bearer token and JSON. A `?` marks an optional field. An admin may use ev
   or `new_wording_id`, lead to the evidence.
 - **An audit** puts each message under `permitted`, `forbidden`, `forbidden_in_hindsight` or
   `struck_out`, with two decisions: `as_known_when_sent` and `in_hindsight`.
+- **A message from before the service had records** is never `forbidden_in_hindsight`, since we can't
+  know what staff knew then. If it wasn't permitted, it's `forbidden`, with `no_grant` as its
+  `as_known_when_sent`.
 - **A misspelled campaign** gets 422 `unknown_campaign`, after any other refusal. That's an audit
   whose exact `campaign` no message had by its `known_at`, counting those that are struck out. If the
   campaign is known and the other filters match nothing, the groups are just empty.
