@@ -250,4 +250,4 @@ That goes for any route or program, but whoever owns the database can turn the c
 The tests compare decisions, lists and audits with a plain model, over a week in which news comes
 late and mistakes are corrected. They also have crashes, lost replies, a clock that's set back, and
 two real servers that race.
-The gate's simulations try about 640 of their 1,074 single faults.
+The gate's simulations try about 630 of their 1,074 single faults.
