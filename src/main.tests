@@ -201,6 +201,24 @@ test "each entry is recorded later than the last, even if the clock is set back"
   })
 }
 
+test "a grant on wording that's still to take effect counts from that microsecond" {
+  with_grants([], () => {
+    _ = enter("/wordings", wording("2030-01-01T00:00:00Z"))
+    _ = enter("/grants", grant("bo", on: "now", until: in_2036, wording_id: 2))
+    too_early = `{"outcome":"not_in_wording","grant_id":1}`
+    expect ask("bo").json_at("decision") == too_early
+    expect names(list("2029-12-31T23:59:59.999999Z")) == ""
+    expect names(list("2030-01-01T00:00:00Z")) == "bo"
+
+    _ = enter("/messages", sent(["bo"], on: "now"))
+    found = audit()
+    expect groups(found) == " | bo | "
+    for part in ["as_known_when_sent", "in_hindsight"] {
+      expect found.json_at("forbidden.0.{part}") == too_early
+    }
+  })
+}
+
 // ## Grants and withdrawals
 
 // Starts with wording 1, which has covered news since the first of January.
@@ -417,6 +435,26 @@ test "a grant expires even if nothing has been entered or asked since it was mad
     } else {
       expect names(list("now")) == ""
     }
+  })
+}
+
+test "a decision gives a withdrawal as its reason first, then expiry, and then the wording" {
+  with_grants([], () => {
+    _ = enter("/grants", grant("ann", in_february, until: "2026-08-01T00:00:00Z"))
+    _ = enter("/withdrawals", withdrawal("ann", on: in_october))
+    enter_change("2026-06-01T00:00:00Z", ["news"])
+    expect ask("ann").json_at("decision")
+      == `{"outcome":"withdrawn","grant_id":1,"withdrawal_id":1}`
+
+    _ = enter("/corrections", correction("withdrawal", [1]))
+    expect ask("ann").json_at("decision") == `{"outcome":"expired","grant_id":1}`
+
+    _ = enter("/corrections", replacing("grant", 1, grant("ann", in_february, in_2036)))
+    expect ask("ann").json_at("decision")
+      == `{"outcome":"wording_changed","grant_id":2,"new_wording_id":2}`
+
+    _ = enter("/corrections", reclassifying(2, is_substantial: false))
+    expect ask("ann").json_at("decision") == `{"outcome":"permitted","grant_id":2}`
   })
 }
 
@@ -1455,6 +1493,28 @@ test "any staff can read corrections back, in order of entry and in pages" {
   })
 }
 
+test "a customer's entries come in pages, and only a struck-out one has its correction's id" {
+  with_grants([], () => {
+    for name in ["gus", "hal", "gus", "gus"] {
+      _ = enter("/grants", grant(name, in_february, in_2036))
+      _ = enter("/withdrawals", withdrawal(name, on: "now"))
+    }
+
+    for kind in ["grant", "withdrawal"] { _ = enter("/corrections", correction(kind, [3])) }
+    for (path, correction_id) in [("/grants", 1), ("/withdrawals", 2)] {
+      first = admin().get("{path}?customer=gus&limit=2")
+      expect first.int_at("items.size") == 2
+      expect first.int_at("items.0.id") == 1 and first.int_at("items.1.id") == 3
+      expect not first.json_at("items.0").contains("correction_id")
+      expect first.int_at("items.1.correction_id") == correction_id
+
+      second = admin().get("{path}?customer=gus&limit=2&after={first.text_at("next")}")
+      expect second.int_at("items.size") == 1 and second.int_at("items.0.id") == 4
+      expect not second.contains("correction_id") and not second.contains("next")
+    }
+  })
+}
+
 fn audit_as_of(known_at: Str) -> Reply { audit(json.object().put("known_at", known_at).finish()) }
 
 test "an admin strikes out somebody else's withdrawal, and a retry gets the first reply" {
@@ -1727,6 +1787,24 @@ test "a refused correction saves nothing" {
   })
 }
 
+test "a clerk's 403 comes after a malformed field, but before a replacement's missing date" {
+  with_grants([], () => {
+    clerk = hire(:clerk)
+    refused: List<(Text, Int, Int)> = [
+      (correction("withdrawal", [99]), 403, 422),
+      (correction("withdrawal", [99], reason: " "), 400, 400),
+      (replacing("withdrawal", 99, `{"customer":"ann"}`), 403, 400),
+    ]
+
+    for (body, for_clerk, for_admin) in refused {
+      expect clerk.post("/corrections", body).status() == for_clerk
+      expect admin().post("/corrections", body).status() == for_admin
+    }
+
+    expect admin().get("/corrections").json_at("items") == "[]"
+  })
+}
+
 fn send_replacement() -> Reply {
   admin()
     .with_header("idempotency-key", "fix")
@@ -1840,6 +1918,20 @@ test "a letter that's moved to another day goes by its entries within that day" 
     move_clock(24h)
     expect replace_withdrawal(moved.int_at("id"), next_day, grants_covered: 0).text_at("made_at")
       == moved.text_at("recorded_at")
+  })
+}
+
+test "a letter that's struck out and entered again replaces nothing, so it has a new moment" {
+  with_grants(["cy"], () => {
+    _ = enter("/withdrawals", letter("cy", first_day))
+    _ = enter("/grants", grant("cy", on: "now", until: in_2036))
+    expect ask("cy").json_at("decision") == `{"outcome":"permitted","grant_id":2}`
+
+    _ = enter("/corrections", correction("withdrawal", [1]))
+    expect covered_by(letter("cy", first_day)) == 2
+    shown = admin().get("/withdrawals/2")
+    expect shown.text_at("made_at") == shown.text_at("recorded_at")
+    expect ask("cy").json_at("decision") == `{"outcome":"withdrawn","grant_id":2,"withdrawal_id":2}`
   })
 }
 
