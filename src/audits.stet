@@ -7,6 +7,7 @@ import server/db
 import server/http
 import server/verbs { Verbs }
 import ./access { Auditor, Login }
+import ./capacity
 import ./consent { Channel, Contact, Decision, Facts, Verdict }
 import ./facts { Sizes }
 import ./inputs { Campaign, Customer, PageSize, When }
@@ -127,19 +128,12 @@ fn is_reported(auditor: Auditor, campaign: Str, known: Settled) -> Bool {
     is not none
 }
 
-// A customer's history is loaded once, but gone through for each of their messages. This many facts
-// take under a second.
-const max_reviewed_facts = 2_000_000
-
-// A page has time to load this many, a batch at a time.
-const max_loaded_facts = 1_000_000
-
 // Returns none unless the histories are short enough that the page is sure to have the memory and
 // the time. Measuring them first would slow down every ordinary page.
 fn review_at_once(request: http.Request, messages: [Message], known: Settled) -> AuditPage? {
   repeats = messages.group_by(message => message.customer).values().map(own => own.size).max()
-  room = min(facts.max_facts, max_reviewed_facts / (repeats else 1))
-  loaded = try facts.load_whole(contacts_of(messages), known, room)
+  room = min(capacity.max_held, capacity.max_reviewed / (repeats else 1))
+  loaded = try facts.load_within(contacts_of(messages), known, room)
   request.compute(() => sort_messages(messages, loaded, known.at))
 }
 
@@ -148,16 +142,14 @@ fn review_at_once(request: http.Request, messages: [Message], known: Settled) ->
 fn measure_page(messages: [Message], known: Settled) -> (Sizes, Size) {
   claim if succeeds { min(messages.size, 1) <= result.1 <= messages.size }
 
-  var count: Size = messages.size
-  loop {
-    room: Int? = if count > 1 { max_loaded_facts } else { none }
-    if take facts.measure(contacts_of(messages[..count]), known, room) is some(sizes) {
-      count = count_to_review(messages[..count], sizes)
-      return (sizes, count)
-    }
-
-    count = count.ceil_div(4)
-  }
+  contacts = contacts_of(messages)
+  (sizes, measured) = capacity.shrink_to_fit(
+    contacts.size,
+    within_limit: count => facts.measure_within(contacts[..count], known, capacity.max_loaded),
+    without_limit: count => facts.measure_whole(contacts[..count], known),
+  )
+  count = count_to_review(messages[..measured], sizes)
+  (sizes, count)
 }
 
 fn count_to_review(messages: [Message], sizes: Sizes) -> Size {
@@ -169,8 +161,8 @@ fn count_to_review(messages: [Message], sizes: Sizes) -> Size {
 
     // A history that may not fit in memory shouldn't take the earlier messages down with it.
     part = part_for(message, sizes)
-    is_at_risk = part.size > facts.max_history and part != part_for(messages[0], sizes)
-    if reviewed > max_reviewed_facts or is_at_risk { return max(index, 1) }
+    is_at_risk = part.size > capacity.max_history and part != part_for(messages[0], sizes)
+    if reviewed > capacity.max_reviewed or is_at_risk { return max(index, 1) }
   }
 
   messages.size
@@ -183,7 +175,7 @@ data Part { customer: Text, only: (Text, Channel)?, size: Int }
 fn part_for(message: Message, sizes: Sizes) -> Part {
   customer = message.customer
   size = sizes.of_customer(customer)
-  if size <= facts.max_history { return Part { customer, only: none, size } }
+  if size <= capacity.max_history { return Part { customer, only: none, size } }
   Part {
     customer,
     only: (message.purpose, message.channel),
@@ -202,8 +194,7 @@ fn review_in_batches(
   var rest = messages.list()
   while not rest.is_empty() {
     (batch, later) = next_batch(rest, sizes)
-    loaded = facts.load_whole(contacts_of(batch), known, room: none)
-      else panic("only a limit on room gives none")
+    loaded = facts.load_whole(contacts_of(batch), known)
     page = merge(page, request.compute(() => sort_messages(batch, loaded, known.at)))
     rest = later
   }
@@ -227,7 +218,7 @@ fn next_batch(messages: [Message], sizes: Sizes) -> (List<Message>, List<Message
     part = part_for(message, sizes)
     if parts.has(part) {
       batch.push(message)
-    } else if batch.is_empty() or size + part.size <= facts.max_facts {
+    } else if batch.is_empty() or size + part.size <= capacity.max_held {
       batch.push(message)
       parts.add(part)
       size += part.size

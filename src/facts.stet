@@ -3,15 +3,10 @@
 import sql
 import server/db
 import ./access
+import ./capacity
 import ./consent { Channel, Contact, Facts, Grant, Withdrawal, Wording }
 import ./corrections { Kind }
 import ./ledger { Settled }
-
-// This many grants and withdrawals fit in a request's memory, even with the longest ids.
-pub const max_facts = 150_000
-
-// So does one history of this many, with no others beside it.
-pub const max_history = 200_000
 
 // Returns the facts for the first of the contacts, and how many contacts that is. It's all of them
 // unless their histories are too long to hold at once, and it's never none, so pages always
@@ -19,84 +14,99 @@ pub const max_history = 200_000
 pub fn load(contacts: [Contact], known: Settled) -> (Facts, Size) {
   claim if succeeds { min(contacts.size, 1) <= result.1 <= contacts.size }
   claim if succeeds {
-    any load_whole(asked, as_of, _) returned some(whole) {
+    any load_within(asked, as_of, _) returned some(whole) {
       asked == contacts[..result.1] and as_of.at == known.at and identical(whole, result.0)
     }
+      or any load_whole(asked, as_of) returned whole {
+        asked == contacts[..result.1] and as_of.at == known.at and identical(whole, result.0)
+      }
   }
 
   // Only one contact's own history can take more.
   claim if succeeds and result.1 > 1 {
-    result.0.loaded.grants.size + result.0.loaded.withdrawals.size <= max_facts
+    result.0.loaded.grants.size + result.0.loaded.withdrawals.size <= capacity.max_held
   }
 
   // Counting the rows first would slow down every ordinary page.
-  var count: Size = contacts.size
-  loop {
-    room: Int? = if count > 1 { max_facts } else { none }
-    if take load_whole(contacts[..count], known, room) is some(whole) { return (whole, count) }
-    count = count.ceil_div(4)
-  }
+  capacity.shrink_to_fit(
+    contacts.size,
+    within_limit: count => load_within(contacts[..count], known, capacity.max_held),
+    without_limit: count => load_whole(contacts[..count], known),
+  )
 }
 
 // Returns what was known at a settled moment: every wording, with just the contacts' purposes, and
 // the grants and withdrawals for each contact's customer, purpose and channel. So the result can
 // only decide those contacts.
-// Returns none if there are more grants and withdrawals than `room`, and reads just enough to tell.
-pub fn load_whole(contacts: [Contact], known: Settled, room: Int?) -> Facts? {
-  claim if succeeds and room is none { result is not none }
+pub fn load_whole(contacts: [Contact], known: Settled) -> Facts {
+  claim if succeeds { has_every_row(result) }
 
-  // Every row that the database returns is used. That they're the right rows is only tested.
+  grants = find_grants(contacts, known, limit: none)
+  withdrawals = find_withdrawals(contacts, known, limit: none)
+  Facts(find_wordings(contacts, known), grants, withdrawals)
+}
+
+// Returns the same, or none if there are more grants and withdrawals than `room`. It reads just
+// enough to tell.
+pub fn load_within(contacts: [Contact], known: Settled, room: Int) -> Facts? {
+  claim if succeeds and result is some(whole) { has_every_row(whole) }
   claim if succeeds and result is some(whole) {
-    db.all<Wording>(_) returned _
-      and every db.all<Wording>(_) returned rows { rows == whole.wordings }
+    whole.loaded.grants.size + whole.loaded.withdrawals.size <= room
   }
 
-  claim if succeeds and result is some(whole) {
-    db.all<Grant>(_) returned _
-      and every db.all<Grant>(_) returned rows { rows == whole.loaded.grants }
-  }
+  grants = find_grants(contacts, known, limit: room + 1)
+  if grants.size > room { return none }
 
-  claim if succeeds and result is some(whole) {
-    db.all<Withdrawal>(_) returned _
-      and every db.all<Withdrawal>(_) returned rows { rows == whole.loaded.withdrawals }
-  }
+  withdrawals = find_withdrawals(contacts, known, limit: room - grants.size + 1)
+  if grants.size + withdrawals.size > room { return none }
 
-  claim if succeeds and result is some(whole) and room is some(most) {
-    whole.loaded.grants.size + whole.loaded.withdrawals.size <= most
-  }
+  Facts(find_wordings(contacts, known), grants, withdrawals)
+}
 
-  customers = contacts.map(contact => contact.customer)
+// Every row that the database returned is used. That they're the right rows is only tested.
+spec fn has_every_row(facts: Facts) -> Bool {
+  db.all<Wording>(_) returned _
+    and every db.all<Wording>(_) returned rows { rows == facts.wordings }
+    and db.all<Grant>(_) returned _
+    and every db.all<Grant>(_) returned rows { rows == facts.loaded.grants }
+    and db.all<Withdrawal>(_) returned _
+    and every db.all<Withdrawal>(_) returned rows { rows == facts.loaded.withdrawals }
+}
 
-  // A limit of null is no limit. Each stands outside a materialized query, since Postgres would
-  // otherwise choose a plan for getting a few rows, which doubles an ordinary page's time.
-  //
-  // For a left join, it may go through all the strikes again for each fact. It never does for a
-  // full join, which `id is not null` would let it turn back into a left one.
-  grants = db.all<Grant>("""
+// A limit of null is no limit. It stands outside a materialized query, since Postgres would
+// otherwise choose a plan for getting a few rows, which doubles an ordinary page's time.
+//
+// For a left join, it may go through all the strikes again for each fact. It never does for a full
+// join, which `id is not null` would let it turn back into a left one.
+fn find_grants(contacts: [Contact], known: Settled, limit: Int?) -> List<Grant> {
+  db.all<Grant>("""
     with found as materialized (
       select id, customer, purpose, channel, wording_id, made_at, expires_at, recorded_at
       from {grants_for(contacts, known)})
     select page.*, corrected_at
-    from (select * from found limit {room.map(most => most + 1)}) as page
-      full join {strikes(:grant, customers, known)} on entry_id = id
+    from (select * from found limit {limit}) as page
+      full join {strikes(:grant, contacts, known)} on entry_id = id
     where num_nulls(id) = 0
     """)
-  if room is some(most) and grants.size > most { return none }
+}
 
-  withdrawals = db.all<Withdrawal>("""
+// This has the shape of `find_grants`, for the same reasons.
+fn find_withdrawals(contacts: [Contact], known: Settled, limit: Int?) -> List<Withdrawal> {
+  db.all<Withdrawal>("""
     with found as materialized (
       select id, customer, purpose, channel, made_at, recorded_at
       from {withdrawals_for(contacts, known)})
     select page.*, corrected_at
-    from (select * from found limit {room.map(most => most - grants.size + 1)}) as page
-      full join {strikes(:withdrawal, customers, known)} on entry_id = id
+    from (select * from found limit {limit}) as page
+      full join {strikes(:withdrawal, contacts, known)} on entry_id = id
     where num_nulls(id) = 0
     """)
-  if room is some(most) and grants.size + withdrawals.size > most { return none }
+}
 
+fn find_wordings(contacts: [Contact], known: Settled) -> List<Wording> {
   // Each decision searches every substantial wording's purposes, so the others are left out.
   asked_about = Set.of(contacts.map(contact => contact.purpose)).keys()
-  wordings = db.all<Wording>("""
+  db.all<Wording>("""
     select id, is_substantial, effective_at, recorded_at, ends_all_until,
       array(
         select named from unnest(version.purposes) as named where named = any({asked_about}::text[])
@@ -112,7 +122,6 @@ pub fn load_whole(contacts: [Contact], known: Settled, room: Int?) -> Facts? {
       ) as version
     where recorded_at <= {known.at}
     """)
-  Facts(wordings, grants, withdrawals)
 }
 
 // How many grants and withdrawals some contacts need, in all for each customer, and by what they
@@ -135,19 +144,30 @@ pub fn Sizes.of_history(self, contact: Contact) -> Int {
 
 data Tally is sql.Row { customer: Text, purpose: Text?, channel: Channel?, count: Int }
 
-// Counts what `load_whole` would load, which is many times quicker. Returns none if there's more
-// than `room`, and reads just enough to tell.
-pub fn measure(contacts: [Contact], known: Settled, room: Int?) -> Sizes? {
-  tallies = db.all<Tally>("""
+// Counts what `load_whole` would load, which is many times quicker.
+pub fn measure_whole(contacts: [Contact], known: Settled) -> Sizes {
+  add_up(find_tallies(contacts, known, limit: none))
+}
+
+// Returns the same, or none if there's more than `room`. It reads just enough to tell.
+pub fn measure_within(contacts: [Contact], known: Settled, room: Int) -> Sizes? {
+  tallies = find_tallies(contacts, known, limit: room + 1)
+  if tallies.map(tally => tally.count).sum() > room { return none }
+  add_up(tallies)
+}
+
+fn find_tallies(contacts: [Contact], known: Settled, limit: Int?) -> List<Tally> {
+  db.all<Tally>("""
     select customer, purpose, channel, count(*) from (
       select customer, purpose, channel from {grants_for(contacts, known)}
       union all
       select customer, purpose, channel from {withdrawals_for(contacts, known)}
-      limit {room.map(most => most + 1)}) as found
+      limit {limit}) as found
     group by customer, purpose, channel
     """)
-  if room is some(most) and tallies.map(tally => tally.count).sum() > most { return none }
+}
 
+fn add_up(tallies: [Tally]) -> Sizes {
   var sizes = Sizes { by_customer: Map(), by_scope: Map() }
   for Tally { customer, purpose, channel, count } in tallies {
     sizes.by_customer[customer] = sizes.of_customer(customer) + count
@@ -188,7 +208,8 @@ fn columns(contacts: [Contact]) -> (List<Text>, List<Text>, List<Channel>) {
 
 data Strike is sql.Row { entry_id: Int, corrected_at: Moment }
 
-fn strikes(kind: Kind, customers: [Text], known: Settled) -> sql.Rows<Strike> {
+fn strikes(kind: Kind, contacts: [Contact], known: Settled) -> sql.Rows<Strike> {
+  customers = contacts.map(contact => contact.customer)
   """
     select entry_id, recorded_at as corrected_at from {access.strikes()}
     where kind = {kind} and customer = any({customers}::text[]) and recorded_at <= {known.at}
