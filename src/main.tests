@@ -1,7 +1,7 @@
 // These tests run the real server beside an empty database, on a simulated network and clock. The
 // clock starts on 2027-03-01, just after 09:00 UTC.
 import json
-import keys { FakeKeys }
+import keys { KeyChecks }
 import sim
 import sql
 import tasks
@@ -9,33 +9,24 @@ import time
 import server/access_test
 import server/db { Schema }
 import server/request_search
-import server/scenarios { Reply, TestClient, anonymous, as_user, kill, move_clock, start, wait }
+import server/scenarios { Reply, anonymous, kill, move_clock, start, wait }
 import server/test_db
 import server/two_worlds
+import ./scenes/helpers {
+  admin, admin_token, all_pages, ask, audit, audit_as_of, both_lists, both_outcomes, breaks,
+  correction, covered_by, enter, enter_change, fake_keys, grant, groups, hire, in_2036, in_february,
+  in_october, in_september, inserts, is_repeatable, just_before, letter, list, moment,
+  must_move_clock, names, outcome, parsed, reclassifying, refusal, refusal_of, replace_withdrawal,
+  replacing, sent, with_field, with_grants, with_token, with_wording, with_wording_of_2026,
+  withdrawal, wording,
+}
 
 with scenarios
+with Keys, KeyChecks = fake_keys()
 
-const admin_token: Str = "the admin's token for tests"
-
-// The test database accepts any client, so its password is empty.
-with Keys, KeyChecks =
-  FakeKeys.with_keys([("DATABASE_URL", "".bytes), ("ADMIN_TOKEN", admin_token.bytes)])
-
-fn with_server(scene: fn()) { test_db.run(main, database.Migrations.steps, scene) }
+pub fn with_server(scene: fn()) { test_db.run(main, database.Migrations.steps, scene) }
 
 // ## Accounts
-
-fn with_token(name: Str, token: Str) -> TestClient {
-  as_user(name).with_header("authorization", "Bearer {token}")
-}
-
-fn admin() -> TestClient { with_token("admin", admin_token) }
-
-fn hire(role: Role) -> TestClient {
-  body = json.object().put("name", role.name).put("role", role).finish()
-  id = admin().post("/accounts", body).int_at("id")
-  with_token(role.name, admin().post("/accounts/{id}/token", "").text_at("token"))
-}
 
 test "only admins manage accounts" {
   with_server(() => {
@@ -154,27 +145,6 @@ test "only an account's latest token works, going by what the server said it did
 
 // ## Wordings
 
-// Turns a day of 2027, such as "02-14", into its first moment. Any other text is left as it is.
-fn moment(text: Str) -> Text {
-  if text.size == 5 { "2027-{text}T00:00:00Z" } else { text }
-}
-
-fn wording(from: Str, purposes: [Text] = ["news"], is_substantial: Bool = false) -> Text {
-  json.object()
-    .put("text", "May we write to you?")
-    .put("purposes", purposes)
-    .put("is_substantial", is_substantial)
-    .put("effective_at", moment(from))
-    .finish()
-}
-
-// Sends a write that has to succeed, and returns when it was recorded.
-fn enter(path: Str, body: Str) -> Text {
-  reply = admin().post(path, body)
-  expect reply.status() == 201
-  reply.text_at("recorded_at")
-}
-
 test "wordings are listed in the order that they take effect" {
   with_server(() => {
     _ = enter("/wordings", wording("06-01", ["news", "offers"]))
@@ -190,8 +160,6 @@ test "wordings are listed in the order that they take effect" {
     expect admin().post("/wordings", wording("02-30")).status() == 400
   })
 }
-
-fn parsed(text: Str) -> Moment { time.parse(text) else panic("the server sends valid times") }
 
 test "each entry is recorded later than the last, even if the clock is set back" {
   with_server(() => {
@@ -220,39 +188,6 @@ test "a grant on wording that's still to take effect counts from that microsecon
 }
 
 // ## Grants and withdrawals
-
-// Starts with wording 1, which has covered news since the first of January.
-fn with_wording(scene: fn()) {
-  with_server(() => {
-    _ = enter("/wordings", wording("01-01"))
-    scene()
-  })
-}
-
-fn grant(
-  customer: Str,
-  on: Str,
-  until: Str = "12-01",
-  purpose: Str = "news",
-  channel: Str = "email",
-  wording_id: Int = 1,
-) -> Text {
-  json.object()
-    .put("customer", customer)
-    .put("purpose", purpose)
-    .put("channel", channel)
-    .put("wording_id", wording_id)
-    .put("made_at", moment(on))
-    .put("expires_at", moment(until))
-    .put("evidence", "form 7")
-    .finish()
-}
-
-fn refusal(path: Str, body: Str) -> Text {
-  reply = admin().post(path, body)
-  expect reply.status() == 422
-  reply.text_at("code")
-}
 
 test "a grant is kept with both of its times, its evidence and who entered it" {
   with_wording(() => {
@@ -297,15 +232,6 @@ test "a grant is refused if its expiry couldn't be shown as RFC 3339" {
   })
 }
 
-fn withdrawal(customer: Str, on: Str, purpose: Text? = "news", channel: Text? = "email") -> Text {
-  json.object()
-    .put("customer", customer)
-    .put("purpose", purpose)
-    .put("channel", channel)
-    .put("made_at", moment(on))
-    .finish()
-}
-
 test "a withdrawal needs its date and a real purpose, but no grant" {
   with_wording(() => {
     expect refusal("/withdrawals", withdrawal("ann", on: "01-20", purpose: "nwes"))
@@ -333,27 +259,6 @@ test "a withdrawal is kept with its evidence and who entered it" {
 }
 
 // ## Decisions
-
-fn ask(
-  customer: Str,
-  at: Str = "now",
-  known_at: Str = "now",
-  purpose: Str = "news",
-  channel: Str = "email",
-) -> Reply {
-  question = json.object()
-    .put("customer", customer)
-    .put("purpose", purpose)
-    .put("channel", channel)
-    .put("at", moment(at))
-    .put("known_at", moment(known_at))
-    .finish()
-  admin().post("/decisions", question)
-}
-
-fn outcome(customer: Str, at: Str = "now", known_at: Str = "now") -> Text {
-  ask(customer, at, known_at).text_at("decision.outcome")
-}
 
 test "a paper withdrawal changes what was true, and not what staff knew" {
   with_wording(() => {
@@ -460,29 +365,6 @@ test "a decision gives a withdrawal as its reason first, then expiry, and then t
 
 // ## Recipient lists
 
-fn list(
-  at: Str,
-  known_at: Str = "now",
-  purpose: Str = "news",
-  channel: Str = "email",
-  limit: Int = 100,
-) -> Reply {
-  question = json.object()
-    .put("purpose", purpose)
-    .put("channel", channel)
-    .put("at", moment(at))
-    .put("known_at", moment(known_at))
-    .put("limit", limit)
-    .finish()
-  admin().post("/recipient-lists", question)
-}
-
-data Named is json.Json { customer: Text }
-
-fn names(reply: Reply) -> Text {
-  json.decode<List<Named>>(reply.json_at("recipients")).map(each => each.customer).join(" ")
-}
-
 test "a list has those whose grants will be good on the planned date" {
   with_wording(() => {
     _ = enter("/withdrawals", withdrawal("cy", on: "02-01"))
@@ -562,10 +444,6 @@ test "a list's later pages keep to the planned moment of its first" {
   })
 }
 
-fn is_repeatable(earlier: Reply) -> Bool {
-  list(earlier.text_at("at"), known_at: earlier.text_at("known_at")).body == earlier.body
-}
-
 test "a past list outlasts late news, a restart and a clock that's set back" {
   with_wording(() => {
     _ = enter("/grants", grant("ann", on: "01-10"))
@@ -629,23 +507,6 @@ test "an idempotency key belongs to an account, and outlasts its token" {
 
 // ## What a withdrawal covers
 
-const in_2036: Str = "2036-01-01T00:00:00Z"
-
-// Starts with wording 1, which has covered news and offers since 2026 began.
-fn with_wording_of_2026(scene: fn()) {
-  with_server(() => {
-    _ = enter("/wordings", wording("2026-01-01T00:00:00Z", ["news", "offers"]))
-    scene()
-  })
-}
-
-// Enters a withdrawal, and returns how many grants it covers.
-fn covered_by(body: Str) -> Int {
-  reply = admin().post("/withdrawals", body)
-  expect reply.status() == 201
-  reply.int_at("grants_covered")
-}
-
 test "a withdrawal says how many grants it covers, even expired or withdrawn ones" {
   with_wording_of_2026(() => {
     _ = enter("/grants", grant("ann", on: "2026-02-01T10:00:00Z", until: "2026-08-01T00:00:00Z"))
@@ -691,10 +552,6 @@ test "a repeated withdrawal gets its first count, though it beats a grant that w
 }
 
 // ## A withdrawal that has only a day
-
-fn letter(customer: Str, on: Str, offset: Str = "Z") -> Text {
-  json.object().put("customer", customer).put("made_on", on).put("utc_offset", offset).finish()
-}
 
 test "a letter beats the grants of its day, and forbids none of that day's earlier messages" {
   with_wording_of_2026(() => {
@@ -787,22 +644,6 @@ test "a withdrawal takes a moment, or a day with its offset, and no other route 
 
 // ## Messages
 
-fn sent(
-  customers: [Text],
-  on: Str,
-  campaign: Str = "spring",
-  purpose: Str = "news",
-  channel: Str = "email",
-) -> Text {
-  json.object()
-    .put("campaign", campaign)
-    .put("purpose", purpose)
-    .put("channel", channel)
-    .put("sent_at", moment(on))
-    .put("customers", customers)
-    .finish()
-}
-
 test "messages are recorded with or without permission, all of a report or none" {
   with_server(() => {
     expect hire(:marketer).post("/messages", sent(["ann", "bo"], on: "02-01")).int_at("count") == 2
@@ -873,26 +714,6 @@ test "every field takes a time exactly if it's in the years 0 to 9999 in UTC" {
 // ## The database's own rules
 // These send the statements that a later route, or an operator, might.
 
-// Runs the statements as one transaction, and returns why it was refused.
-fn refusal_of(statements: [Sql]) -> Text? {
-  with db.Pool = db.new_pool(), Db = test_db.of_scene() {
-    db.transaction(tx => {
-      for statement in statements { _ = tx.execute(db.unchecked(statement)) }
-    }) catch e {
-      return "{e} {e.code}"
-    }
-  }
-
-  none
-}
-
-// An error has this rule by its triggers' code, and not by a name.
-const must_move_clock: Str = "CLOCK"
-
-fn breaks(rule: Str, statements: [Sql]) -> Bool {
-  refusal_of(statements) is some(reason) and reason.contains(rule)
-}
-
 // The tests below cover each of these, so they fail for a new table until it has the same rules.
 fn tables_of_facts() -> List<Text> {
   test_db.rows("""
@@ -945,56 +766,6 @@ test "the database refuses to replace its clock" {
     expect breaks("clock_is_kept", ["delete from ledger_clock", new_clock])
     expect breaks("55000", ["truncate ledger_clock", new_clock])  // db_rules' code for a truncate
   })
-}
-
-// Returns each table of facts, with an insert whose time of recording is the clock's plus `offset`.
-fn inserts(offset: Duration) -> List<(Text, Sql)> {
-  stamp: Sql = "(select settled_at + {offset} from ledger_clock), 1"
-  [
-    (
-      "wording",
-      """
-        insert into wording (text, purposes, is_substantial, effective_at, recorded_at, recorded_by)
-        values ('News?', array['news'], true, '2027-02-01Z', {stamp})
-        """,
-    ),
-    (
-      "consent_grant",
-      """
-        insert into consent_grant
-          (customer, purpose, channel, wording_id, made_at, expires_at, recorded_at, recorded_by)
-        values ('bo', 'news', 'email', 1, '2027-01-10Z', '2027-12-01Z', {stamp})
-        """,
-    ),
-    (
-      "withdrawal",
-      """
-        insert into withdrawal (customer, made_at, recorded_at, recorded_by)
-        values ('ann', '2027-01-20Z', {stamp})
-        """,
-    ),
-    (
-      "message",
-      """
-        insert into message (campaign, customer, purpose, channel, sent_at, recorded_at, recorded_by)
-        values ('spring', 'ann', 'news', 'email', '2027-02-01Z', {stamp})
-        """,
-    ),
-    (
-      "correction",
-      """
-        insert into correction (kind, ids, reason, recorded_at, recorded_by)
-        values ('grant', array[1], 'typo', {stamp})
-        """,
-    ),
-    (
-      "strike",
-      """
-        insert into strike (kind, entry_id, customer, recorded_at, correction_id)
-        values ('grant', 1, 'ann', {stamp})
-        """,
-    ),
-  ]
 }
 
 test "the database takes a fact only at a time that its own transaction moved the clock on to" {
@@ -1062,19 +833,6 @@ test "a token that an older build stored for the first admin ends, and no other 
 }
 
 // ## Audits
-
-data Audited is json.Json { message: Named }
-
-// Returns the customers in each group, as "permitted | forbidden | forbidden in hindsight".
-fn groups(reply: Reply) -> Text {
-  ["permitted", "forbidden", "forbidden_in_hindsight"]
-    .map(group => {
-      json.decode<List<Audited>>(reply.json_at(group)).map(each => each.message.customer).join(" ")
-    })
-    .join(" | ")
-}
-
-fn audit(question: Str = `{}`) -> Reply { admin().post("/audits", question) }
 
 test "an audit tells what staff knew from what they learned weeks later" {
   with_wording(() => {
@@ -1388,23 +1146,6 @@ test "no route serves a request whose token ends while it's under way" {
 
 // ## Corrections
 
-const in_february: Str = "2026-02-01T10:00:00Z"
-
-// Starts with wording 1, which has covered news since 2026 began, and a grant for each customer.
-fn with_grants(customers: [Str], scene: fn()) {
-  with_server(() => {
-    _ = enter("/wordings", wording("2026-01-01T00:00:00Z"))
-    for customer in customers { _ = enter("/grants", grant(customer, in_february, in_2036)) }
-    scene()
-  })
-}
-
-fn correction(kind: Str, ids: [Int], reason: Str = "a mistake") -> Text {
-  json.object().put("kind", kind).put("ids", ids).put("reason", reason).finish()
-}
-
-fn just_before(recorded_at: Str) -> Text { time.format(parsed(recorded_at) - 1us) }
-
 test "once a grant is struck out, a decision falls back on the rest, and it's still listed" {
   with_grants(["hal"], () => {
     _ = enter("/withdrawals", withdrawal("hal", on: "2026-05-01T00:00:00Z"))
@@ -1515,8 +1256,6 @@ test "a customer's entries come in pages, and only a struck-out one has its corr
   })
 }
 
-fn audit_as_of(known_at: Str) -> Reply { audit(json.object().put("known_at", known_at).finish()) }
-
 test "an admin strikes out somebody else's withdrawal, and a retry gets the first reply" {
   with_grants(["bo"], () => {
     _ = enter("/withdrawals", withdrawal("bo", on: "2026-06-01T00:00:00Z"))
@@ -1542,14 +1281,6 @@ test "an admin strikes out somebody else's withdrawal, and a retry gets the firs
     expect shown == entered.trim_suffix("}") + `,"correction_id":1}`
     expect admin().get("/withdrawals?customer=bo").json_at("items") == "[{shown}]"
   })
-}
-
-fn with_field(body: Str, name: Str, value: Str) -> Text {
-  "{body.trim_suffix("}")},{json.quote(name)}:{value}}"
-}
-
-fn replacing(kind: Str, id: Int, replacement: Str) -> Text {
-  with_field(correction(kind, [id]), "replacement", replacement)
 }
 
 test "a grant for the wrong customer is replaced, and staff aren't blamed for having trusted it" {
@@ -1714,10 +1445,6 @@ test "a correction reaches no entry of another kind that has the same id" {
   })
 }
 
-fn reclassifying(id: Int, is_substantial: Bool) -> Text {
-  with_field(correction("wording", [id]), "is_substantial", "{is_substantial}")
-}
-
 test "a wording's latest correction stands, and each earlier list stays as it was" {
   with_grants(["di"], () => {
     _ = enter("/wordings", wording("2026-09-01T00:00:00Z", is_substantial: true))
@@ -1853,15 +1580,6 @@ test "a database from before corrections keeps its facts, and they can be correc
 // ## Correcting a letter
 
 const first_day: Str = "2027-03-01"
-
-// Replaces a withdrawal, and returns the replacement as it reads back.
-fn replace_withdrawal(id: Int, body: Str, grants_covered: Int) -> Reply {
-  reply = admin().post("/corrections", replacing("withdrawal", id, body))
-  expect reply.int_at("replacement.grants_covered") == grants_covered
-  shown = admin().get("/withdrawals/{reply.int_at("replacement.id")}")
-  expect shown.text_at("recorded_at") == reply.text_at("recorded_at")
-  shown
-}
 
 fn send_and_agree_again(customer: Text) {
   _ = enter("/messages", sent([customer], on: "now"))
@@ -2080,36 +1798,10 @@ test "a letter that an older build moved keeps its date, until it's replaced onc
 
 // ## Which grants a substantial change ends
 
-const in_september: Str = "2026-09-01T00:00:00Z"
-const in_october: Str = "2026-10-01T00:00:00Z"
 const in_november: Str = "2026-11-01T00:00:00Z"
 
 fn enter_both_grants(customer: Str, on: Str = in_february) {
   for purpose in ["news", "offers"] { _ = enter("/grants", grant(customer, on, in_2036, purpose)) }
-}
-
-fn enter_change(from: Str, purposes: [Text]) {
-  _ = enter("/wordings", wording(from, purposes, is_substantial: true))
-}
-
-// Returns the decisions as "news | offers". Each is its outcome, and then any new wording's id.
-fn both_outcomes(customer: Str, at: Str = "now", known_at: Str = "now") -> Text {
-  ["news", "offers"]
-    .map(purpose => {
-      reply = ask(customer, at, known_at, purpose)
-      outcome = reply.text_at("decision.outcome")
-      if reply.contains("new_wording_id") {
-        "{outcome} {reply.int_at("decision.new_wording_id")}"
-      } else {
-        outcome
-      }
-    })
-    .join(" | ")
-}
-
-// Returns the recipients as "news | offers".
-fn both_lists() -> Text {
-  "{names(list("now"))} | {names(list("now", purpose: "offers"))}"
 }
 
 test "a substantial change ends the grants for its own purpose, and no others" {
@@ -2662,18 +2354,6 @@ fn compare_with_model(letters: [Letter], fixes: [Fix] = []) -> Int {
   })
 
   in_hindsight
-}
-
-data Continued is json.Json { next: json.RawJson? }
-
-// Returns the first page and all that follow it.
-fn all_pages(path: Str, take first: Reply) -> List<Reply> {
-  var pages: List<Reply> = [first]
-  while json.decode<Continued>(pages[pages.size - 1].body).next is some(next) {
-    pages.push(admin().post(path, next.text()))
-  }
-
-  pages
 }
 
 data Listed is json.Json { customer: Text, grant_id: Int }
