@@ -16,9 +16,8 @@ import ./scenes/helpers {
   admin, admin_token, all_pages, ask, audit, audit_as_of, both_lists, both_outcomes, breaks,
   correction, covered_by, enter, enter_change, fake_keys, grant, groups, hire, in_2036, in_february,
   in_october, in_september, inserts, is_repeatable, just_before, letter, list, moment,
-  must_move_clock, names, outcome, parsed, reclassifying, refusal, refusal_of, replace_withdrawal,
-  replacing, sent, with_field, with_grants, with_token, with_wording, with_wording_of_2026,
-  withdrawal, wording,
+  must_move_clock, names, news_and_offers, outcome, parsed, reclassifying, refusal, refusal_of,
+  replace_withdrawal, replacing, sent, with_field, with_token, with_wording, withdrawal, wording,
 }
 
 with scenarios
@@ -170,7 +169,7 @@ test "each entry is recorded later than the last, even if the clock is set back"
 }
 
 test "a grant on wording that's still to take effect counts from that microsecond" {
-  with_grants([], () => {
+  with_wording(() => {
     _ = enter("/wordings", wording("2030-01-01T00:00:00Z"))
     _ = enter("/grants", grant("bo", on: "now", until: in_2036, wording_id: 2))
     too_early = `{"outcome":"not_in_wording","grant_id":1}`
@@ -344,7 +343,7 @@ test "a grant expires even if nothing has been entered or asked since it was mad
 }
 
 test "a decision gives a withdrawal as its reason first, then expiry, and then the wording" {
-  with_grants([], () => {
+  with_wording(() => {
     _ = enter("/grants", grant("ann", in_february, until: "2026-08-01T00:00:00Z"))
     _ = enter("/withdrawals", withdrawal("ann", on: in_october))
     enter_change("2026-06-01T00:00:00Z", ["news"])
@@ -508,7 +507,7 @@ test "an idempotency key belongs to an account, and outlasts its token" {
 // ## What a withdrawal covers
 
 test "a withdrawal says how many grants it covers, even expired or withdrawn ones" {
-  with_wording_of_2026(() => {
+  with_wording(news_and_offers, () => {
     _ = enter("/grants", grant("ann", on: "2026-02-01T10:00:00Z", until: "2026-08-01T00:00:00Z"))
     _ = enter("/grants", grant("ann", "2026-03-01T10:00:00Z", in_2036, "offers", "sms"))
     _ = enter("/grants", grant("ann", on: "2026-12-15T10:00:00Z", until: in_2036))
@@ -538,7 +537,7 @@ test "only the reply to a withdrawal has its count" {
 }
 
 test "a repeated withdrawal gets its first count, though it beats a grant that was entered since" {
-  with_wording_of_2026(() => {
+  with_wording(news_and_offers, () => {
     client = admin().with_header("idempotency-key", "letter-17")
     body = withdrawal("di", on: "2026-12-01T00:00:00Z")
     first = client.post("/withdrawals", body)
@@ -554,7 +553,7 @@ test "a repeated withdrawal gets its first count, though it beats a grant that w
 // ## A withdrawal that has only a day
 
 test "a letter beats the grants of its day, and forbids none of that day's earlier messages" {
-  with_wording_of_2026(() => {
+  with_wording(news_and_offers, () => {
     _ = enter("/grants", grant("bo", on: "2026-12-01T09:00:00Z", until: in_2036))
     _ = enter("/messages", sent(["bo"], on: "2026-12-01T15:00:00Z"))
     expect covered_by(letter("bo", on: "2026-12-01", offset: "+01:00")) == 1
@@ -568,7 +567,7 @@ test "a letter beats the grants of its day, and forbids none of that day's earli
 }
 
 test "a letter of today counts as made when it's entered" {
-  with_wording_of_2026(() => {
+  with_wording(news_and_offers, () => {
     _ = enter("/grants", grant("cy", on: "now", until: in_2036))
     move_clock(each(0s, -1h))
     expect covered_by(letter("cy", on: "2027-03-01")) == 1
@@ -583,7 +582,7 @@ test "a letter of today counts as made when it's entered" {
 }
 
 test "a letter beats a grant from its day's last microsecond at any offset, and none after" {
-  with_wording_of_2026(() => {
+  with_wording(news_and_offers, () => {
     offsets = ["Z", "-00:00", "+05:45", "-00:30", "-03:30", "+23:59", "-23:59"]
     for index, offset in offsets {
       customer = "c{index}"
@@ -1053,6 +1052,9 @@ test "each role may do its own work, and nobody else's" {
   })
 }
 
+// The library's searches take a function of just the scene.
+fn with_office(scene: fn()) { with_wording(scene) }
+
 // Hires one of each role, and shows each route a request that works. A role is refused every route
 // that isn't listed for it here, including any that's added later.
 fn set_up_office(name: Str) -> access_test.Customer {
@@ -1091,12 +1093,12 @@ fn set_up_office(name: Str) -> access_test.Customer {
 
 test "every route refuses the roles that it isn't listed for" {
   set_time_limit(10m)
-  access_test.run(with_wording, set_up_office, [:shared("/*")])
+  access_test.run(with_office, set_up_office, [:shared("/*")])
 }
 
 test "no generated request panics or gets a 500" (seed: sim.Seed) {
   set_time_limit(10m)
-  request_search.run(with_wording, seed, set_up_office)
+  request_search.run(with_office, seed, set_up_office)
 }
 
 test "no route serves a request whose token ends while it's under way" {
@@ -1147,7 +1149,7 @@ test "no route serves a request whose token ends while it's under way" {
 // ## Corrections
 
 test "once a grant is struck out, a decision falls back on the rest, and it's still listed" {
-  with_grants(["hal"], () => {
+  with_wording(granted_by: ["hal"], () => {
     _ = enter("/withdrawals", withdrawal("hal", on: "2026-05-01T00:00:00Z"))
     _ = enter("/grants", grant("hal", on: "2026-07-01T00:00:00Z", until: in_2036))
     entered = admin().get("/grants/2").body
@@ -1167,7 +1169,7 @@ test "once a grant is struck out, a decision falls back on the rest, and it's st
 }
 
 test "a correction of several grants changes later lists, and no page of an earlier one" {
-  with_grants(["a", "b", "b", "c", "d"], () => {
+  with_wording(granted_by: ["a", "b", "b", "c", "d"], () => {
     earlier = list("now", limit: 2)
     _ = enter("/corrections", correction("grant", [5, 1, 3]))
     expect list("now").json_at("recipients")
@@ -1178,7 +1180,7 @@ test "a correction of several grants changes later lists, and no page of an earl
 }
 
 test "a grant is struck out once, an unknown id is refused first, and the fact can be re-entered" {
-  with_grants(["ann", "bo"], () => {
+  with_wording(granted_by: ["ann", "bo"], () => {
     _ = enter("/corrections", correction("grant", [1]))
     again = admin().post("/corrections", correction("grant", [2, 1]))
     expect again.status() == 409 and again.text_at("code") == "already_corrected"
@@ -1193,7 +1195,7 @@ test "a grant is struck out once, an unknown id is refused first, and the fact c
 }
 
 test "a correction's ids and reason are taken at their limits, and refused just past them" {
-  with_grants(["ann"], () => {
+  with_wording(granted_by: ["ann"], () => {
     expect refusal("/corrections", correction("grant", List.filled_by(1000, n => n)))
       == "unknown_entry"
     malformed = [
@@ -1209,7 +1211,7 @@ test "a correction's ids and reason are taken at their limits, and refused just 
 }
 
 test "any staff can read corrections back, in order of entry and in pages" {
-  with_grants(["ann", "bo", "cy"], () => {
+  with_wording(granted_by: ["ann", "bo", "cy"], () => {
     receipt = hire(:clerk).post("/corrections", correction("grant", [3, 2], reason: "form 7"))
     _ = enter("/corrections", correction("grant", [1]))
     recorded_at = receipt.json_at("recorded_at")
@@ -1235,7 +1237,7 @@ test "any staff can read corrections back, in order of entry and in pages" {
 }
 
 test "a customer's entries come in pages, and only a struck-out one has its correction's id" {
-  with_grants([], () => {
+  with_wording(() => {
     for name in ["gus", "hal", "gus", "gus"] {
       _ = enter("/grants", grant(name, in_february, in_2036))
       _ = enter("/withdrawals", withdrawal(name, on: "now"))
@@ -1257,7 +1259,7 @@ test "a customer's entries come in pages, and only a struck-out one has its corr
 }
 
 test "an admin strikes out somebody else's withdrawal, and a retry gets the first reply" {
-  with_grants(["bo"], () => {
+  with_wording(granted_by: ["bo"], () => {
     _ = enter("/withdrawals", withdrawal("bo", on: "2026-06-01T00:00:00Z"))
     _ = enter("/messages", sent(["bo"], on: "now"))
     entered = admin().get("/withdrawals/1").body
@@ -1284,7 +1286,7 @@ test "an admin strikes out somebody else's withdrawal, and a retry gets the firs
 }
 
 test "a grant for the wrong customer is replaced, and staff aren't blamed for having trusted it" {
-  with_grants(["ann"], () => {
+  with_wording(granted_by: ["ann"], () => {
     expect names(list("now")) == "ann"
     _ = enter("/messages", sent(["ann"], on: "now"))
     body = replacing("grant", 1, grant("anne", in_february, in_2036))
@@ -1318,7 +1320,7 @@ test "a grant for the wrong customer is replaced, and staff aren't blamed for ha
 }
 
 test "a withdrawal with the wrong date is replaced by one that has only a day" {
-  with_grants(["cy"], () => {
+  with_wording(granted_by: ["cy"], () => {
     _ = enter("/withdrawals", withdrawal("cy", on: "2026-12-10T00:00:00Z"))
     reply = admin().post("/corrections", replacing("withdrawal", 1, letter("cy", "2026-12-01")))
     corrected = reply.text_at("recorded_at")
@@ -1335,7 +1337,7 @@ test "a withdrawal with the wrong date is replaced by one that has only a day" {
 }
 
 test "a replacement gets its own route's refusal, after a bad id unless it's malformed" {
-  with_grants(["ann", "bo"], () => {
+  with_wording(granted_by: ["ann", "bo"], () => {
     for name in ["cy", "di"] { _ = enter("/withdrawals", withdrawal(name, on: "01-20")) }
     for kind in ["grant", "withdrawal"] { _ = enter("/corrections", correction(kind, [2])) }
     refused: List<(Str, Text, Int)> = [
@@ -1373,7 +1375,7 @@ test "a replacement gets its own route's refusal, after a bad id unless it's mal
 }
 
 test "of two corrections of a grant at once, only one is saved, with its replacement" {
-  with_grants(["kim"], () => {
+  with_wording(granted_by: ["kim"], () => {
     clerks = [hire(:clerk), hire(:clerk)]
     body = replacing("grant", 1, grant("kim", in_february, in_2036))
     replies = tasks
@@ -1388,7 +1390,7 @@ test "of two corrections of a grant at once, only one is saved, with its replace
 }
 
 test "a report that was entered twice is struck out, and its messages stay in the audit" {
-  with_grants(["flo"], () => {
+  with_wording(granted_by: ["flo"], () => {
     for _ in 0..2 { _ = enter("/messages", sent(["flo", "gus"], on: "now")) }
     earlier = audit()
     expect groups(earlier) == "flo flo | gus gus | "
@@ -1426,7 +1428,7 @@ test "a report that was entered twice is struck out, and its messages stay in th
 
 test "a correction reaches no entry of another kind that has the same id" {
   kind = each("grant", "withdrawal", "message", "wording")
-  with_grants(["ann"], () => {
+  with_wording(granted_by: ["ann"], () => {
     _ = enter("/withdrawals", withdrawal("ann", on: "01-20"))
     _ = enter("/messages", sent(["ann"], on: "now"))
     body = if kind == "wording" { reclassifying(1, true) } else { correction(kind, [1]) }
@@ -1446,7 +1448,7 @@ test "a correction reaches no entry of another kind that has the same id" {
 }
 
 test "a wording's latest correction stands, and each earlier list stays as it was" {
-  with_grants(["di"], () => {
+  with_wording(granted_by: ["di"], () => {
     _ = enter("/wordings", wording("2026-09-01T00:00:00Z", is_substantial: true))
     _ = enter("/grants", grant("ed", "2026-10-01T00:00:00Z", in_2036, wording_id: 2))
     entered = admin().get("/wordings/2").body
@@ -1481,7 +1483,7 @@ test "a wording's latest correction stands, and each earlier list stays as it wa
 }
 
 test "a refused correction saves nothing" {
-  with_grants(["ivy", "jo"], () => {
+  with_wording(granted_by: ["ivy", "jo"], () => {
     expect refusal("/corrections", correction("grant", [1, 99])) == "unknown_entry"
     too_short = grant("ivy", in_february, until: "2026-01-15T00:00:00Z")
     expect refusal("/corrections", replacing("grant", 1, too_short)) == "expires_too_soon"
@@ -1515,7 +1517,7 @@ test "a refused correction saves nothing" {
 }
 
 test "a clerk's 403 comes after a malformed field, but before a replacement's missing date" {
-  with_grants([], () => {
+  with_wording(() => {
     clerk = hire(:clerk)
     refused: List<(Text, Int, Int)> = [
       (correction("withdrawal", [99]), 403, 422),
@@ -1540,7 +1542,7 @@ fn send_replacement() -> Reply {
 
 test "whatever fails or races, a correction counts all at once, and a retry saves it once" {
   set_time_limit(10m)
-  with_grants(["ann"], () => {
+  with_wording(granted_by: ["ann"], () => {
     (first, listed) = simulate(() => tasks.all(() => send_replacement(), () => list("04-01")))
     expect names(list("04-01")) is "ann" | "anne"
 
@@ -1587,7 +1589,7 @@ fn send_and_agree_again(customer: Text) {
 }
 
 test "a letter that's corrected on its day, and again later, keeps its moment" {
-  with_grants(["ann"], () => {
+  with_wording(granted_by: ["ann"], () => {
     entered = enter("/withdrawals", with_field(letter("ann", first_day), "channel", `"email"`))
     send_and_agree_again("ann")
 
@@ -1611,7 +1613,7 @@ test "a letter that's corrected on its day, and again later, keeps its moment" {
 }
 
 test "a letter that was entered for the wrong customer counts from when it was first entered" {
-  with_grants(["bob"], () => {
+  with_wording(granted_by: ["bob"], () => {
     entered = enter("/withdrawals", letter("bo", first_day))
     send_and_agree_again("bob")
     expect replace_withdrawal(1, letter("bob", first_day), grants_covered: 1).text_at("made_at")
@@ -1622,7 +1624,7 @@ test "a letter that was entered for the wrong customer counts from when it was f
 }
 
 test "a letter that's moved to another day goes by its entries within that day" {
-  with_grants([], () => {
+  with_wording(() => {
     for name in ["cy", "di"] { _ = enter("/withdrawals", letter(name, first_day)) }
     expect replace_withdrawal(1, letter("cy", "2026-12-01"), grants_covered: 0).text_at("made_at")
       == "2026-12-01T23:59:59.999999Z"
@@ -1640,7 +1642,7 @@ test "a letter that's moved to another day goes by its entries within that day" 
 }
 
 test "a letter that's struck out and entered again replaces nothing, so it has a new moment" {
-  with_grants(["cy"], () => {
+  with_wording(granted_by: ["cy"], () => {
     _ = enter("/withdrawals", letter("cy", first_day))
     _ = enter("/grants", grant("cy", on: "now", until: in_2036))
     expect ask("cy").json_at("decision") == `{"outcome":"permitted","grant_id":2}`
@@ -1678,7 +1680,7 @@ test "a corrected letter gives the same answers as one that was right from the s
   is_late: Bool,
 ) {
   set_time_limit(5m)
-  with_wording_of_2026(() => {
+  with_wording(news_and_offers, () => {
     twins: List<Text> = ["mended", "right"]
     for name in twins { _ = enter("/grants", grant(name, in_february, in_2036)) }
 
@@ -1716,7 +1718,7 @@ test "a corrected letter gives the same answers as one that was right from the s
 }
 
 test "a replacement goes by its own offset, and by no other kind's corrections" {
-  with_grants(["ann"], () => {
+  with_wording(granted_by: ["ann"], () => {
     _ = enter("/withdrawals", letter("bo", first_day))
     entered = enter("/withdrawals", withdrawal("ann", on: "01-20"))
 
@@ -1805,7 +1807,7 @@ fn enter_both_grants(customer: Str, on: Str = in_february) {
 }
 
 test "a substantial change ends the grants for its own purpose, and no others" {
-  with_wording_of_2026(() => {
+  with_wording(news_and_offers, () => {
     enter_both_grants("ann")
     enter_change(in_september, ["offers"])
     expect list("now").json_at("recipients") == `[{"customer":"ann","grant_id":1}]`
@@ -1820,7 +1822,7 @@ test "a substantial change ends the grants for its own purpose, and no others" {
 }
 
 test "each purpose has its own latest change, and another's brings no grant back" {
-  with_wording_of_2026(() => {
+  with_wording(news_and_offers, () => {
     enter_both_grants("bo")
     enter_change(in_september, ["offers"])
     enter_change(in_november, ["news"])
@@ -1830,7 +1832,7 @@ test "each purpose has its own latest change, and another's brings no grant back
 }
 
 test "a grant on the older wording counts for another purpose, even if it's made after the change" {
-  with_wording_of_2026(() => {
+  with_wording(news_and_offers, () => {
     enter_change(in_september, ["offers"])
     enter_both_grants("cy", on: in_october)
     expect both_outcomes("cy") == "permitted | wording_changed 2"
@@ -1838,7 +1840,7 @@ test "a grant on the older wording counts for another purpose, even if it's made
 }
 
 test "an audit forbids only the messages for a purpose whose wording changed" {
-  with_wording_of_2026(() => {
+  with_wording(news_and_offers, () => {
     enter_both_grants("di")
     enter_change(in_september, ["offers"])
     for purpose in ["news", "offers"] {
@@ -1857,7 +1859,7 @@ test "an audit forbids only the messages for a purpose whose wording changed" {
 }
 
 test "a wording that's substantial by a correction ends only its own purposes' grants" {
-  with_wording_of_2026(() => {
+  with_wording(news_and_offers, () => {
     enter_both_grants("ed")
     _ = enter("/wordings", wording(in_september, ["offers"]))
     expect both_lists() == "ed | ed"
@@ -1869,7 +1871,7 @@ test "a wording that's substantial by a correction ends only its own purposes' g
 }
 
 test "a change for a new purpose ends no grant, and one that names every purpose ends them all" {
-  with_wording_of_2026(() => {
+  with_wording(news_and_offers, () => {
     enter_both_grants("flo")
     enter_change(in_september, ["survey"])
     expect both_outcomes("flo") == "permitted | permitted"
@@ -1973,7 +1975,7 @@ test "a message from before an upgrade is judged by the new rule, beside what st
 
 test "nobody without a working token can tell that a customer has withdrawn" {
   set_time_limit(5m)
-  two_worlds.run(with_wording, worlds => {
+  two_worlds.run(with_office, worlds => {
     former = hire(:clerk)
     expect admin().delete("/accounts/2/token").status() == 204
     _ = enter("/grants", grant("ann", on: "01-10"))
@@ -1988,7 +1990,7 @@ test "nobody without a working token can tell that a customer has withdrawn" {
 
 test "no reply to other staff depends on an account's token" {
   set_time_limit(5m)
-  two_worlds.run(with_wording, worlds => {
+  two_worlds.run(with_office, worlds => {
     others = [hire(:clerk), hire(:marketer), hire(:auditor)]
     id = admin().post("/accounts", `{"name":"deputy","role":"admin"}`).int_at("id")
     issued = worlds.secretly(

@@ -163,27 +163,14 @@ pub fn replace_withdrawal(id: Int, body: Str, grants_covered: Int) -> Reply {
 
 // ## Where a scene starts
 
-// Starts with wording 1, which has covered news since the first of January.
-pub fn with_wording(scene: fn()) {
-  with_server(() => {
-    _ = enter("/wordings", wording("01-01"))
-    scene()
-  })
-}
+pub const news_and_offers: List<Text> = ["news", "offers"]
 
-// Starts with wording 1, which has covered news and offers since 2026 began.
-pub fn with_wording_of_2026(scene: fn()) {
+// Starts with wording 1, which has covered `purposes` since 2026 began. Each of `granted_by` has
+// agreed to news by email, from that February until 2036.
+pub fn with_wording(purposes: [Text] = ["news"], granted_by: [Str] = [], scene: fn()) {
   with_server(() => {
-    _ = enter("/wordings", wording("2026-01-01T00:00:00Z", ["news", "offers"]))
-    scene()
-  })
-}
-
-// Starts with wording 1, which has covered news since 2026 began, and a grant for each customer.
-pub fn with_grants(customers: [Str], scene: fn()) {
-  with_server(() => {
-    _ = enter("/wordings", wording("2026-01-01T00:00:00Z"))
-    for customer in customers { _ = enter("/grants", grant(customer, in_february, in_2036)) }
+    _ = enter("/wordings", wording("2026-01-01T00:00:00Z", purposes))
+    for customer in granted_by { _ = enter("/grants", grant(customer, in_february, in_2036)) }
     scene()
   })
 }
