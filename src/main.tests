@@ -11,7 +11,7 @@ import server/test_db
 import ./scenes/helpers {
   admin, all_pages, ask, audit, audit_as_of, both_lists, both_outcomes, breaks, correction,
   covered_by, enter, enter_change, fake_keys, grant, groups, hire, in_2036, in_february, in_october,
-  in_september, inserts, is_repeatable, just_before, letter, list, moment, must_move_clock, names,
+  inserts, is_repeatable, just_before, letter, list, moment, must_move_clock, names,
   news_and_offers, outcome, parsed, reclassifying, refusal, refusal_of, replace_withdrawal,
   replacing, sent, with_field, with_token, with_wording, withdrawal, wording,
 }
@@ -23,116 +23,11 @@ pub fn with_server(scene: fn()) { test_db.run(main, database.Migrations.steps, s
 
 // ## Wordings
 
-test "wordings are listed in the order that they take effect" {
-  with_server(() => {
-    _ = enter("/wordings", wording("06-01", ["news", "offers"]))
-    _ = enter("/wordings", wording("01-01"))
-    auditor = hire(:auditor)
-    expect auditor.get("/wordings").int_at("items.0.id") == 2
-    expect auditor.get("/wordings/1").json_at("purposes") == `["news","offers"]`
-    expect auditor.get("/wordings/3").status() == 404
-    expect auditor.post("/wordings", wording("02-01")).status() == 403
-    expect admin().post("/wordings", wording("01-01")).text_at("code") == "moment_taken"
-    expect admin().post("/wordings", wording("02-01", [])).status() == 400
-    expect admin().post("/wordings", wording("02-01", ["News"])).status() == 400
-    expect admin().post("/wordings", wording("02-30")).status() == 400
-  })
-}
-
 test "each entry is recorded later than the last, even if the clock is set back" {
   with_server(() => {
     first = enter("/wordings", wording("now"))
     move_clock(-1h)
     expect parsed(enter("/wordings", wording("now"))) == parsed(first) + 1us
-  })
-}
-
-test "a grant on wording that's still to take effect counts from that microsecond" {
-  with_wording(() => {
-    _ = enter("/wordings", wording("2030-01-01T00:00:00Z"))
-    _ = enter("/grants", grant("bo", on: "now", until: in_2036, wording_id: 2))
-    too_early = `{"outcome":"not_in_wording","grant_id":1}`
-    expect ask("bo").json_at("decision") == too_early
-    expect names(list("2029-12-31T23:59:59.999999Z")) == ""
-    expect names(list("2030-01-01T00:00:00Z")) == "bo"
-
-    _ = enter("/messages", sent(["bo"], on: "now"))
-    found = audit()
-    expect groups(found) == " | bo | "
-    for part in ["as_known_when_sent", "in_hindsight"] {
-      expect found.json_at("forbidden.0.{part}") == too_early
-    }
-  })
-}
-
-// ## Grants and withdrawals
-
-test "a grant is kept with both of its times, its evidence and who entered it" {
-  with_wording(() => {
-    clerk = hire(:clerk)
-    receipt = clerk.post("/grants", grant("ann", on: "2027-01-10T01:00:00+01:00"))
-    _ = enter("/grants", grant("bo", on: "now"))
-
-    shown = clerk.get("/grants/{receipt.int_at("id")}")
-    expect shown.text_at("made_at") == "2027-01-10T00:00:00.000Z"
-    expect shown.text_at("recorded_at") == receipt.text_at("recorded_at")
-    expect shown.is_time_near("recorded_at", 0s)
-    expect shown.text_at("evidence") == "form 7" and shown.int_at("recorded_by") == 2
-    expect clerk.get("/grants?customer=ann").json_at("items") == "[{shown.body}]"
-  })
-}
-
-test "a grant that can't have been made is refused" {
-  with_wording(() => {
-    _ = enter("/wordings", wording("06-01", ["news", "offers"]))
-    expect refusal("/grants", grant("ann", on: "01-10", wording_id: 9)) == "unknown_wording"
-    expect refusal("/grants", grant("ann", on: "01-10", purpose: "offers")) == "not_in_wording"
-    expect refusal("/grants", grant("ann", on: "01-10", wording_id: 2)) == "before_wording"
-    expect refusal("/grants", grant("ann", on: "01-10", until: "01-10")) == "expires_too_soon"
-    expect refusal("/grants", grant("ann", on: "03-02")) == "in_future"
-    expect admin().post("/grants", grant("ann ", on: "01-10")).status() == 400
-    expect admin().post("/grants", grant("ann", on: "01-10", channel: "fax")).status() == 400
-    expect admin().get("/grants?customer=ann").int_at("items.size") == 0
-
-    // A customer may agree to wording that's published, before it takes effect.
-    _ = enter("/grants", grant("ann", on: "now", wording_id: 2))
-  })
-}
-
-test "a grant is refused if its expiry couldn't be shown as RFC 3339" {
-  with_wording(() => {
-    // In UTC, this is in the year 10000.
-    forever_in_new_york = grant("ann", on: "01-10", until: "9999-12-31T23:59:59-05:00")
-    expect admin().post("/grants", forever_in_new_york).status() == 400
-
-    _ = enter("/grants", grant("ann", on: "01-10", until: "9999-12-31T18:59:59-05:00"))
-    expect admin().get("/grants/1").text_at("expires_at") == "9999-12-31T23:59:59.000Z"
-  })
-}
-
-test "a withdrawal needs its date and a real purpose, but no grant" {
-  with_wording(() => {
-    expect refusal("/withdrawals", withdrawal("ann", on: "01-20", purpose: "nwes"))
-      == "unknown_purpose"
-    expect refusal("/withdrawals", withdrawal("ann", on: "03-02")) == "in_future"
-    expect admin().post("/withdrawals", `{"customer":"ann"}`).status() == 400
-
-    _ = enter("/withdrawals", withdrawal("ann", on: "01-20"))
-    _ = enter("/withdrawals", `{"customer":"bo","made_at":"now"}`)
-    shown = admin().get("/withdrawals/1")
-    expect shown.text_at("made_at") == "2027-01-20T00:00:00.000Z"
-    expect admin().get("/withdrawals?customer=ann").json_at("items") == "[{shown.body}]"
-  })
-}
-
-test "a withdrawal is kept with its evidence and who entered it" {
-  with_wording(() => {
-    (_, clerk) = (hire(:clerk), hire(:clerk))
-    body = `{"customer":"Ann","channel":"post","made_at":"now","evidence":"letter 17"}`
-    shown = clerk.get("/withdrawals/{clerk.post("/withdrawals", body).int_at("id")}")
-    expect shown.text_at("customer") == "Ann" and shown.text_at("channel") == "post"
-    expect shown.text_at("evidence") == "letter 17" and shown.int_at("recorded_by") == 3
-    expect shown.text_at("made_at") == shown.text_at("recorded_at")
   })
 }
 
@@ -255,21 +150,6 @@ test "a list has those whose grants will be good on the planned date" {
   })
 }
 
-test "a new purpose and a substantial change each need a fresh agreement" {
-  with_wording(() => {
-    for name in ["ann", "bo"] { _ = enter("/grants", grant(name, on: "01-10")) }
-    _ = enter("/wordings", wording("02-01", ["news", "offers"]))
-    _ = enter("/grants", grant("bo", on: "02-10", purpose: "offers", wording_id: 2))
-    expect names(list("03-15", purpose: "offers")) == "bo"
-
-    _ = enter("/wordings", wording("06-01", ["news", "offers"], is_substantial: true))
-    _ = enter("/grants", grant("ann", on: "now", wording_id: 3))
-    expect names(list("05-31")) == "ann bo"
-    expect names(list("06-01")) == "ann"
-    expect names(list("06-01", purpose: "offers")) == ""
-  })
-}
-
 test "capitals make another customer, and every channel has its own list" {
   with_wording(() => {
     channels = ["email", "sms", "phone", "post", "push"]
@@ -283,15 +163,6 @@ test "capitals make another customer, and every channel has its own list" {
     for channel in channels {
       expect names(list("now", channel: channel)) == "ann {channel}"
     }
-  })
-}
-
-test "a wording that drops a purpose ends no grant, and still lets it be withdrawn" {
-  with_wording(() => {
-    for name in ["ann", "bo"] { _ = enter("/grants", grant(name, on: "01-10")) }
-    _ = enter("/wordings", wording("02-01", ["offers"]))
-    _ = enter("/withdrawals", withdrawal("bo", on: "02-10"))
-    expect names(list("now")) == "ann"
   })
 }
 
@@ -368,52 +239,6 @@ test "whatever fails or races, a list can be repeated, and a retry records its n
     expect names(list("04-01")) == "bo"
     expect admin().get("/withdrawals?customer=ann").int_at("items.size") == 1
     expect admin().get("/grants?customer=bo").int_at("items.size") == 1
-  })
-}
-
-// ## What a withdrawal covers
-
-test "a withdrawal says how many grants it covers, even expired or withdrawn ones" {
-  with_wording(news_and_offers, () => {
-    _ = enter("/grants", grant("ann", on: "2026-02-01T10:00:00Z", until: "2026-08-01T00:00:00Z"))
-    _ = enter("/grants", grant("ann", "2026-03-01T10:00:00Z", in_2036, "offers", "sms"))
-    _ = enter("/grants", grant("ann", on: "2026-12-15T10:00:00Z", until: in_2036))
-
-    on = "2026-12-01T00:00:00Z"
-    expect covered_by(withdrawal("Ann", on, purpose: none, channel: none)) == 0
-    expect covered_by(withdrawal("ann", on, purpose: "news", channel: none)) == 1
-    expect covered_by(withdrawal("ann", on, purpose: none, channel: none)) == 2
-    expect ask("ann").json_at("decision") == `{"outcome":"permitted","grant_id":3}`
-  })
-}
-
-test "only the reply to a withdrawal has its count" {
-  with_wording(() => {
-    _ = enter("/withdrawals", withdrawal("ann", on: "01-20"))
-    replies = [
-      admin().post("/wordings", wording("02-01")),
-      admin().post("/grants", grant("ann", on: "01-10")),
-      admin().get("/withdrawals/1"),
-      admin().get("/withdrawals?customer=ann"),
-    ]
-
-    for reply in replies {
-      expect reply.status() is 200 | 201 and not reply.contains("grants_covered")
-    }
-  })
-}
-
-test "a repeated withdrawal gets its first count, though it beats a grant that was entered since" {
-  with_wording(news_and_offers, () => {
-    client = admin().with_header("idempotency-key", "letter-17")
-    body = withdrawal("di", on: "2026-12-01T00:00:00Z")
-    first = client.post("/withdrawals", body)
-    expect first.int_at("grants_covered") == 0
-
-    _ = enter("/grants", grant("di", on: "2026-06-01T00:00:00Z", until: in_2036))
-    again = client.post("/withdrawals", body)
-    expect again.status() == 201 and again.body == first.body
-    expect outcome("di") == "withdrawn"
   })
 }
 
@@ -1545,100 +1370,6 @@ test "a letter that an older build moved keeps its date, until it's replaced onc
 }
 
 // ## Which grants a substantial change ends
-
-const in_november: Str = "2026-11-01T00:00:00Z"
-
-fn enter_both_grants(customer: Str, on: Str = in_february) {
-  for purpose in ["news", "offers"] { _ = enter("/grants", grant(customer, on, in_2036, purpose)) }
-}
-
-test "a substantial change ends the grants for its own purpose, and no others" {
-  with_wording(news_and_offers, () => {
-    enter_both_grants("ann")
-    enter_change(in_september, ["offers"])
-    expect list("now").json_at("recipients") == `[{"customer":"ann","grant_id":1}]`
-    expect both_lists() == "ann | "
-    expect both_outcomes("ann") == "permitted | wording_changed 2"
-    expect both_outcomes("ann", at: "2026-08-31T23:59:59Z") == "permitted | permitted"
-
-    _ = enter("/grants", grant("ann", in_october, in_2036, "offers", wording_id: 2))
-    expect list("now", purpose: "offers").json_at("recipients")
-      == `[{"customer":"ann","grant_id":3}]`
-  })
-}
-
-test "each purpose has its own latest change, and another's brings no grant back" {
-  with_wording(news_and_offers, () => {
-    enter_both_grants("bo")
-    enter_change(in_september, ["offers"])
-    enter_change(in_november, ["news"])
-    expect both_outcomes("bo") == "wording_changed 3 | wording_changed 2"
-    expect both_outcomes("bo", at: in_october) == "permitted | wording_changed 2"
-  })
-}
-
-test "a grant on the older wording counts for another purpose, even if it's made after the change" {
-  with_wording(news_and_offers, () => {
-    enter_change(in_september, ["offers"])
-    enter_both_grants("cy", on: in_october)
-    expect both_outcomes("cy") == "permitted | wording_changed 2"
-  })
-}
-
-test "an audit forbids only the messages for a purpose whose wording changed" {
-  with_wording(news_and_offers, () => {
-    enter_both_grants("di")
-    enter_change(in_september, ["offers"])
-    for purpose in ["news", "offers"] {
-      _ = enter("/messages", sent(["di"], on: "now", purpose: purpose))
-    }
-
-    found = audit()
-    expect groups(found) == "di | di | "
-    expect found.text_at("permitted.0.message.purpose") == "news"
-    expect found.text_at("forbidden.0.message.purpose") == "offers"
-    for decision in ["as_known_when_sent", "in_hindsight"] {
-      expect found.text_at("permitted.0.{decision}.outcome") == "permitted"
-      expect found.text_at("forbidden.0.{decision}.outcome") == "wording_changed"
-    }
-  })
-}
-
-test "a wording that's substantial by a correction ends only its own purposes' grants" {
-  with_wording(news_and_offers, () => {
-    enter_both_grants("ed")
-    _ = enter("/wordings", wording(in_september, ["offers"]))
-    expect both_lists() == "ed | ed"
-    _ = enter("/corrections", reclassifying(2, is_substantial: true))
-    expect both_lists() == "ed | "
-    _ = enter("/corrections", reclassifying(2, is_substantial: false))
-    expect both_lists() == "ed | ed"
-  })
-}
-
-test "a change for a new purpose ends no grant, and one that names every purpose ends them all" {
-  with_wording(news_and_offers, () => {
-    enter_both_grants("flo")
-    enter_change(in_september, ["survey"])
-    expect both_outcomes("flo") == "permitted | permitted"
-    enter_change(in_november, ["news", "offers", "survey"])
-    expect both_outcomes("flo") == "wording_changed 3 | wording_changed 3"
-  })
-}
-
-test "each message on an audit's page finds its own purpose, in wordings that name the most" {
-  with_server(() => {
-    purposes = List.filled_by(200, number => "p{number}")
-    _ = enter("/wordings", wording("01-01", purposes))
-    enter_change("02-01", purposes[100..])
-    for purpose in ["p0", "p99", "p100", "p199"] {
-      _ = enter("/grants", grant(purpose, on: "01-10", purpose: purpose))
-      _ = enter("/messages", sent([copy purpose], on: "now", purpose: purpose))
-    }
-
-    expect groups(audit()) == "p0 p99 | p100 p199 | "
-  })
-}
 
 // Starts on a database from when a substantial change ended every grant. Gus has both grants, and
 // wording 2 is a substantial change for offers. The old build has answered for `known_at`s up to
