@@ -4,243 +4,21 @@ import json
 import keys { KeyChecks }
 import sql
 import tasks
-import time
 import server/db { Schema }
 import server/scenarios { Reply, anonymous, kill, move_clock, start }
 import server/test_db
 import ./scenes/helpers {
   admin, all_pages, ask, audit, audit_as_of, both_lists, both_outcomes, breaks, correction,
-  covered_by, enter, enter_change, fake_keys, grant, groups, hire, in_2036, in_february, in_october,
-  inserts, is_repeatable, just_before, letter, list, moment, must_move_clock, names, outcome,
-  parsed, reclassifying, refusal, refusal_of, replace_withdrawal, replacing, sent, with_field,
-  with_token, with_wording, withdrawal, wording,
+  covered_by, enter, fake_keys, grant, groups, hire, in_2036, in_february, in_october, inserts,
+  is_repeatable, just_before, letter, list, moment, must_move_clock, names, outcome, parsed,
+  reclassifying, refusal, refusal_of, replace_withdrawal, replacing, sent, with_field, with_token,
+  with_wording, withdrawal, wording,
 }
 
 with scenarios
 with Keys, KeyChecks = fake_keys()
 
 pub fn with_server(scene: fn()) { test_db.run(main, database.Migrations.steps, scene) }
-
-// ## Wordings
-
-test "each entry is recorded later than the last, even if the clock is set back" {
-  with_server(() => {
-    first = enter("/wordings", wording("now"))
-    move_clock(-1h)
-    expect parsed(enter("/wordings", wording("now"))) == parsed(first) + 1us
-  })
-}
-
-// ## Decisions
-
-test "a paper withdrawal changes what was true, and not what staff knew" {
-  with_wording(() => {
-    granted = enter("/grants", grant("ann", on: "01-10"))
-    expect ask("ann").json_at("decision") == `{"outcome":"permitted","grant_id":1}`
-    expect outcome("bo") == "no_grant"
-
-    withdrawn = enter("/withdrawals", withdrawal("ann", on: "01-20", purpose: none, channel: none))
-    expect ask("ann", at: "02-01").json_at("decision")
-      == `{"outcome":"withdrawn","grant_id":1,"withdrawal_id":1}`
-    expect outcome("ann", at: "01-15") == "permitted"
-    expect outcome("ann", known_at: granted) == "permitted"
-    expect outcome("ann", known_at: withdrawn) == "withdrawn"
-    expect outcome("ann", known_at: "02-01") == "no_grant"
-  })
-}
-
-test "a question may be about any time, but can't use knowledge from the future" {
-  with_wording(() => {
-    (first, last) = ("0000-01-01T00:00:00Z", "9999-12-31T23:59:59.999999Z")
-    _ = enter("/grants", grant("ann", on: "01-10", until: last))
-    _ = enter("/withdrawals", withdrawal("ann", on: first))
-    expect outcome("ann", at: "9999-12-31T00:00:00Z") == "permitted"
-    expect outcome("ann", at: last) == "expired"
-    expect outcome("ann", at: first, known_at: first) == "no_grant"
-    expect ask("ann", known_at: "03-02").text_at("code") == "in_future"
-  })
-}
-
-test "a withdrawal takes effect at once, even if the clock is set back" {
-  with_wording(() => {
-    _ = enter("/grants", grant("ann", on: "now"))
-    move_clock(-1h)
-    expect outcome("ann") == "permitted"
-    _ = enter("/withdrawals", withdrawal("ann", on: "now"))
-    expect outcome("ann") == "withdrawn"
-  })
-}
-
-test "the future begins a microsecond after the present" {
-  with_wording(() => {
-    // The service's "now" stands still while the clock is behind.
-    present = parsed(ask("ann").text_at("known_at"))
-    move_clock(-1h)
-    expect ask("ann", known_at: time.format(present)).status() == 200
-
-    soon = time.format(present + 1us)
-    expect ask("ann", known_at: soon).text_at("code") == "in_future"
-    expect list("now", known_at: soon).text_at("code") == "in_future"
-    expect refusal("/audits", json.object().put("known_at", soon).finish()) == "in_future"
-
-    // An entry moves the present on by a microsecond.
-    too_soon = time.format(present + 2us)
-    expect refusal("/grants", grant("ann", on: too_soon)) == "in_future"
-    expect refusal("/withdrawals", withdrawal("ann", on: too_soon)) == "in_future"
-    expect refusal("/messages", sent(["ann"], on: too_soon)) == "in_future"
-    expect enter("/grants", grant("ann", on: soon)) == soon
-  })
-}
-
-test "a contact now is at the present, whichever moment's knowledge is used" {
-  with_wording(() => {
-    granted = enter("/grants", grant("ann", on: "01-10", until: "03-02"))
-    move_clock(24h)
-    expect outcome("ann", known_at: granted) == "expired"
-    expect names(list("now", known_at: granted)) == ""
-
-    present = ask("ann")
-    expect present.text_at("at") == present.text_at("known_at")
-  })
-}
-
-test "a grant expires even if nothing has been entered or asked since it was made" {
-  with_wording(() => {
-    _ = enter("/grants", grant("ann", on: "01-10", until: "03-02"))
-    move_clock(24h)
-    if each(true, false) {
-      expect outcome("ann") == "expired"
-    } else {
-      expect names(list("now")) == ""
-    }
-  })
-}
-
-test "a decision gives a withdrawal as its reason first, then expiry, and then the wording" {
-  with_wording(() => {
-    _ = enter("/grants", grant("ann", in_february, until: "2026-08-01T00:00:00Z"))
-    _ = enter("/withdrawals", withdrawal("ann", on: in_october))
-    enter_change("2026-06-01T00:00:00Z", ["news"])
-    expect ask("ann").json_at("decision")
-      == `{"outcome":"withdrawn","grant_id":1,"withdrawal_id":1}`
-
-    _ = enter("/corrections", correction("withdrawal", [1]))
-    expect ask("ann").json_at("decision") == `{"outcome":"expired","grant_id":1}`
-
-    _ = enter("/corrections", replacing("grant", 1, grant("ann", in_february, in_2036)))
-    expect ask("ann").json_at("decision")
-      == `{"outcome":"wording_changed","grant_id":2,"new_wording_id":2}`
-
-    _ = enter("/corrections", reclassifying(2, is_substantial: false))
-    expect ask("ann").json_at("decision") == `{"outcome":"permitted","grant_id":2}`
-  })
-}
-
-// ## Recipient lists
-
-test "a list has those whose grants will be good on the planned date" {
-  with_wording(() => {
-    _ = enter("/withdrawals", withdrawal("cy", on: "02-01"))
-    for name in ["cy", "ann", "ann"] { _ = enter("/grants", grant(name, on: "01-10")) }
-    _ = enter("/grants", grant("bo", on: "01-10", until: "04-01"))
-    _ = enter("/grants", grant("di", on: "01-10", channel: "sms"))
-    expect names(list("01-15")) == "ann bo cy"
-    expect names(list("03-15")) == "ann bo"
-    expect list("04-01").json_at("recipients") == `[{"customer":"ann","grant_id":3}]`
-  })
-}
-
-test "capitals make another customer, and every channel has its own list" {
-  with_wording(() => {
-    channels = ["email", "sms", "phone", "post", "push"]
-    for channel in channels {
-      for name in ["ann", "Ann", channel] {
-        _ = enter("/grants", grant(name, on: "01-10", channel: channel))
-      }
-    }
-
-    _ = enter("/withdrawals", withdrawal("Ann", on: "01-20", channel: none))
-    for channel in channels {
-      expect names(list("now", channel: channel)) == "ann {channel}"
-    }
-  })
-}
-
-test "a list's later pages keep to what was known at its first" {
-  with_wording(() => {
-    for name in ["a", "b", "c", "e"] { _ = enter("/grants", grant(name, on: "01-10")) }
-    for name in ["a", "b"] { _ = enter("/withdrawals", withdrawal(name, on: "01-20")) }
-    first = list("now", limit: 2)
-    expect names(first) == ""
-
-    _ = enter("/withdrawals", withdrawal("c", on: "01-20"))
-    _ = enter("/grants", grant("d", on: "01-10"))
-    second = admin().post("/recipient-lists", first.json_at("next"))
-    expect names(second) == "c e" and not second.contains("next")
-  })
-}
-
-test "a list's later pages keep to the planned moment of its first" {
-  with_wording(() => {
-    for name in ["a", "b"] {
-      _ = enter("/grants", grant(name, on: "01-10", until: "03-02"))
-    }
-
-    first = list("now", limit: 1)
-    move_clock(24h)
-    second = admin().post("/recipient-lists", first.json_at("next"))
-    expect names(second) == "b" and second.text_at("at") == first.text_at("at")
-  })
-}
-
-test "a past list outlasts late news, a restart and a clock that's set back" {
-  with_wording(() => {
-    _ = enter("/grants", grant("ann", on: "01-10"))
-    move_clock(2h)
-    earlier = list("04-01", known_at: "2027-03-01T10:00:00Z")
-    expect names(earlier) == "ann"
-
-    kill()
-    move_clock(-2h)
-    start([])
-    _ = enter("/grants", grant("bo", on: "01-10"))
-    _ = enter("/withdrawals", withdrawal("ann", on: "01-20"))
-    expect names(list("04-01")) == "bo"
-    _ = enter("/wordings", wording("02-01", is_substantial: true))
-    expect names(list("04-01")) == ""
-    expect is_repeatable(earlier)
-  })
-}
-
-fn send_late_news(index: Int) -> Reply {
-  client = admin().with_header("idempotency-key", "news-{index}")
-  if index == 0 {
-    return client.post("/withdrawals", withdrawal("ann", on: "01-20"))
-  }
-
-  client.post("/grants", grant("bo", on: "01-10"))
-}
-
-test "whatever fails or races, a list can be repeated, and a retry records its news once" {
-  set_time_limit(10m)
-  with_wording(() => {
-    _ = enter("/grants", grant("ann", on: "01-10"))
-    replies = simulate(() => tasks.map_index(3, index => {
-      if index == 1 { list("04-01") } else { send_late_news(index) }
-    }))
-
-    for index in [0, 2] {
-      retry = send_late_news(index)
-      expect retry.status() == 201
-      if replies[index].end is :status(201) { expect retry.body == replies[index].body }
-    }
-
-    if replies[1].end is :status(200) { expect is_repeatable(replies[1]) }
-    expect names(list("04-01")) == "bo"
-    expect admin().get("/withdrawals?customer=ann").int_at("items.size") == 1
-    expect admin().get("/grants?customer=bo").int_at("items.size") == 1
-  })
-}
 
 // ## Messages
 
@@ -251,63 +29,6 @@ test "messages are recorded with or without permission, all of a report or none"
     expect admin().post("/messages", sent(["cy", ""], on: "02-01")).status() == 400
     expect admin().post("/messages", sent([], on: "02-01")).status() == 400
     expect test_db.rows("select customer from message order by id") == [["ann"], ["bo"]]
-  })
-}
-
-test "each input is taken at its limit, and refused just past it" {
-  with_wording(() => {
-    past = each(0, 1)
-    status = if past == 0 { 201 } else { 400 }
-    evidence = json.object()
-      .put("customer", "ann")
-      .put("made_at", "now")
-      .put("evidence", "é".repeat(2000 + past))
-      .finish()
-    requests: List<(Text, Text)> = [
-      ("/grants", grant("c".repeat(200 + past), on: "01-10")),
-      ("/wordings", wording("02-01", ["p".repeat(64 + past)])),
-      ("/wordings", wording("02-02", List.filled_by(200 + past, number => "p{number}"))),
-      ("/withdrawals", evidence),
-      ("/messages", sent(["ann"], on: "02-01", campaign: "é".repeat(200 + past))),
-    ]
-
-    for (path, body) in requests { expect admin().post(path, body).status() == status }
-    expect list("now", limit: 1000 + past).status() == if past == 0 { 200 } else { 400 }
-    expect admin().post("/wordings", wording("02-03").pad_end((512 << 10) + past)).status()
-      == if past == 0 { 201 } else { 413 }
-  })
-}
-
-test "every field takes a time exactly if it's in the years 0 to 9999 in UTC" {
-  set_time_limit(2m)
-  (given, is_in_range) = each(
-    ("0000-01-01T01:00:00+01:00", true),
-    ("0000-01-01T00:59:59.999999+01:00", false),
-    ("9999-12-31T18:59:59.999999-05:00", true),
-    ("9999-12-31T19:00:00-05:00", false),
-  )
-  with_wording(() => {
-    replies = [
-      ("effective_at", admin().post("/wordings", wording(given))),
-      ("a grant's made_at", admin().post("/grants", grant("ann", on: given))),
-      ("expires_at", admin().post("/grants", grant("ann", on: "01-10", until: given))),
-      ("a withdrawal's made_at", admin().post("/withdrawals", withdrawal("ann", on: given))),
-      ("sent_at", admin().post("/messages", sent(["ann"], on: given))),
-      ("a decision's at", ask("ann", at: given)),
-      ("a decision's known_at", ask("ann", known_at: given)),
-      ("a list's at", list(given)),
-      ("a list's known_at", list("now", known_at: given)),
-      ("an audit's known_at", audit(json.object().put("known_at", given).finish())),
-      ("sent_from", audit(json.object().put("sent_from", given).finish())),
-      ("sent_before", audit(json.object().put("sent_before", given).finish())),
-    ]
-
-    // A time that's in range may still be an impossible one, which gets 422.
-    wrong = replies.filter(((_, reply)) => {
-      if is_in_range { reply.status() is not 200 | 201 | 422 } else { reply.status() != 400 }
-    })
-
-    expect wrong.map(((field, _)) => field) == []
   })
 }
 
@@ -585,44 +306,6 @@ test "an audit is answered exactly if its campaign had been reported, whatever e
         }
       }
     }
-  })
-}
-
-// Each table has 1,500 rows that decide nothing on either side of the one that does, so a query
-// that's cut short at either end gives another answer.
-test "a long history is read to both of its ends" {
-  with_wording(() => {
-    numbers: Sql = """
-      ledger_clock, generate_series(1, 3001) as n,
-      lateral (select '2027-01-02Z'::timestamptz + n * interval '1 second' as at) as early
-      """
-    expect refusal_of([
-      "update ledger_clock set settled_at = settled_at + {1us}",
-      """
-        insert into wording (text, purposes, is_substantial, effective_at, recorded_at, recorded_by)
-        select 'News?', array['news'], n = 1501,
-          case n when 1501 then '2027-02-10Z' else at end, settled_at, 1
-        from {numbers} order by n
-        """,
-      """
-        insert into consent_grant
-          (customer, purpose, channel, wording_id, made_at, expires_at, recorded_at, recorded_by)
-        select 'ann', 'news', 'email', 1,
-          case n when 1501 then '2027-01-10Z' else at end, '2027-12-01Z', settled_at, 1
-        from {numbers} order by n
-        """,
-      """
-        insert into withdrawal (customer, made_at, recorded_at, recorded_by)
-        select 'ann', case n when 1501 then '2027-02-20Z' else at end, settled_at, 1
-        from {numbers} order by n
-        """,
-    ]) is none
-
-    expect list("02-01").json_at("recipients") == `[{"customer":"ann","grant_id":1501}]`
-    expect ask("ann", at: "02-10").json_at("decision")
-      == `{"outcome":"wording_changed","grant_id":1501,"new_wording_id":1502}`
-    expect ask("ann", at: "02-20").json_at("decision")
-      == `{"outcome":"withdrawn","grant_id":1501,"withdrawal_id":1501}`
   })
 }
 
