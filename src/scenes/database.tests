@@ -6,8 +6,8 @@ import server/scenarios
 import server/test_db
 import /src/main { with_server }
 import ./helpers {
-  breaks, correction, enter, fake_keys, grant, inserts, is_repeatable, list, must_move_clock, names,
-  refusal_of, sent, with_wording, withdrawal, wording,
+  breaks, correction, enter, fake_keys, grant, insert_into, is_repeatable, list, must_move_clock,
+  names, refusal_of, sent, with_wording, withdrawal, wording,
 }
 
 with scenarios
@@ -31,7 +31,7 @@ test "the database refuses to rewrite the past" {
     _ = enter("/corrections", correction("grant", [1]))
 
     // No strike refers to this correction, so only its own rule keeps it.
-    (_, unused) = inserts(0s)[4]
+    unused = insert_into("correction")
     expect refusal_of(["update ledger_clock set settled_at = settled_at + {1us}", unused]) is none
 
     attempts: List<(Str, Sql)> = [
@@ -73,15 +73,21 @@ test "the database takes a fact only at a time that its own transaction moved th
     _ = enter("/grants", grant("cy", on: "01-10"))
     _ = enter("/corrections", correction("grant", [2]))
     earlier = list("04-01")
-    expect inserts(0s).map(((name, _)) => name).sorted() == tables_of_facts().sorted()
+    tables: List<Text> = [
+      "wording", "consent_grant", "withdrawal", "message", "correction", "strike",
+    ]
+    expect tables_of_facts().sorted() == tables.sorted()
 
     forward: Sql = "update ledger_clock set settled_at = settled_at + {1us}"
     back: Sql = "update ledger_clock set settled_at = settled_at - {1us}"
-    for (table_name, insert) in inserts(-1us) + inserts(1us) {
-      expect breaks("{table_name}_is_not_backdated", [forward, insert])
+    for offset in [-1us, 1us] {
+      for name in tables {
+        expect breaks("{name}_is_not_backdated", [forward, insert_into(name, offset)])
+      }
     }
 
-    for (_, insert) in inserts(0s) {
+    for name in tables {
+      insert = insert_into(name)
       expect breaks(must_move_clock, [insert])
       expect breaks(must_move_clock, ["update ledger_clock set settled_at = settled_at", insert])
       expect breaks(must_move_clock, [

@@ -296,52 +296,35 @@ pub fn breaks(rule: Str, statements: [Sql]) -> Bool {
   refusal_of(statements) is some(reason) and reason.contains(rule)
 }
 
-// Returns each table of facts, with an insert whose time of recording is the clock's plus `offset`.
-pub fn inserts(offset: Duration) -> List<(Text, Sql)> {
+// Returns an insert into a table of facts, whose time of recording is the clock's plus `offset`.
+pub fn insert_into(table_name: Str, offset: Duration = 0s) -> Sql {
   stamp: Sql = "(select settled_at + {offset} from ledger_clock), 1"
-  [
-    (
-      "wording",
+  match table_name {
+    "wording" => """
+      insert into wording (text, purposes, is_substantial, effective_at, recorded_at, recorded_by)
+      values ('News?', array['news'], true, '2027-02-01Z', {stamp})
       """
-        insert into wording (text, purposes, is_substantial, effective_at, recorded_at, recorded_by)
-        values ('News?', array['news'], true, '2027-02-01Z', {stamp})
-        """,
-    ),
-    (
-      "consent_grant",
+    "consent_grant" => """
+      insert into consent_grant
+        (customer, purpose, channel, wording_id, made_at, expires_at, recorded_at, recorded_by)
+      values ('bo', 'news', 'email', 1, '2027-01-10Z', '2027-12-01Z', {stamp})
       """
-        insert into consent_grant
-          (customer, purpose, channel, wording_id, made_at, expires_at, recorded_at, recorded_by)
-        values ('bo', 'news', 'email', 1, '2027-01-10Z', '2027-12-01Z', {stamp})
-        """,
-    ),
-    (
-      "withdrawal",
+    "withdrawal" => """
+      insert into withdrawal (customer, made_at, recorded_at, recorded_by)
+      values ('ann', '2027-01-20Z', {stamp})
       """
-        insert into withdrawal (customer, made_at, recorded_at, recorded_by)
-        values ('ann', '2027-01-20Z', {stamp})
-        """,
-    ),
-    (
-      "message",
+    "message" => """
+      insert into message (campaign, customer, purpose, channel, sent_at, recorded_at, recorded_by)
+      values ('spring', 'ann', 'news', 'email', '2027-02-01Z', {stamp})
       """
-        insert into message (campaign, customer, purpose, channel, sent_at, recorded_at, recorded_by)
-        values ('spring', 'ann', 'news', 'email', '2027-02-01Z', {stamp})
-        """,
-    ),
-    (
-      "correction",
+    "correction" => """
+      insert into correction (kind, ids, reason, recorded_at, recorded_by)
+      values ('grant', array[1], 'typo', {stamp})
       """
-        insert into correction (kind, ids, reason, recorded_at, recorded_by)
-        values ('grant', array[1], 'typo', {stamp})
-        """,
-    ),
-    (
-      "strike",
+    "strike" => """
+      insert into strike (kind, entry_id, customer, recorded_at, correction_id)
+      values ('grant', 1, 'ann', {stamp})
       """
-        insert into strike (kind, entry_id, customer, recorded_at, correction_id)
-        values ('grant', 1, 'ann', {stamp})
-        """,
-    ),
-  ]
+    else => panic("each table of facts needs an insert here")
+  }
 }

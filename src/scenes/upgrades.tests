@@ -8,12 +8,37 @@ import /src/database
 import /src/main
 import ./helpers {
   admin, audit, audit_as_of, both_lists, both_outcomes, breaks, correction, enter, fake_keys, grant,
-  groups, in_october, inserts, is_repeatable, letter, list, moment, must_move_clock, names, outcome,
-  parsed, reclassifying, replace_withdrawal, with_token, wording,
+  groups, in_october, insert_into, is_repeatable, letter, list, moment, must_move_clock, names,
+  outcome, parsed, reclassifying, replace_withdrawal, with_token, wording,
 }
 
 with scenarios
 with Keys, KeyChecks = fake_keys()
+
+// The first migration that each older build lacked, and how many came before it. They're only ever
+// added at the end, so the counts don't change.
+table Migration                   | earlier: Size {
+  clock_is_kept                   | 21
+  first_admin_has_no_stored_token | 27
+  create_correction               | 28
+  narrow_substantial_wordings     | 35
+  index_correction_by_replacement | 36
+}
+
+// The server starts on a database that has `old_rows`, and runs the rest of the migrations.
+fn with_database_before(migration: Migration, old_rows: [Sql], scene: fn()) {
+  test_db.run(main.main, database.Migrations.steps[..migration.earlier], inserts: old_rows, scene)
+}
+
+test "each old database stops just before the migration that it's named for" {
+  migration = each(Migration.all)
+  extra = each(0, 1)
+  steps = database.Migrations.steps[..migration.earlier + extra]
+  test_db.run(main.main, steps, autostart: false, () => {
+    // This is the library's record of the migrations that have run.
+    expect test_db.rows("select name from st_step where name = {migration.name}").size == extra
+  })
+}
 
 test "a database from before the clock noted who moved it keeps its facts, and takes new ones" {
   old_facts: Sql = """
@@ -21,10 +46,8 @@ test "a database from before the clock noted who moved it keeps its facts, and t
     insert into withdrawal (customer, made_at, recorded_at, recorded_by)
     select 'ann', '2027-01-20Z', settled_at, 1 from clock
     """
-  first_release = database.Migrations.steps[..21]
-  test_db.run(main.main, first_release, inserts: [old_facts], () => {
-    (_, unstamped) = inserts(0s)[2]
-    expect breaks(must_move_clock, [unstamped])
+  with_database_before(:clock_is_kept, [old_facts], () => {
+    expect breaks(must_move_clock, [insert_into("withdrawal")])
 
     _ = enter("/wordings", wording("01-01"))
     _ = enter("/grants", grant("ann", on: "01-10"))
@@ -37,8 +60,7 @@ test "a token that an older build stored for the first admin ends, and no other 
     with first as (update account set token_hash = sha256('first'))
     insert into account (name, role, token_hash) values ('second', 'admin', sha256('second'))
     """
-  second_release = database.Migrations.steps[..27]
-  test_db.run(main.main, second_release, inserts: [old_tokens], () => {
+  with_database_before(:first_admin_has_no_stored_token, [old_tokens], () => {
     expect with_token("first", "first").get("/accounts").status() == 401
     expect with_token("second", "second").get("/accounts").status() == 200
 
@@ -57,8 +79,7 @@ test "a database from before corrections keeps its facts, and they can be correc
       (customer, purpose, channel, wording_id, made_at, expires_at, recorded_at, recorded_by)
     select 'ann', 'news', 'email', id, '2027-01-10Z', '2027-12-01Z', recorded_at, 1 from first
     """
-  third_release = database.Migrations.steps[..28]
-  test_db.run(main.main, third_release, inserts: [old_facts], () => {
+  with_database_before(:create_correction, [old_facts], () => {
     expect outcome("ann") == "permitted"
     _ = enter("/corrections", correction("grant", [1]))
     expect outcome("ann") == "no_grant" and outcome("ann", known_at: "02-01") == "permitted"
@@ -70,7 +91,7 @@ test "a database from before corrections keeps its facts, and they can be correc
 // Starts on a database from when a substantial change ended every grant. Gus has both grants, and
 // wording 2 is a substantial change for offers. The old build has answered for `known_at`s up to
 // `last_answered`.
-fn with_old_database(last_answered: Str, more: [Sql] = [], scene: fn()) {
+fn with_old_change_for_offers(last_answered: Str, more: [Sql] = [], scene: fn()) {
   old_facts: Sql = """
     with clock as (update ledger_clock set settled_at = '2027-02-01Z' returning settled_at),
       added as (
@@ -86,12 +107,11 @@ fn with_old_database(last_answered: Str, more: [Sql] = [], scene: fn()) {
     from added where id = 1
     """
   answered: Sql = "update ledger_clock set settled_at = {parsed(moment(last_answered))}"
-  fourth_release = database.Migrations.steps[..35]
-  test_db.run(main.main, fourth_release, inserts: [old_facts] + more + [answered], scene)
+  with_database_before(:narrow_substantial_wordings, [old_facts] + more + [answered], scene)
 }
 
 test "an upgrade brings back the customers whom a change for another purpose had cut off" {
-  with_old_database(last_answered: "02-01", () => {
+  with_old_change_for_offers(last_answered: "02-01", () => {
     expect list("now").json_at("recipients") == `[{"customer":"gus","grant_id":1}]`
     expect both_lists() == "gus | "
     expect both_outcomes("gus", at: in_october) == "permitted | wording_changed 2"
@@ -100,7 +120,7 @@ test "an upgrade brings back the customers whom a change for another purpose had
 
 test "an upgrade changes no earlier answer, even if the clock has been set back" {
   last_answered: Str = each("02-20", "03-20")
-  with_old_database(last_answered, () => {
+  with_old_change_for_offers(last_answered, () => {
     first = list("now")
     expect names(first) == "gus"
     expect names(list("now", known_at: last_answered)) == ""
@@ -123,7 +143,7 @@ test "an upgrade keeps what staff knew of a wording that had been corrected" {
     select 'wording', array[2], 'a mistake',
       (select count(*) = 1 from correction), settled_at, 1 from clock
     """
-  with_old_database(last_answered: "02-20", more: [corrected, corrected], () => {
+  with_old_change_for_offers(last_answered: "02-20", more: [corrected, corrected], () => {
     expect both_outcomes("gus", known_at: "02-02") == "permitted | permitted"
     expect both_outcomes("gus", known_at: "02-03") == "wording_changed 2 | wording_changed 2"
     expect both_outcomes("gus") == "permitted | wording_changed 2"
@@ -136,7 +156,7 @@ test "a message from before an upgrade is judged by the new rule, beside what st
     insert into message (campaign, customer, purpose, channel, sent_at, recorded_at, recorded_by)
     select 'spring', 'gus', 'news', 'email', settled_at, settled_at, 1 from clock
     """
-  with_old_database(last_answered: "02-20", more: [message], () => {
+  with_old_change_for_offers(last_answered: "02-20", more: [message], () => {
     expect groups(audit_as_of(moment("02-20"))) == " | gus | "
     found = audit()
     expect groups(found) == "gus |  | "
@@ -191,8 +211,7 @@ test "a letter that an older build moved keeps its date, until it's replaced onc
       """,
   ]
 
-  fifth_release = database.Migrations.steps[..36]
-  test_db.run(main.main, fifth_release, inserts: old_facts, () => {
+  with_database_before(:index_correction_by_replacement, old_facts, () => {
     expect parsed(admin().get("/withdrawals/2").text_at("made_at")) == at[4]
     earlier = list("now")
     expect names(earlier) == "" and groups(audit()) == "ann |  | "
