@@ -10,7 +10,8 @@ import server/row
 import server/verbs { Verbs }
 import ./access { Clerk, Corrector, Employee, Login, Permit }
 import ./grants { NewGrant }
-import ./ledger { Receipt, Stamp }
+import ./kinds { Kind }
+import ./ledger { Receipt, Replacing, Stamp }
 import ./withdrawals { NewWithdrawal, WithdrawalReceipt }
 import ./wordings
 
@@ -19,10 +20,6 @@ pub fn add_routes(edit router: http.Router<Login>) {
   router.read("GET /corrections", list_corrections)
   router.query("GET /corrections/:id", show_correction)
 }
-
-pub type Kind = grant | withdrawal | message | wording
-pub Kind is Json
-pub Kind is Row
 
 type Ids = List<Int>
   where 1 <= it.size <= 1000 and Set.of(it).size == it.size, "must be 1 to 1,000 different ids"
@@ -114,12 +111,13 @@ fn correct(corrector: Corrector, edit tx: Tx, new: NewCorrection) -> Created<Cor
 fn add_replacement(clerk: Clerk, edit tx: Tx, new: NewCorrection, stamp: Stamp) -> Replaced? {
   match new {
     :grant(of) => {
-      Receipt { id, recorded_at } = grants.add(clerk, edit tx, try of.replacement, stamp)
+      Receipt { id, recorded_at } =
+        grants.add(clerk, edit tx, try of.replacement, Replacing { id: of.ids[0], stamp })
       Replaced { id, recorded_at }
     }
     :withdrawal(of) => {
       WithdrawalReceipt { id, recorded_at, grants_covered } =
-        withdrawals.add(clerk, edit tx, try of.replacement, stamp, replaces: of.ids[0])
+        withdrawals.add(clerk, edit tx, try of.replacement, Replacing { id: of.ids[0], stamp })
       Replaced { id, recorded_at, grants_covered }
     }
     :message(_) | :wording(_) => none

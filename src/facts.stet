@@ -5,7 +5,7 @@ import server/db
 import ./access
 import ./capacity
 import ./consent { Channel, Contact, Facts, Grant, Withdrawal, Wording }
-import ./corrections { Kind }
+import ./kinds { Kind }
 import ./ledger { Settled }
 
 // Returns the facts for the first of the contacts, and how many contacts that is. It's all of them

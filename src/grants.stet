@@ -11,7 +11,7 @@ import server/verbs { Verbs }
 import ./access { Clerk, Employee, Login }
 import ./consent { Channel }
 import ./inputs { Customer, Evidence, OfCustomer, Purpose, When }
-import ./ledger { Receipt, Stamp }
+import ./ledger { Receipt, Replacing }
 
 pub fn add_routes(edit router: http.Router<Login>) {
   router.change("POST /grants", record_grant)
@@ -41,16 +41,15 @@ fn record_grant(clerk: Clerk, edit tx: Tx, new: NewGrant) -> Created<Receipt> {
   Created(add(clerk, edit tx, new))
 }
 
-// A grant that's already expired, withdrawn or superseded is still recorded, since it was made. A
-// replacement is given its correction's stamp.
-pub fn add(clerk: Clerk, edit tx: Tx, new: NewGrant, given: Stamp? = none) -> Receipt {
+// A grant that's already expired, withdrawn or superseded is still recorded, since it was made.
+pub fn add(clerk: Clerk, edit tx: Tx, new: NewGrant, replacing: Replacing? = none) -> Receipt {
   wording = tx.find<AgreedWording>(access.wordings(), new.wording_id)
     else fail error.new(422, "There's no such wording.", code: "unknown_wording")
   if not wording.purposes.has(new.purpose) {
     fail error.new(422, "That wording doesn't name this purpose.", code: "not_in_wording")
   }
 
-  stamp = given else ledger.stamp(edit tx, clerk.caller)
+  stamp = replacing?.stamp else ledger.stamp(edit tx, clerk.caller)
   made_at = stamp.past_moment(new.made_at)
   if made_at < min(wording.effective_at, wording.recorded_at) {
     fail error.new(422, "That wording didn't exist yet.", code: "before_wording")

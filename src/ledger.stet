@@ -27,6 +27,10 @@ pub fn stamp(edit tx: Tx, caller: Employee) -> Stamp {
   Stamp { recorded_at, recorded_by: caller.account_id }
 }
 
+// What makes an entry a replacement: the id of the entry that it stands in for, and its
+// correction's stamp, which it shares.
+pub data Replacing { id: Int, stamp: Stamp }
+
 // Refuses a time that's still to come. A grant dated next year would outlive today's withdrawal.
 pub fn Stamp.past_moment(self, when: When) -> Moment {
   claim match when {

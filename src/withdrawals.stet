@@ -11,7 +11,7 @@ import server/verbs { Verbs }
 import ./access { Clerk, Employee, Login }
 import ./consent { Channel }
 import ./inputs { Customer, Evidence, LocalDay, OfCustomer, Purpose, UtcOffset, When }
-import ./ledger { Stamp }
+import ./ledger { Replacing }
 
 pub fn add_routes(edit router: http.Router<Login>) {
   router.change("POST /withdrawals", record_withdrawal)
@@ -47,14 +47,12 @@ fn record_withdrawal(clerk: Clerk, edit tx: Tx, new: NewWithdrawal) -> Created<W
   Created(add(clerk, edit tx, new))
 }
 
-// The customer needn't have a grant, since that may be entered afterward. A replacement is given
-// its correction's stamp, and the id of the withdrawal that it replaces.
+// The customer needn't have a grant, since that may be entered afterward.
 pub fn add(
   clerk: Clerk,
   edit tx: Tx,
   new: NewWithdrawal,
-  given: Stamp? = none,
-  replaces: Int? = none,
+  replacing: Replacing? = none,
 ) -> WithdrawalReceipt {
   made = new.made()
 
@@ -63,11 +61,13 @@ pub fn add(
     fail error.new(422, "No wording names this purpose.", code: "unknown_purpose")
   }
 
-  stamp = given else ledger.stamp(edit tx, clerk.caller)
+  stamp = replacing?.stamp else ledger.stamp(edit tx, clerk.caller)
   made_at = match made {
     :at(when) => stamp.past_moment(when)
-    :on(day) =>
-      stamp.moment_of(day, if replaces is some(id) { times_entered(edit tx, id) } else { [] })
+    :on(day) => {
+      replaced = if replacing is some(mistake) { times_entered(edit tx, mistake.id) } else { [] }
+      stamp.moment_of(day, replaced)
+    }
   }
 
   // The stamp has waited for every earlier grant and holds back every later one, so the count is of
