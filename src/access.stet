@@ -52,7 +52,7 @@ pub Clerk is verbs.Caller<Login> {
 }
 
 // Corrects mistaken entries, of the kinds that `permit` allows.
-pub check Corrector { pub clerk: Clerk, is_admin: Bool }
+pub check Corrector { clerk: Clerk, is_admin: Bool }
 
 pub Corrector is verbs.Caller<Login> {
   checks = ["clerk"]
@@ -63,11 +63,11 @@ pub Corrector is verbs.Caller<Login> {
 }
 
 // The caller may correct entries of this kind.
-pub check Permit { pub kind: Kind }
+pub check Permit { pub kind: Kind, pub clerk: Clerk }
 
 pub fn Corrector.permit(self, kind: Kind) -> Permit {
   if kind != :grant and not @is_admin { fail error.forbidden() }
-  Permit { kind }
+  Permit { kind, clerk: @clerk }
 }
 
 // Reports the messages that were sent.

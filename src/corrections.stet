@@ -11,8 +11,8 @@ import server/verbs { Verbs }
 import ./access { Clerk, Corrector, Employee, Login, Permit }
 import ./grants { NewGrant }
 import ./kinds { Kind }
-import ./ledger { Receipt, Replacing, Stamp }
-import ./withdrawals { NewWithdrawal, WithdrawalReceipt }
+import ./ledger { Receipt, Replacing }
+import ./withdrawals { DatedWithdrawal, NewWithdrawal, WithdrawalReceipt }
 import ./wordings
 
 pub fn add_routes(edit router: http.Router<Login>) {
@@ -48,12 +48,12 @@ type NewCorrection =
 
 NewCorrection is Json { tag = :member("kind") }
 
-fn NewCorrection.common_fields(self) -> (Kind, List<Int>, Text) {
+fn NewCorrection.kind(self) -> Kind {
   match self {
-    :grant(of) => (:grant, of.ids, of.reason)
-    :withdrawal(of) => (:withdrawal, of.ids, of.reason)
-    :message(of) => (:message, of.ids, of.reason)
-    :wording(of) => (:wording, of.ids, of.reason)
+    :grant(_) => :grant
+    :withdrawal(_) => :withdrawal
+    :message(_) => :message
+    :wording(_) => :wording
   }
 }
 
@@ -62,80 +62,101 @@ data Replaced is Json { id: Int, recorded_at: Moment, grants_covered: Int? = non
 
 data Corrected is Json { id: Int, recorded_at: Moment, replacement: Replaced? }
 
+// Both ways of correcting take their stamp before they read anything, so that of two corrections of
+// an entry, the second sees the first.
 fn correct(corrector: Corrector, edit tx: Tx, new: NewCorrection) -> Created<Corrected> {
-  (kind, ids, reason) = new.common_fields()
-  permit = corrector.permit(kind)
+  permit = corrector.permit(new.kind())
+  Created(match new {
+    :grant(of) => {
+      replacement = of.replacement.map(grant => Replacement.grant(grant))
+      strike_out(permit, edit tx, access.grants(), of.ids, of.reason, replacement)
+    }
+    :withdrawal(of) => {
+      replacement = of.replacement.map(withdrawal => Replacement.withdrawal(withdrawal.dated()))
+      strike_out(permit, edit tx, access.withdrawals(), of.ids, of.reason, replacement)
+    }
+    :message(of) =>
+      strike_out(permit, edit tx, access.messages_to_correct(permit), of.ids, of.reason)
+    :wording(of) => reclassify(permit, edit tx, of)
+  })
+}
 
-  // A replacement whose date is malformed gets its 400 before any id is looked up.
-  if new is :withdrawal(of) and of.replacement is some(withdrawal) { _ = withdrawal.made() }
+fn unknown_entry() -> error.Error {
+  error.new(422, "There's no such entry.", code: "unknown_entry")
+}
 
-  // The stamp comes first, so that of two corrections of an entry, the second sees the first.
-  stamp = ledger.stamp(edit tx, corrector.clerk.caller)
-  entries = find_entries(edit tx, permit, ids)
-  if entries.size < ids.size {
-    fail error.new(422, "There's no such entry.", code: "unknown_entry")
-  }
+fn already_corrected() -> error.Error {
+  error.conflict("That correction has already been made.", code: "already_corrected")
+}
 
-  is_substantial: Bool? = if new is :wording(of) { of.is_substantial } else { none }
-  is_already_corrected = match is_substantial {
-    some(wanted) => wordings.is_substantial(edit tx, ids[0]) == wanted
-    none => is_any_struck_out(edit tx, kind, ids)
-  }
+// ## Correcting a wording
 
-  if is_already_corrected {
-    fail error.conflict("That correction has already been made.", code: "already_corrected")
-  }
+// A wording is never struck out, since customers agreed to it.
+fn reclassify(permit: Permit, edit tx: Tx, of: OfWording) -> Corrected {
+  stamp = ledger.stamp(edit tx, permit.clerk.caller)
+  was_substantial = wordings.is_substantial(edit tx, of.ids[0]) else fail unknown_entry()
+  if was_substantial == of.is_substantial { fail already_corrected() }
 
-  replacement = add_replacement(corrector.clerk, edit tx, new, stamp)
   id = row.required(tx.execute_one<Int>("""
     insert into {access.corrections_to_add(permit)}
-      (kind, ids, reason, is_substantial, replacement_id, recorded_at, recorded_by)
-    values ({kind}, {ids.sorted()}::bigint[], {reason}, {is_substantial}, {replacement?.id},
+      (kind, ids, reason, is_substantial, recorded_at, recorded_by)
+    values ({permit.kind}, {of.ids}::bigint[], {of.reason}, {of.is_substantial},
       {stamp.recorded_at}, {stamp.recorded_by})
     returning id
     """))
-
-  // A wording stays, since customers agreed to it.
-  if kind != :wording {
-    tx.execute("""
-      insert into {access.strikes_to_add(permit)}
-        (kind, entry_id, customer, correction_id, recorded_at)
-      select {kind}, unnest({entries.map(entry => entry.id)}::bigint[]),
-        unnest({entries.filter_map(entry => entry.customer)}::text[]), {id}, {stamp.recorded_at}
-      """)
-  }
-
-  Created(Corrected { id, recorded_at: stamp.recorded_at, replacement })
+  Corrected { id, recorded_at: stamp.recorded_at, replacement: none }
 }
 
-fn add_replacement(clerk: Clerk, edit tx: Tx, new: NewCorrection, stamp: Stamp) -> Replaced? {
+// ## Striking entries out
+
+type Replacement = grant(NewGrant) | withdrawal(DatedWithdrawal)
+
+data Entry is Row { id: Int, customer: Text }
+
+// `of_kind` is the table that has the permit's kind of entry.
+fn strike_out<Table: sql.Named>(
+  permit: Permit,
+  edit tx: Tx,
+  of_kind: sql.Rows<Table>,
+  ids: Ids,
+  reason: Reason,
+  replacement: Replacement? = none,
+) -> Corrected {
+  stamp = ledger.stamp(edit tx, permit.clerk.caller)
+  entries = tx.all<Entry>("select id, customer from {of_kind} where id = any({ids})")
+  if entries.size < ids.size { fail unknown_entry() }
+  if is_any_struck_out(edit tx, permit.kind, ids) { fail already_corrected() }
+
+  replacing = Replacing { id: ids[0], stamp }  // A replacement is for a single id.
+  replaced = replacement.map(new => add_replacement(permit.clerk, edit tx, new, replacing))
+  id = row.required(tx.execute_one<Int>("""
+    insert into {access.corrections_to_add(permit)}
+      (kind, ids, reason, replacement_id, recorded_at, recorded_by)
+    values ({permit.kind}, {ids.sorted()}::bigint[], {reason}, {replaced?.id},
+      {stamp.recorded_at}, {stamp.recorded_by})
+    returning id
+    """))
+  tx.execute("""
+    insert into {access.strikes_to_add(permit)}
+      (kind, entry_id, customer, correction_id, recorded_at)
+    select {permit.kind}, unnest({entries.map(entry => entry.id)}::bigint[]),
+      unnest({entries.map(entry => entry.customer)}::text[]), {id}, {stamp.recorded_at}
+    """)
+  Corrected { id, recorded_at: stamp.recorded_at, replacement: replaced }
+}
+
+fn add_replacement(clerk: Clerk, edit tx: Tx, new: Replacement, replacing: Replacing) -> Replaced {
   match new {
-    :grant(of) => {
-      Receipt { id, recorded_at } =
-        grants.add(clerk, edit tx, try of.replacement, Replacing { id: of.ids[0], stamp })
+    :grant(grant) => {
+      Receipt { id, recorded_at } = grants.add(clerk, edit tx, grant, replacing)
       Replaced { id, recorded_at }
     }
-    :withdrawal(of) => {
+    :withdrawal(withdrawal) => {
       WithdrawalReceipt { id, recorded_at, grants_covered } =
-        withdrawals.add(clerk, edit tx, try of.replacement, Replacing { id: of.ids[0], stamp })
+        withdrawals.add(clerk, edit tx, withdrawal, replacing)
       Replaced { id, recorded_at, grants_covered }
     }
-    :message(_) | :wording(_) => none
   }
-}
-
-// A wording has no customer.
-data Entry is Row { id: Int, customer: Text? }
-
-fn find_entries(edit tx: Tx, permit: Permit, ids: [Int]) -> List<Entry> {
-  entries: sql.Rows<Entry> = match permit.kind {
-    :grant => "select id, customer from {access.grants()}"
-    :withdrawal => "select id, customer from {access.withdrawals()}"
-    :message => "select id, customer from {access.messages_to_correct(permit)}"
-    :wording => "select id, null::text as customer from {access.wordings()}"
-  }
-
-  tx.all<Entry>("select * from {entries} where id = any({ids})")
 }
 
 fn is_any_struck_out(edit tx: Tx, kind: Kind, ids: [Int]) -> Bool {
@@ -144,6 +165,8 @@ fn is_any_struck_out(edit tx: Tx, kind: Kind, ids: [Int]) -> Bool {
     """)
     is not none
 }
+
+// ## Reading corrections back
 
 data CorrectionEntry is Json, Row {
   id: Int,

@@ -30,13 +30,30 @@ pub data NewWithdrawal is Json {
   evidence: Evidence? = none,
 }
 
-pub type Made = at(When) | on(LocalDay)
+type Made = at(When) | on(LocalDay)
 
-pub fn NewWithdrawal.made(self) -> Made {
-  match (@made_at, @made_on, @utc_offset) {
+// A new withdrawal that's known to have just one date.
+pub type DatedWithdrawal {
+  customer: Customer,
+  purpose: Purpose?,
+  channel: Channel?,
+  made: Made,
+  evidence: Evidence?,
+}
+
+pub fn NewWithdrawal.dated(self) -> DatedWithdrawal {
+  made: Made = match (@made_at, @made_on, @utc_offset) {
     (some(when), none, none) => :at(when)
     (none, some(date), some(offset)) => :on(LocalDay { date, offset })
     else => fail error.bad_request("Send either made_at, or made_on with utc_offset.")
+  }
+
+  DatedWithdrawal {
+    customer: @customer,
+    purpose: @purpose,
+    channel: @channel,
+    made,
+    evidence: @evidence,
   }
 }
 
@@ -44,25 +61,23 @@ pub fn NewWithdrawal.made(self) -> Made {
 pub data WithdrawalReceipt is Json, Row { id: Int, recorded_at: Moment, grants_covered: Int }
 
 fn record_withdrawal(clerk: Clerk, edit tx: Tx, new: NewWithdrawal) -> Created<WithdrawalReceipt> {
-  Created(add(clerk, edit tx, new))
+  Created(add(clerk, edit tx, new.dated()))
 }
 
 // The customer needn't have a grant, since that may be entered afterward.
 pub fn add(
   clerk: Clerk,
   edit tx: Tx,
-  new: NewWithdrawal,
+  new: DatedWithdrawal,
   replacing: Replacing? = none,
 ) -> WithdrawalReceipt {
-  made = new.made()
-
   // A misspelled purpose would look like a withdrawal, and stop nothing.
   if new.purpose is some(purpose) and not is_in_any_wording(edit tx, purpose) {
     fail error.new(422, "No wording names this purpose.", code: "unknown_purpose")
   }
 
   stamp = replacing?.stamp else ledger.stamp(edit tx, clerk.caller)
-  made_at = match made {
+  made_at = match new.made {
     :at(when) => stamp.past_moment(when)
     :on(day) => {
       replaced = if replacing is some(mistake) { times_entered(edit tx, mistake.id) } else { [] }

@@ -5,7 +5,6 @@ import sql { Row }
 import server/db { Page, Tx }
 import server/http { Created }
 import server/owned
-import server/row
 import server/verbs { Verbs }
 import ./access { Admin, Employee, Login }
 import ./inputs { Purpose, When }
@@ -66,8 +65,9 @@ fn entries() -> sql.Rows<WordingEntry> {
     """
 }
 
-pub fn is_substantial(edit tx: Tx, id: Int) -> Bool {
-  row.required(tx.find<WordingEntry>(entries(), id)).is_substantial
+// Returns none if there's no such wording.
+pub fn is_substantial(edit tx: Tx, id: Int) -> Bool? {
+  tx.find<WordingEntry>(entries(), id)?.is_substantial
 }
 
 fn list_wordings(_: Employee, paging: owned.Wanted<20>) -> Page<WordingEntry> {
