@@ -7,7 +7,8 @@ import pathlib
 import sys
 
 sys.path.insert(0, str(pathlib.Path(__file__).resolve().parent.parent / "test"))
-from bulk import call, pages, server, sql
+from bulk import drop_the_checks_on_each_row
+from service import call, pages, publish_wording, running, sql
 
 
 def three_years_of_daily_renewals():
@@ -37,5 +38,7 @@ def three_years_of_daily_renewals():
         assert not any(page["forbidden"] or page["forbidden_in_hindsight"] for page in audited)
 
 
-with server():
+with running():
+    publish_wording()
+    drop_the_checks_on_each_row()
     three_years_of_daily_renewals()

@@ -10,7 +10,8 @@ import sys
 import time
 
 sys.path.insert(0, str(pathlib.Path(__file__).resolve().parent.parent / "test"))
-from bulk import call, pages, server, sql
+from bulk import drop_the_checks_on_each_row
+from service import call, pages, publish_wording, running, sql
 
 
 def add_grants(count):
@@ -35,7 +36,9 @@ def time_the_audit():
     return seconds
 
 
-with server():
+with running():
+    publish_wording()
+    drop_the_checks_on_each_row()
     add_grants(150_000)
     call("/messages", {"campaign": "bot", "purpose": "news", "channel": "email", "sent_at": "now",
                        "customers": ["bot"] * 100})

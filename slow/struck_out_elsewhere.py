@@ -8,7 +8,8 @@ import sys
 import time
 
 sys.path.insert(0, str(pathlib.Path(__file__).resolve().parent.parent / "test"))
-from bulk import call, pages, server, sql
+from bulk import drop_the_checks_on_each_row
+from service import call, pages, publish_wording, running, sql
 
 
 def strike_out(kind, count):
@@ -48,7 +49,9 @@ def audit_winter():
     return [each for page in audited for each in page["forbidden"]], seconds
 
 
-with server():
+with running():
+    publish_wording()
+    drop_the_checks_on_each_row()
     fill_the_ledger()
     findings, before = audit_winter()
     assert [each["message"]["customer"] for each in findings] == [f"c{n}" for n in range(250_000)]

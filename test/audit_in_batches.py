@@ -1,6 +1,7 @@
 #!/usr/bin/env python3
 """Checks all four groups of an audit whose two long histories don't fit in memory together."""
-from bulk import call, pages, server, sql
+from bulk import drop_the_checks_on_each_row
+from service import call, pages, publish_wording, running, sql
 
 GROUPS = ["permitted", "forbidden", "forbidden_in_hindsight", "struck_out"]
 
@@ -13,7 +14,9 @@ def audit(**question):
     ]
 
 
-with server():
+with running():
+    publish_wording()
+    drop_the_checks_on_each_row()
     sql("""
         insert into consent_grant
           (customer, purpose, channel, wording_id, made_at, expires_at, recorded_at, recorded_by)

@@ -5,7 +5,8 @@ A page loads each history once, so full pages keep an audit's time in step with 
 """
 import random
 
-from bulk import LONGEST_PURPOSE, call, pages, server, sql
+from bulk import LONGEST_PURPOSE, drop_the_checks_on_each_row
+from service import call, pages, publish_wording, running, sql
 
 GROUPS = ["permitted", "forbidden", "forbidden_in_hindsight", "struck_out"]
 FULL_PAGE = 2_000_000  # README.md gives this.
@@ -125,6 +126,8 @@ def a_history_beyond_the_limit_starts_a_page():
     assert page_sizes(customer=longest_id("ed")) == [2]
 
 
-with server():
+with running():
+    publish_wording([LONGEST_PURPOSE])
+    drop_the_checks_on_each_row()
     campaigns_of_every_shape()
     a_history_beyond_the_limit_starts_a_page()

@@ -3,71 +3,18 @@
 
 It counts the rows that Postgres reads, so the machine's speed doesn't matter.
 """
-import contextlib
-import json
-import os
-import subprocess
-import time
-import urllib.error
-import urllib.request
+from service import call, publish_wording, refusal, running, sql, wait_for
 
-TOKEN = "the-admin-token-for-this-script"
 NEWS = {"purpose": "news", "channel": "email"}
-OPENER = urllib.request.build_opener(urllib.request.ProxyHandler({}))
 CUSTOMERS = 50_000
 REPEATS = 40  # Postgres may change a statement's plan once it has been run a few times.
 MOST_ROWS = 200
 KINDS = ["grant", "withdrawal", "message"]
 
-# Only its last id is struck out, so it's refused after a search for all of them.
-REPEATED_CORRECTION = {"kind": "message", "ids": [*range(49_982, 49_992)], "reason": "typo"}
-
-
-def call(path, body=None):
-    request = urllib.request.Request(
-        os.environ["URL"] + path,
-        data=None if body is None else json.dumps(body).encode(),
-        headers={"authorization": f"Bearer {TOKEN}", "content-type": "application/json"},
-    )
-    try:
-        with OPENER.open(request, timeout=60) as reply:
-            return json.load(reply)
-    except urllib.error.HTTPError as error:
-        assert body is REPEATED_CORRECTION and error.code == 409, (path, body, error.code)
-
-
-def sql(statements):
-    command = ["psql", os.environ["DATABASE_URL"], "-XAtq", "-c", statements]
-    return subprocess.run(command, check=True, stdout=subprocess.PIPE, text=True).stdout.strip()
-
-
-def wait_for(condition):
-    deadline = time.monotonic() + 60
-    while not condition():
-        assert time.monotonic() < deadline
-        time.sleep(0.05)
-
-
-def is_up():
-    with contextlib.suppress(OSError):
-        return call("/accounts")
-
-
-@contextlib.contextmanager
-def server():
-    process = subprocess.Popen([os.environ["PROGRAM"]], env={**os.environ, "ADMIN_TOKEN": TOKEN})
-    try:
-        wait_for(is_up)
-        yield
-    finally:
-        process.terminate()
-        process.wait(timeout=60)
-
 
 def fill_the_ledger():
-    with server():
-        call("/wordings", {"text": "News?", "purposes": ["news"], "is_substantial": False,
-                           "effective_at": "2020-01-01T00:00:00Z"})
+    with running():
+        publish_wording()
 
     everyone = f"settled_at, 1 from ledger_clock, generate_series(1, {CUSTOMERS}) as n"
     sql(f"""
@@ -91,7 +38,7 @@ def fill_the_ledger():
 
 def make_the_first_corrections():
     """They're too few for Postgres to analyze their table, so it plans without knowing of them."""
-    with server():
+    with running():
         for kind in ["grant", "withdrawal"]:
             call("/corrections", {"kind": kind, "ids": [*range(2, 200, 10)], "reason": "typo"})
 
@@ -135,17 +82,18 @@ def rows_read_so_far():
         """))
 
 
-def rows_read_by(path, body):
+def rows_read_by(path, body, refused_with=None):
     before = rows_read_so_far()
-    with server():
+    with running():
         for _ in range(REPEATS):
-            call(path, body)
+            status = refusal(path, body)
+            assert status == refused_with, (path, body, status)
 
     wait_for(lambda: rows_read_so_far() > before)
     return (rows_read_so_far() - before) // REPEATS
 
 
-# Each of these is about ten customers at most.
+# Each of these is about ten customers at most. One that should be refused ends with its status.
 REQUESTS = [
     ("/decisions", {**NEWS, "customer": "c25000"}),
     ("/recipient-lists", {**NEWS, "at": "now", "limit": 10}),
@@ -161,14 +109,15 @@ REQUESTS = [
     ("/withdrawals/25000", None),
     ("/corrections?limit=10", None),
     ("/corrections/2500", None),
-    ("/corrections", REPEATED_CORRECTION),
+    # Only its last id is struck out, so it's refused after a search for all of them.
+    ("/corrections", {"kind": "message", "ids": [*range(49_982, 49_992)], "reason": "typo"}, 409),
     ("/withdrawals", {"customer": "c30000", "made_at": "now"}),
     ("/withdrawals", {**NEWS, "customer": "c30000", "made_at": "now"}),
 ]
 
 
 def check(requests):
-    costs = [(rows_read_by(path, body), path, body) for path, body in requests]
+    costs = [(rows_read_by(*request), request) for request in requests]
     too_costly = [cost for cost in costs if cost[0] > MOST_ROWS]
     assert not too_costly, too_costly
 

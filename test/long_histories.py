@@ -3,7 +3,8 @@
 import itertools
 import random
 
-from bulk import LONGEST_PURPOSE, call, pages, server, sql
+from bulk import LONGEST_PURPOSE, drop_the_checks_on_each_row
+from service import call, pages, publish_wording, running, sql
 
 ID_BLOCKS = itertools.count(1, step=1_000_000)
 
@@ -83,5 +84,7 @@ def histories_of_every_shape():
     pages_add_up("post", uneven, draw)
 
 
-with server():
+with running():
+    publish_wording([LONGEST_PURPOSE])
+    drop_the_checks_on_each_row()
     histories_of_every_shape()

@@ -1,52 +1,17 @@
 #!/usr/bin/env python3
 """Races two copies of the built server on one database, and sends the largest requests."""
-import json
-import os
-import subprocess
 import time
-import urllib.error
-import urllib.request
 from concurrent.futures import ThreadPoolExecutor
 from datetime import datetime
 
-TOKEN = "the-admin-token-for-this-script"
-PORTS = [int(os.environ["PORT"]), int(os.environ["PORT"]) + 1]
+from service import call, publish_wording, refusal, running
+
 NEWS = {"purpose": "news", "channel": "email"}
 TERM = {"made_at": "2020-02-01T00:00:00Z", "expires_at": "9999-01-01T00:00:00Z"}
-OPENER = urllib.request.build_opener(urllib.request.ProxyHandler({}))
-
-
-def call(path, body=None, server=0, token=TOKEN):
-    request = urllib.request.Request(
-        f"http://127.0.0.1:{PORTS[server % 2]}{path}",
-        data=None if body is None else json.dumps(body).encode(),
-        headers={"authorization": f"Bearer {token}", "content-type": "application/json"},
-    )
-    with OPENER.open(request, timeout=60) as reply:
-        return json.load(reply)
-
-
-def refusal(path, body, server=0, token=TOKEN):
-    try:
-        call(path, body, server, token)
-    except urllib.error.HTTPError as error:
-        return error.code
-
-
-def wait_until_up(server):
-    deadline = time.monotonic() + 60
-    while True:
-        try:
-            return call("/wordings", server=server)
-        except OSError:
-            if time.monotonic() > deadline:
-                raise
-            time.sleep(0.1)
 
 
 def lists_made_during_writes_can_be_repeated(pool):
-    wording = call("/wordings", {"text": "News?", "purposes": ["news"], "is_substantial": False,
-                                 "effective_at": "2020-01-01T00:00:00Z"})
+    wording = publish_wording()
 
     def write(number):
         customer = {"customer": f"c{number:03}", **NEWS}
@@ -129,7 +94,7 @@ def nothing_is_written_with_a_token_once_it_has_ended(pool):
         token = call(f"/accounts/{clerk}/token", {})["token"]
         marker = call("/withdrawals", {"customer": "marker", "made_at": "now"})["id"]
         assert [writer.result() for writer in writers] == [401] * 12
-        assert refusal(f"/withdrawals/{marker + 1}", None) == 404, "a write outlasted its token"
+        assert refusal(f"/withdrawals/{marker + 1}") == 404, "a write outlasted its token"
 
 
 def largest_requests_work(pool):
@@ -170,22 +135,9 @@ def largest_requests_work(pool):
     assert call("/audits", {"campaign": report["campaign"], "known_at": audit["known_at"]}) == audit
 
 
-servers = [
-    subprocess.Popen([os.environ["PROGRAM"]],
-                     env={**os.environ, "PORT": str(port), "ADMIN_TOKEN": TOKEN})
-    for port in PORTS
-]
-try:
-    wait_until_up(0)
-    wait_until_up(1)
-    with ThreadPoolExecutor(12) as threads:
-        lists_made_during_writes_can_be_repeated(threads)
-        a_withdrawal_counts_just_the_grants_entered_before_it(threads)
-        one_of_many_corrections_wins_and_counts_all_at_once(threads)
-        nothing_is_written_with_a_token_once_it_has_ended(threads)
-        largest_requests_work(threads)
-finally:
-    for process in servers:
-        process.terminate()
-    for process in servers:
-        process.wait(timeout=60)
+with running(copies=2), ThreadPoolExecutor(12) as threads:
+    lists_made_during_writes_can_be_repeated(threads)
+    a_withdrawal_counts_just_the_grants_entered_before_it(threads)
+    one_of_many_corrections_wins_and_counts_all_at_once(threads)
+    nothing_is_written_with_a_token_once_it_has_ended(threads)
+    largest_requests_work(threads)
