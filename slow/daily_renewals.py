@@ -7,21 +7,17 @@ import pathlib
 import sys
 
 sys.path.insert(0, str(pathlib.Path(__file__).resolve().parent.parent / "test"))
-from bulk import drop_the_checks_on_each_row
+from bulk import drop_the_checks_on_each_row, insert_grants
 from service import call, pages, publish_wording, running, sql
 
 
 def three_years_of_daily_renewals():
     """The grants are entered a day at a time, so the last 1,000 are the latest."""
     customers = [f"c{number:04}" for number in range(1000)]
-    sql("""
-        insert into consent_grant
-          (id, customer, purpose, channel, wording_id, made_at, expires_at, recorded_at, recorded_by)
-        select n + 1, 'c' || lpad((n % 1000)::text, 4, '0'), 'news', 'email', 1,
-          now() - (1095 - n / 1000) * interval '24 hours', '9999-01-01Z', settled_at, 1
-        from ledger_clock, generate_series(0, 1094999) as n;
-        analyze consent_grant
-        """)
+    sql(insert_grants("generate_series(0, 1094999) as n", id="n + 1",
+                      customer="'c' || lpad((n % 1000)::text, 4, '0')",
+                      made_at="now() - (1095 - n / 1000) * interval '24 hours'"))
+    sql("analyze consent_grant")
     topic = {"purpose": "news", "channel": "email"}
     call("/messages", {**topic, "campaign": "daily", "sent_at": "now", "customers": customers})
 

@@ -10,18 +10,13 @@ import sys
 import time
 
 sys.path.insert(0, str(pathlib.Path(__file__).resolve().parent.parent / "test"))
-from bulk import drop_the_checks_on_each_row
+from bulk import drop_the_checks_on_each_row, insert_grants
 from service import call, pages, publish_wording, running, sql
 
 
 def add_grants(count):
-    sql(f"""
-        insert into consent_grant
-          (customer, purpose, channel, wording_id, made_at, expires_at, recorded_at, recorded_by)
-        select 'bot', 'news', 'email', 1, '2026-02-01T10:00Z', '2036-02-01Z', settled_at, 1
-        from ledger_clock, generate_series(1, {count});
-        analyze consent_grant
-        """)
+    sql(insert_grants(f"generate_series(1, {count})", customer="'bot'"))
+    sql("analyze consent_grant")
 
 
 def time_the_audit():

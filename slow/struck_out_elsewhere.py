@@ -8,7 +8,7 @@ import sys
 import time
 
 sys.path.insert(0, str(pathlib.Path(__file__).resolve().parent.parent / "test"))
-from bulk import drop_the_checks_on_each_row
+from bulk import drop_the_checks_on_each_row, insert_grants
 from service import call, pages, publish_wording, running, sql
 
 
@@ -19,12 +19,7 @@ def strike_out(kind, count):
 
 def fill_the_ledger():
     """The statistics that Postgres is left with say that only grants are ever struck out."""
-    sql("""
-        insert into consent_grant
-          (customer, purpose, channel, wording_id, made_at, expires_at, recorded_at, recorded_by)
-        select 'c' || n, 'news', 'email', 1, '2026-02-01T10:00Z', '2036-02-01Z', settled_at, 1
-        from ledger_clock, generate_series(0, 24999) as n
-        """)
+    sql(insert_grants("generate_series(0, 24999) as n", customer="'c' || n"))
     strike_out("grant", 25_000)
     sql("""
         alter table message disable trigger user, drop constraint message_recorded_by_fkey,

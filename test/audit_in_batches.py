@@ -1,6 +1,6 @@
 #!/usr/bin/env python3
 """Checks all four groups of an audit whose two long histories don't fit in memory together."""
-from bulk import drop_the_checks_on_each_row
+from bulk import drop_the_checks_on_each_row, insert_grants
 from service import call, pages, publish_wording, running, sql
 
 GROUPS = ["permitted", "forbidden", "forbidden_in_hindsight", "struck_out"]
@@ -17,13 +17,9 @@ def audit(**question):
 with running():
     publish_wording()
     drop_the_checks_on_each_row()
-    sql("""
-        insert into consent_grant
-          (customer, purpose, channel, wording_id, made_at, expires_at, recorded_at, recorded_by)
-        select name, 'news', 'email', 1, '2026-02-01T10:00Z', '2036-02-01Z', settled_at, 1
-        from ledger_clock, unnest(array['di', 'ed']) as name, generate_series(1, 100000);
-        analyze consent_grant
-        """)
+    for name in ["di", "ed"]:
+        sql(insert_grants("generate_series(1, 100000)", customer=f"'{name}'"))
+    sql("analyze consent_grant")
     reported = call("/messages", {"campaign": "spring", "purpose": "news", "channel": "email",
                                   "sent_at": "now", "customers": ["di", "ed", "flo", "di", "ed"]})
     call("/withdrawals", {"customer": "ed", "made_at": reported["recorded_at"]})

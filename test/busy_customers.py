@@ -5,7 +5,7 @@ A page loads each history once, so full pages keep an audit's time in step with 
 """
 import random
 
-from bulk import LONGEST_PURPOSE, drop_the_checks_on_each_row
+from bulk import LONGEST_PURPOSE, drop_the_checks_on_each_row, insert_grants
 from service import call, pages, publish_wording, running, sql
 
 GROUPS = ["permitted", "forbidden", "forbidden_in_hindsight", "struck_out"]
@@ -30,13 +30,9 @@ def fill_the_ledger():
     """Returns the id of each history's latest grant."""
     last_id, latest_grants = 0, {}
     for (name, channel), count in GRANTS.items():
-        sql(f"""
-            insert into consent_grant
-              (customer, purpose, channel, wording_id, made_at, expires_at, recorded_at, recorded_by)
-            select '{longest_id(name)}', '{LONGEST_PURPOSE}', '{channel}', 1, '2020-03-01Z',
-              '9999-01-01Z', settled_at, 1
-            from ledger_clock, generate_series(1, {count})
-            """)
+        sql(insert_grants(f"generate_series(1, {count})", customer=f"'{longest_id(name)}'",
+                          purpose=f"'{LONGEST_PURPOSE}'", channel=f"'{channel}'",
+                          made_at="'2020-03-01Z'"))
         latest_grants[name, channel] = last_id = last_id + count
 
     for name, count in WITHDRAWALS.items():

@@ -3,6 +3,7 @@
 
 It counts the rows that Postgres reads, so the machine's speed doesn't matter.
 """
+from bulk import insert_grants
 from service import call, publish_wording, refusal, running, sql, wait_for
 
 NEWS = {"purpose": "news", "channel": "email"}
@@ -16,20 +17,18 @@ def fill_the_ledger():
     with running():
         publish_wording()
 
+    first_grants = insert_grants(f"generate_series(1, {CUSTOMERS}) as n", customer="'c' || n")
+    renewals = insert_grants("generate_series(1, 30)", customer="'renewer'")
     everyone = f"settled_at, 1 from ledger_clock, generate_series(1, {CUSTOMERS}) as n"
     sql(f"""
         update ledger_clock set settled_at = settled_at + interval '1 microsecond';
-        insert into consent_grant
-          (customer, purpose, channel, wording_id, made_at, expires_at, recorded_at, recorded_by)
-        select 'c' || n, 'news', 'email', 1, '2020-02-01Z', '9999-01-01Z', {everyone};
+        {first_grants};
         insert into withdrawal (customer, made_at, recorded_at, recorded_by)
         select 'c' || n, '2020-03-01Z', {everyone};
         insert into message (campaign, customer, purpose, channel, sent_at, recorded_at, recorded_by)
         select 'k' || least(n / 1000, 30), 'c' || n, 'news', 'email',
           '2020-04-01Z'::timestamptz + n * interval '1 second', {everyone};
-        insert into consent_grant
-          (customer, purpose, channel, wording_id, made_at, expires_at, recorded_at, recorded_by)
-        select 'renewer', 'news', 'email', 1, '2020-02-01Z', '9999-01-01Z', {everyone} limit 30;
+        {renewals};
         insert into withdrawal (customer, made_at, recorded_at, recorded_by)
         select 'renewer', '2020-03-01Z', {everyone} limit 30;
         analyze consent_grant, withdrawal, message

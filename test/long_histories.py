@@ -3,7 +3,7 @@
 import itertools
 import random
 
-from bulk import LONGEST_PURPOSE, drop_the_checks_on_each_row
+from bulk import LONGEST_PURPOSE, drop_the_checks_on_each_row, insert_grants
 from service import call, pages, publish_wording, running, sql
 
 ID_BLOCKS = itertools.count(1, step=1_000_000)
@@ -25,21 +25,19 @@ def pages_add_up(channel, sizes, draw):
         people.append(f"('{customer}', {first_id}, {grants}, {withdrawals}, {says_no})")
         latest_grants[customer] = None if says_no else first_id + grants // 2
 
-    everyone = f"""ledger_clock,
+    everyone = f"""
         (values {", ".join(people)}) as person (customer, first_id, grants, withdrawals, says_no)"""
+    sql(insert_grants(
+        f"{everyone}, generate_series(0, grants - 1) as n",
+        id="first_id + n", customer="customer", purpose=f"'{LONGEST_PURPOSE}'", channel=f"'{channel}'",
+        made_at="case n when grants / 2 then '2020-04-01Z'::timestamptz else '2020-02-01Z' end"))
     sql(f"""
-        insert into consent_grant
-          (id, customer, purpose, channel, wording_id, made_at, expires_at, recorded_at, recorded_by)
-        select first_id + n, customer, '{LONGEST_PURPOSE}', '{channel}', 1,
-          case n when grants / 2 then '2020-04-01Z'::timestamptz else '2020-02-01Z' end,
-          '9999-01-01Z', settled_at, 1
-        from {everyone}, generate_series(0, grants - 1) as n;
         insert into withdrawal (customer, purpose, made_at, recorded_at, recorded_by)
         select customer, '{LONGEST_PURPOSE}',
           case when says_no and n = withdrawals / 2 then '2020-05-01Z'::timestamptz
             else '2020-03-01Z' end,
           settled_at, 1
-        from {everyone}, generate_series(0, withdrawals - 1) as n;
+        from ledger_clock, {everyone}, generate_series(0, withdrawals - 1) as n;
         analyze consent_grant, withdrawal
         """)
 
