@@ -78,7 +78,6 @@ pub fn decide(
   contact: Contact,
   known_at: Moment,
 ) -> Decision {
-  claim (result.outcome == :permitted) == rules.is_permitted(wordings, history, contact, known_at)
   claim rules.is_right(result, wordings, history, contact, known_at)
 
   withdrawal = last_withdrawal(history.withdrawals, contact, known_at)

@@ -39,10 +39,11 @@ pub spec fn allows(
 
 // A fact counts from when it's recorded until a correction of it is.
 spec fn stands(recorded_at: Moment, corrected_at: Moment?, known_at: Moment) -> Bool {
-  match corrected_at {
-    none => recorded_at <= known_at
-    some(corrected) => recorded_at <= known_at < corrected
-  }
+  recorded_at <= known_at and not is_corrected(corrected_at, known_at)
+}
+
+spec fn is_corrected(corrected_at: Moment?, known_at: Moment) -> Bool {
+  corrected_at is some(corrected) and corrected <= known_at
 }
 
 pub spec fn agrees_to(grant: Grant, contact: Contact, known_at: Moment) -> Bool {

@@ -1,10 +1,6 @@
 // Proofs of what a correction does.
 part of rules
 
-pub spec fn is_corrected(corrected_at: Moment?, known_at: Moment) -> Bool {
-  corrected_at is some(corrected) and corrected <= known_at
-}
-
 // `then` is `now` without the entries and corrections that were recorded after that moment.
 pub spec fn is_rewound(then: Facts, now: Facts, moment: Moment) -> Bool {
   then.wordings == now.wordings
@@ -49,21 +45,15 @@ pub proof fn corrected_facts_are_as_if_right_from_the_start(
   require start <= known_at
   require ideal.wordings
     == facts.wordings
-      .filter(
-        fact => fact.recorded_at <= known_at and not is_corrected(fact.corrected_at, known_at)
-      )
+      .filter(fact => stands(fact.recorded_at, fact.corrected_at, known_at))
       .map(fact => Wording { ..fact, recorded_at: start, corrected_at: none })
   require ideal.loaded.grants
     == facts.loaded.grants
-      .filter(
-        fact => fact.recorded_at <= known_at and not is_corrected(fact.corrected_at, known_at)
-      )
+      .filter(fact => stands(fact.recorded_at, fact.corrected_at, known_at))
       .map(fact => Grant { ..fact, recorded_at: start, corrected_at: none })
   require ideal.loaded.withdrawals
     == facts.loaded.withdrawals
-      .filter(
-        fact => fact.recorded_at <= known_at and not is_corrected(fact.corrected_at, known_at)
-      )
+      .filter(fact => stands(fact.recorded_at, fact.corrected_at, known_at))
       .map(fact => Withdrawal { ..fact, recorded_at: start, corrected_at: none })
 
   claim know_the_same(facts.wordings, facts.loaded, ideal.wordings, ideal.loaded, contact, known_at)

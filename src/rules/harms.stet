@@ -12,8 +12,8 @@ spec fn rests_on(decision: Decision, grant: Grant, contact: Contact) -> Bool {
 pub proof fn no_means_no(facts: Facts, contact: Contact, known_at: Moment, no: Withdrawal) {
   spec decision = facts.decide(contact, known_at)
 
-  require facts.loaded.withdrawals.has(no), no.recorded_at <= known_at, no.made_at <= contact.at
-  require not is_corrected(no.corrected_at, known_at)
+  require facts.loaded.withdrawals.has(no), no.made_at <= contact.at
+  require stands(no.recorded_at, no.corrected_at, known_at)
   require no.customer == contact.customer
   require no.purpose is none or no.purpose == contact.purpose
   require no.channel is none or no.channel == contact.channel
@@ -62,8 +62,8 @@ pub proof fn a_substantial_change_needs_a_fresh_agreement(
 
   require facts.wordings.has(change), change.is_substantial
   require change.purposes.has(contact.purpose) or is_under_the_old_rule(change, known_at)
-  require change.recorded_at <= known_at, change.effective_at <= contact.at
-  require not is_corrected(change.corrected_at, known_at)
+  require stands(change.recorded_at, change.corrected_at, known_at)
+  require change.effective_at <= contact.at
 
   claim if decision.outcome == :permitted {
     any grant in facts.loaded.grants {
