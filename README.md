@@ -21,8 +21,8 @@ Postgres 14 or later has to be installed.
 
 `stet release` builds out/main, which also needs DATABASE_URL. HOST and PORT say where it listens,
 and HOSTS lists the names that it answers to. Any number of copies can share a database.
-But **stop every copy of an older build before you start this one.** It would still end the grants for
-every purpose, and give lists that can't be repeated. It can't be started again afterward.
+But **stop every copy of an older build before you start a newer one.** One from before the upgrade
+below would give lists that can't be repeated, and it can't be started again afterward.
 
 Two mistakes don't mend themselves:
 
@@ -128,10 +128,11 @@ for another purpose goes on counting. **To end every grant, name every purpose i
 including any that only earlier wordings name. A refusal's `new_wording_id` is the latest substantial
 wording in effect that names the purpose.
 
-Older builds ended the grants for every purpose. The upgrade is the moment that this build first
-starts on their database, and it counts as a correction does. From then on, the wordings already
-entered follow the rule above, whatever `at` is asked about. A `known_at` before it gets the answer
-that it always did, and so does `as_known_when_sent` for a message that was sent before it.
+Builds from before the migration `narrow_substantial_wordings` ended the grants for every purpose.
+"The upgrade" is the moment that this migration ran on their database, and no later build moves it.
+It counts as a correction does. From then on, the wordings already entered follow the rule above,
+whatever `at` is asked about. A `known_at` before it gets the answer that it always did, and so does
+`as_known_when_sent` for a message that was sent before it.
 
 ## Corrections
 

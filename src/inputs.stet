@@ -27,8 +27,9 @@ pub type Campaign = Text where 1 <= it.char_count() <= 200
 pub const max_page_size = 1000
 pub type PageSize = Int where 1 <= it <= max_page_size
 
-// "now" is for a client whose clock may be ahead of ours. It's never a default, since a paper form
-// that was entered without its date would then be taken for today's.
+// "now" is for a client whose clock may be ahead of ours. A question may default to it, but an
+// entry never does, since a paper form that was entered without its date would be taken for
+// today's.
 pub type When = now | at(Moment)
 
 pub When is Shown {
