@@ -281,8 +281,8 @@ These parts have tests, and no proof:
 - That a struck-out message is still found for an audit, and isn't struck out for an earlier `known_at`.
 - That an audit of an unknown campaign is refused.
 - That pages add up to the same answer however they're cut, and that long histories fit in a
-  request's memory and time. Outside the gate, slow/daily_renewals.py tries a million grants, and
-  slow/one_more_grant.py times an audit as a history grows to 200,000.
+  request's memory and time. Two slow scripts are only run by hand: slow/daily_renewals.py tries a
+  million grants, and slow/one_more_grant.py times an audit as a history grows to 200,000.
 - That an audit's pages are full, whoever has the long histories.
 - The count in `grants_covered`, including while grants are being entered.
 - That handlers pass the right question to the proved functions, and send their answers. That
@@ -292,7 +292,7 @@ These parts have tests, and no proof:
 - The other checks on input, retries, roles and tokens, including a token that ends during a request.
 - That a request about a few customers reads only a few rows of a large database, whatever else has
   been struck out since Postgres last counted. slow/struck_out_elsewhere.py times an audit among 3
-  million messages, outside the gate.
+  million messages, and is also run by hand.
 - That no reply shows consent to someone without a token, or a token to other staff.
 
 The tests compare decisions, lists and audits with a plain model, over a week in which news comes

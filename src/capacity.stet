@@ -5,7 +5,9 @@
 // A list holds all of a page's facts at once, so `max_held` is what ends its page.
 //
 // An audit can work through a page in batches, each of which fits in memory. So it's time that ends
-// its page, when it would load more than `max_loaded` or go through more than `max_reviewed`.
+// its page, when it would load more than `max_loaded` or go through more than `max_reviewed`. It
+// also ends before a history that's over `max_history`, which may not fit even in a batch of its
+// own.
 //
 // A page's first customer or message is taken on whatever its size, so that pages always advance.
 // README.md gives all four numbers.
@@ -35,8 +37,8 @@ pub inline fn shrink_to_fit<T, E>(
   while count > 1 {
     if take within_limit(count) is some(fitted) { return (fitted, count) }
 
-    // Each miss reads up to the limit for nothing. Quartering gets from 1,000 items to one in five
-    // misses, where halving would take ten, and leaves at least a quarter of what would fit.
+    // Each miss reads up to the limit for nothing. From 1,000 items, quartering misses at most five
+    // times, where halving could miss ten, and it leaves at least a quarter of what would fit.
     count = count.ceil_div(4)
   }
 
